@@ -1,0 +1,21 @@
+# Notes
+
+## Open questions about the spec
+- **Which patch keeps its identity in a merger?** The spec doesn't say. It mirrors a split here: of
+  the identities that arrive, the one that brings the most cells stays, with ties settled by position.
+- **What is "position"?** A piece's first cell in reading order: the top row first, then the left.
+- **What is a piece when one update both clears and regrows?** Only the maps before and after the
+  update are compared. A piece is all the cells of one old patch that end up in one new patch, so
+  new growth doesn't count toward its size, and a patch that's cut and bridged at once hasn't split.
+  If the largest piece merges into something larger, the identity ends, and no other piece gets it.
+
+## Rules that must always hold
+1. Two cells are in the same patch exactly when forest connects them edge to edge, wherever the
+   tile edges fall.
+2. When my patch splits, its largest piece keeps its identity, and a tie goes to the piece that
+   comes first.
+3. An identity names one patch. It lasts while updates happen elsewhere, and is never used again.
+4. Every area is exact, and the areas add up to the number of forested cells.
+5. Every split and merger is reported, and none is reported that didn't happen.
+6. An update happens whole or not at all, whatever crashes, and one that was reported is never lost.
+7. An update never rereads the cells of a tile that it doesn't touch.
