@@ -1,0 +1,110 @@
+// One tile's cells, with its own local patch numbers.
+//
+// A *fragment* is a local patch: a set of forested cells that are connected inside the tile.
+// Fragments are numbered from 0, in the reading order of their first cells.
+import cursor
+import graph { UnionFind }
+import cursor/bits
+import ./grid { TileSide }
+
+// A checkerboard has the most fragments, with one for every second cell.
+const number_bits = 11
+
+// The number of a cell's fragment, or `cleared`.
+pub type Label = i16
+pub const cleared: Label = -1
+
+// `labels` has the cells in reading order.
+pub type Tile { pub readonly side: TileSide, pub readonly labels: List<Label> }
+
+// `first` is the index of the fragment's first cell in its tile.
+pub data Extent { first: Size, area: Size }
+
+pub fn Tile.bare(side: TileSide) -> Tile {
+  Tile { side, labels: List.filled(side * side, cleared) }
+}
+
+// Numbers the fragments of a tile, given which of its cells are forested.
+pub fn Tile.label(side: TileSide, forest: [Bool]) -> Tile {
+  require forest.size == side * side
+
+  firsts = first_cells(side, forest)
+  var labels = List<Label>(), count = 0
+  for at, first in firsts {
+    if not forest[at] {
+      labels.push(cleared)
+    } else if first == at {
+      labels.push(Label(count))
+      count += 1
+    } else {
+      labels.push(labels[first])
+    }
+  }
+
+  Tile { side, labels }
+}
+
+// For each cell, returns the first cell that forest connects it to.
+fn first_cells(side: TileSide, forest: [Bool]) -> List<Size> {
+  var sets = UnionFind.new()
+  for at, is_forest in forest {
+    if not is_forest { continue }
+    if at % side != 0 and forest[at - 1] { _ = sets.union(at - 1, at) }
+    if at >= side and forest[at - side] { _ = sets.union(at - side, at) }
+  }
+
+  sets.labels(forest.size)
+}
+
+pub fn Tile.forest(self) -> List<Bool> { @labels.map(label => label != cleared) }
+
+// Returns where each fragment starts and how large it is, by its number.
+pub fn Tile.extents(self) -> List<Extent> {
+  var extents = List<Extent>()
+  for at, label in @labels {
+    if label == cleared { continue }
+    if label == extents.size { extents.push(Extent { first: at, area: 0 }) }
+    extents[label].area += 1
+  }
+
+  extents
+}
+
+// A page has one bit for each cell. A cell that starts a run of forest in its row is followed by
+// the run's fragment number.
+pub fn Tile.encode(self) -> List<u8> {
+  var out = bits.Writer.new()
+  for row in @labels.chunks(@side) {
+    var left = cleared
+    for label in row {
+      out.put(Int(label != cleared), 1)
+      if label != cleared and left == cleared { out.put(label, number_bits) }
+      left = label
+    }
+  }
+
+  out.finish()
+}
+
+// Returns none if the page ends too soon.
+pub fn Tile.decode(side: TileSide, page: [u8]) -> Tile? {
+  var input = bits.reader(page), labels = List<Label>()
+  {
+    for _ in 0..side {
+      var label = cleared
+      for _ in 0..side {
+        if input.unsigned(1) == 0 {
+          label = cleared
+        } else if label == cleared {
+          label = Label(input.unsigned(number_bits))
+        }
+
+        labels.push(label)
+      }
+    }
+  } catch cursor.Error(_) {
+    return none
+  }
+
+  Tile { side, labels }
+}
