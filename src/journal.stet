@@ -1,0 +1,46 @@
+// The journal holds one commit, from the moment that it's made until its pages are in their places.
+import bytes { Bytes }
+import crc
+import io
+import ./page { Damaged, Page }
+
+// `pages` has every page that the commit changes or adds, and `pages_before` is how many there
+// were.
+pub data Journal { pages_before: page.Number, pages: Map<page.Number, Page> = Map() }
+
+Journal is Bytes { is_saved = true }
+
+fn path(folder: Path) -> Path { "{folder}/journal" }
+
+// This is the commit point: the file appears whole or not at all.
+pub fn Journal.save(self, folder: Path) {
+  var stored = bytes.encode(self)
+  stored.put_le32(crc.crc32c(0, stored))
+  io.save(path(folder), stored)
+}
+
+pub fn load(folder: Path) -> Journal? {
+  stored = io.read(path(folder)) catch io.Error { reason: :missing, .. } { return none }
+  journal = decode(stored) else fail Damaged { detail: "its journal can't be read" }
+  journal
+}
+
+fn decode(stored: [u8]) -> Journal? {
+  body = try stored.slice(0, stored.size - 4)
+  if stored.le32(body.size) != crc.crc32c(0, body) { return none }
+  bytes.try_decode<Journal>(body)
+}
+
+// Writes the pages to their places, and then removes the journal. It's safe to repeat.
+pub fn Journal.apply(self, folder: Path, file: io.File) {
+  // Space that the file gained before a failed sync can stay lost until it's cut off.
+  file.resize(@pages_before * page.size)
+  for number in @pages.keys().sorted() {
+    file.write_at(number * page.size, @pages[number].encode(number))
+  }
+
+  file.sync()
+
+  // If a power cut brings it back, it's applied again, and the next commit replaces it for good.
+  io.remove(path(folder), durable: false)
+}

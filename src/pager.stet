@@ -1,0 +1,129 @@
+// A file of pages that changes in journaled commits. Changes stay in memory until the commit.
+import bytes { Bytes }
+import io
+import ./journal { Journal }
+import ./page { Damaged, Page, Payload }
+
+// Page 0. Each free page holds the number of the next one, and `root` is the caller's own data.
+data Header { page_count: page.Number, first_free: page.Number?, root: List<u8> }
+
+Header is Bytes { is_saved = true }
+
+pub type Access = reading | writing
+
+pub type Pager {
+  folder: Path,
+  file: io.File,
+  lock: io.Lock,
+  header: Header,
+  // The pages that are newer than the file's.
+  pending: Journal,
+}
+
+// After `journaled`, the commit is safe, and the next writer finishes putting its pages in place.
+pub type Outcome = applied | journaled(io.Error)
+
+fn path(folder: Path) -> Path { "{folder}/pages" }
+
+// Fails with `exists` if the folder has pages already, or a journal that would be applied to them.
+pub fn create(folder: Path, root: [u8]) {
+  io.make_folders(folder)
+  _lock = io.lock("{folder}/")
+  if journal.load(folder) is not none { fail io.error(folder, :exists) }
+  header = Header { page_count: 1, first_free: none, root }
+  io.save_new(path(folder), header.page().encode(0))
+}
+
+fn Header.page(self) -> Page { Page { kind: :header, payload: bytes.encode(self) } }
+
+// Readers share the folder, and a writer has it alone, until the Pager is dropped. A reader looks
+// through an unfinished commit's journal, and a writer finishes that commit.
+pub fn Pager.open(folder: Path, access: Access) -> Pager {
+  lock = io.lock("{folder}/", shared: access is :reading)
+  file = match access {
+    :reading => io.open(path(folder))
+    :writing => io.open_to_write(path(folder), create: false)
+  }
+
+  var unfinished = journal.load(folder)
+  if access is :writing and unfinished.take() is some(commit) {
+    commit.save(folder)  // Its writer may have stopped before the journal was durable.
+    commit.apply(folder, file)
+  }
+
+  pages = unfinished?.pages else Map()
+  header = bytes.try_decode<Header>(read_page(file, pages, 0, :header))
+    else fail Damaged { detail: "its header can't be read" }
+  Pager { folder, file, lock, header, pending: Journal { pages_before: header.page_count, pages } }
+}
+
+fn read_page(
+  file: io.File,
+  newer: Map<page.Number, Page>,
+  number: page.Number,
+  kind: page.Kind,
+) -> Payload {
+  found = newer.get(number) else read_stored(file, number)
+  if found.kind != kind {
+    fail Damaged { detail: "page {number} is of the wrong kind" }
+  }
+
+  found.payload
+}
+
+fn read_stored(file: io.File, number: page.Number) -> Page {
+  stored = file.read_exact(number * page.size, page.size)
+    else fail Damaged { detail: "page {number} is missing" }
+  Page.decode(number, stored) else fail Damaged { detail: "page {number} fails its checksum" }
+}
+
+pub fn Pager.root(self) -> [u8] { @header.root }
+
+pub fn Pager.read(self, number: page.Number, kind: page.Kind) -> Payload {
+  read_page(@file, @pending.pages, number, kind)
+}
+
+pub fn Pager.write(edit self, number: page.Number, kind: page.Kind, take payload: Payload) {
+  require 0 < number < @header.page_count
+
+  @pending.pages[number] = Page { kind, payload }
+}
+
+// Writes to a free page, or else to a new one, and returns its number.
+pub fn Pager.add(edit self, kind: page.Kind, take payload: Payload) -> page.Number {
+  number = @header.first_free else @header.page_count
+  if @header.first_free is none {
+    @header.page_count += 1
+  } else {
+    next = number_in(@read(number, :free))
+    @header.first_free = if next == 0 { none } else { next }
+  }
+
+  @write(number, kind, payload)
+  number
+}
+
+pub fn Pager.free(edit self, number: page.Number) {
+  @write(number, :free, reference_to(@header.first_free else 0))
+  @header.first_free = number
+}
+
+// The bytes by which one page refers to another. No page refers to the header, so 0 means none.
+pub fn reference_to(number: page.Number) -> List<u8> { copy u64(number).le_bytes()[..] }
+
+pub const reference_size = 8
+
+// Reads the reference at the start of `stored`.
+pub fn number_in(stored: [u8]) -> page.Number {
+  if stored.le64(0) is some(raw) and page.Number.of(raw) is some(number) { return number }
+  fail Damaged { detail: "a page number can't be read" }
+}
+
+// Makes all the changes durable together, with a new root.
+pub fn Pager.commit(take self, root: [u8]) -> Outcome {
+  @header.root = root
+  @pending.pages[0] = @header.page()
+  @pending.save(@folder)
+  @pending.apply(@folder, @file) catch e { return :journaled(e) }
+  :applied
+}

@@ -1,0 +1,99 @@
+import system { FakeDisk }
+
+with Fs, Disk, FileInfo, FileControl = FakeDisk.new()
+
+// Makes a store whose page 1 holds "old".
+fn create_sample() {
+  create("store", "first")
+  var pages = Pager.open("store", :writing)
+  expect pages.add(:tile, "old".bytes) == 1
+  expect pages.commit("second") is :applied
+}
+
+// Changes page 1 and adds page 2.
+fn change_sample() -> Outcome {
+  var pages = Pager.open("store", :writing)
+  pages.write(1, :tile, "new".bytes)
+  _ = pages.add(:tile, "added".bytes)
+  pages.commit("third")
+}
+
+// Returns whether `change_sample` took effect, and expects all of it or none.
+fn is_changed(access: Access) -> Bool {
+  pages = Pager.open("store", access)
+  if pages.root() == "second".bytes {
+    expect pages.read(1, :tile) == "old".bytes
+    return false
+  }
+
+  expect pages.read(1, :tile) == "new".bytes and pages.read(2, :tile) == "added".bytes
+  true
+}
+
+test "changes are dropped without a commit" {
+  create_sample()
+  var pages = Pager.open("store", :writing)
+  pages.write(1, :tile, "new".bytes)
+  expect pages.read(1, :tile) == "new".bytes
+  _ = take pages
+  expect not is_changed(:reading)
+}
+
+test "freed pages are used again before the file grows" {
+  create_sample()
+  _ = change_sample()
+  var pages = Pager.open("store", :writing)
+  pages.free(1)
+  pages.free(2)
+  _ = pages.commit("")
+  var reopened = Pager.open("store", :writing)
+  expect [reopened.add(:node, []), reopened.add(:node, []), reopened.add(:node, [])] == [2, 1, 3]
+}
+
+test "a power cut at any point leaves all of a commit or none, and keeps one that returned" {
+  create_sample()
+  Disk.power_loss_after = each(0..16)
+  has_returned = {
+    _ = change_sample()
+    true
+  } catch _ {
+    false
+  }
+
+  Disk.restart(each(0..10))
+
+  seen_by_reader = is_changed(:reading)
+  expect seen_by_reader or not has_returned
+  expect is_changed(:writing) == seen_by_reader
+  expect not Fs.files.has("store/journal")
+}
+
+test "a commit stands if its pages can't be put in place" {
+  create_sample()
+  Disk.resize.answer_next(:failed(:full))
+  expect change_sample() is :journaled(_)
+  expect is_changed(:reading) and is_changed(:writing)
+}
+
+test "a damaged journal is refused, and not dropped" {
+  create_sample()
+  Disk.resize.answer_next(:failed(:full))
+  _ = change_sample()
+  Fs.files["store/journal"][20] ^= 1
+  expect Pager.open("store", each(Access.all)) fails Damaged { .. }
+}
+
+test "a page that's damaged, missing or of another kind is refused" {
+  create_sample()
+  Fs.files["store/pages"][page.size + 9] ^= 1
+  pages = Pager.open("store", :reading)
+  expect pages.read(0, :tile) fails Damaged { detail: "page 0 is of the wrong kind" }
+  expect pages.read(1, :tile) fails Damaged { detail: "page 1 fails its checksum" }
+  expect pages.read(2, :tile) fails Damaged { detail: "page 2 is missing" }
+}
+
+test "a store isn't created over another" {
+  create_sample()
+  expect create("store", "") fails io.Error { reason: :exists, .. }
+  expect not is_changed(:reading)
+}
