@@ -19,3 +19,48 @@ pub fn Cell.position(self) -> Int { @y * max_length + @x }
 pub fn earlier(a: Cell, b: Cell) -> Cell {
   if b.position() < a.position() { b } else { a }
 }
+
+// A tile's row and column in one number, so that keys are in reading order too.
+pub type TileKey = Int where 0 <= it < max_length * max_length
+
+pub fn tile_key(column: Coordinate, row: Coordinate) -> TileKey { row * max_length + column }
+
+pub table Edge | step_x: Int | step_y: Int {
+  top          | 0           | -1
+  left         | -1          | 0
+  right        | 1           | 0
+  bottom       | 0           | 1
+}
+
+pub table opposite(edge: Edge) -> Edge {
+  :top    => :bottom
+  :left   => :right
+  :right  => :left
+  :bottom => :top
+}
+
+// Tiles on the right and at the bottom may reach past the map. Their cells there stay cleared.
+pub data Grid { width: Length, height: Length, tile_side: TileSide }
+
+pub fn Grid.tile_of(self, cell: Cell) -> TileKey {
+  tile_key(cell.x / @tile_side, cell.y / @tile_side)
+}
+
+// The cell's index among its tile's cells, in reading order.
+pub fn Grid.index_of(self, cell: Cell) -> Size {
+  cell.y % @tile_side * @tile_side + cell.x % @tile_side
+}
+
+pub fn Grid.cell_at(self, tile: TileKey, index: Size) -> Cell {
+  Cell {
+    x: tile % max_length * @tile_side + index % @tile_side,
+    y: tile / max_length * @tile_side + index / @tile_side,
+  }
+}
+
+// Returns the tile across an edge, or none at the map's border.
+pub fn Grid.neighbor(self, tile: TileKey, edge: Edge) -> TileKey? {
+  (column, row) = (tile % max_length + edge.step_x, tile / max_length + edge.step_y)
+  if not (0 <= column * @tile_side < @width and 0 <= row * @tile_side < @height) { return none }
+  tile_key(column, row)
+}

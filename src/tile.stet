@@ -5,7 +5,7 @@
 import cursor
 import graph { UnionFind }
 import cursor/bits
-import ./grid { TileSide }
+import ./grid { Edge, TileSide }
 
 // A checkerboard has the most fragments, with one for every second cell.
 const number_bits = 11
@@ -68,6 +68,18 @@ pub fn Tile.extents(self) -> List<Extent> {
   }
 
   extents
+}
+
+// Returns the labels along one edge, from the left or from the top.
+pub fn Tile.rim(self, edge: Edge) -> List<Label> {
+  (start, step) = match edge {
+    :top => (0, 1)
+    :left => (0, @side)
+    :right => (@side - 1, @side)
+    :bottom => ((@side - 1) * @side, 1)
+  }
+
+  List.filled_by(@side, at => @labels[start + at * step])
 }
 
 // A page has one bit for each cell. A cell that starts a run of forest in its row is followed by
