@@ -64,3 +64,28 @@ pub fn Grid.neighbor(self, tile: TileKey, edge: Edge) -> TileKey? {
   if not (0 <= column * @tile_side < @width and 0 <= row * @tile_side < @height) { return none }
   tile_key(column, row)
 }
+
+// A rectangle of cells. `right` and `bottom` are just past it.
+pub data Rect { left: Coordinate, top: Coordinate, right: Length, bottom: Length }
+  where left < right and top < bottom
+
+// Returns none if the rectangle is empty, or isn't all inside the map.
+pub fn Grid.rect(self, x: Int, y: Int, width: Int, height: Int) -> Rect? {
+  if not (0 <= x and 0 < width <= @width - x and 0 <= y and 0 < height <= @height - y) {
+    return none
+  }
+
+  Rect { left: x, top: y, right: x + width, bottom: y + height }
+}
+
+// The columns and rows of the tiles that a rectangle reaches.
+pub fn Grid.tiles_under(self, rect: Rect) -> Rect {
+  Rect {
+    left: rect.left / @tile_side,
+    top: rect.top / @tile_side,
+    right: rect.right.ceil_div(@tile_side),
+    bottom: rect.bottom.ceil_div(@tile_side),
+  }
+}
+
+pub fn Rect.area(self) -> Int { (@right - @left) * (@bottom - @top) }

@@ -1,0 +1,146 @@
+// A map in its files: the tiles' pages, and the trees that find tiles, outlines and patches.
+import bytes { Bytes }
+import ./grid { Cell, Grid, Rect, TileKey, max_length, tile_key }
+import ./identity { PatchId }
+import ./page { Damaged }
+import ./pager { Pager }
+import ./patch_graph { Graph, Outline }
+import ./tile { Tile }
+import ./tree { Change, Tree }
+
+// `marker` is a cell of the patch, and the first cell of one of its fragments. It may not be the
+// patch's first, since finding that could take a search of the whole patch.
+pub data Patch { area: Int, marker: Cell }
+
+Patch is Bytes { is_saved = true }
+
+pub data Totals { updates: Int = 0, forested: Int = 0, patches: Int = 0, next_id: PatchId = 1 }
+
+data Root {
+  grid: Grid,
+  totals: Totals = Totals {},
+  tile_count: Int = 0,
+  tiles: Tree = Tree {},     // The page of each tile that has any forest.
+  outlines: Tree = Tree {},  // The Outline of each of those tiles.
+  patches: Tree = Tree {},   // The Patch for each identity.
+}
+
+Root is Bytes { is_saved = true }
+
+pub type Store { pub readonly pages: Pager, root: Root, tile_changes: List<Change> = [] }
+
+pub fn create(folder: Path, grid: Grid) { pager.create(folder, bytes.encode(Root { grid })) }
+
+pub fn Store.open(folder: Path, access: pager.Access) -> Store {
+  pages = Pager.open(folder, access)
+  root = bytes.try_decode<Root>(pages.root()) else fail Damaged { detail: "its root can't be read" }
+  Store { pages, root }
+}
+
+pub fn Store.grid(self) -> Grid { @root.grid }
+
+pub fn Store.totals(self) -> Totals { @root.totals }
+
+pub fn Store.tile_count(self) -> Int { @root.tile_count }
+
+fn Store.tile_page(self, key: TileKey) -> page.Number? {
+  pager.number_in(try @root.tiles.get(@pages, key))
+}
+
+// This is the only way to a tile's cells.
+pub fn Store.read_tile(self, key: TileKey) -> Tile {
+  side = @root.grid.tile_side
+  number = @tile_page(key) else return Tile.bare(side)
+  Tile.decode(side, @pages.read(number, :tile))
+    else fail Damaged { detail: "page {number} isn't a tile" }
+}
+
+// A tile is written at most once in a commit, and isn't read again until after it.
+pub fn Store.write_tile(edit self, key: TileKey, cells: Tile) {
+  has_forest = cells.labels.any(label => label != tile.cleared)
+  match @tile_page(key) {
+    some(number) if has_forest => @pages.write(number, :tile, cells.encode())
+    some(number) => {
+      @pages.free(number)
+      @tile_changes.push(Change { key, value: none })
+      @root.tile_count -= 1
+    }
+    none => if has_forest {
+      number = @pages.add(:tile, cells.encode())
+      @tile_changes.push(Change { key, value: pager.reference_to(number) })
+      @root.tile_count += 1
+    }
+  }
+}
+
+// Lists the tiles that have any forest, among these columns and rows.
+pub fn Store.tiles_in(self, span: Rect) -> List<TileKey> {
+  var keys = List<TileKey>()
+  for_each_band(
+    span,
+    @root.tile_count,
+    (low, high) => @root.tiles.scan(@pages, low, high, (key, _) => {
+      if span.left <= key % max_length < span.right { keys.push(key) }
+    }),
+  )
+  keys
+}
+
+// Calls `visit` with ranges of keys that cover the span. That's one for each row, unless there are
+// more rows than tiles to find in them.
+fn for_each_band<E>(span: Rect, tile_count: Int, visit: fn(TileKey, TileKey) fails E) {
+  if span.bottom - span.top > tile_count {
+    return visit(tile_key(span.left, span.top), tile_key(span.right - 1, span.bottom - 1))
+  }
+
+  for row in span.top..span.bottom {
+    visit(tile_key(span.left, row), tile_key(span.right - 1, row))
+  }
+}
+
+pub fn Store.read_outline(self, key: TileKey) -> Outline {
+  patch_graph.read_outline(@pages, @root.grid, @root.outlines, key)
+}
+
+pub fn Store.graph(self) -> Graph { Graph.new(@root.grid, @root.outlines) }
+
+// Returns none if no patch has that identity now.
+pub fn Store.patch(self, id: PatchId) -> Patch? { decode_patch(try @root.patches.get(@pages, id)) }
+
+// For an identity that the graph names.
+pub fn Store.existing_patch(self, id: PatchId) -> Patch {
+  @patch(id) else fail Damaged { detail: "patch {id} is missing" }
+}
+
+pub fn Store.each_patch<E>(self, visit: fn(PatchId, Patch) fails E) {
+  @root.patches.scan(@pages, visit: (id, stored) => visit(id, decode_patch(stored)))
+}
+
+fn decode_patch(stored: [u8]) -> Patch {
+  bytes.try_decode<Patch>(stored) else fail Damaged { detail: "a patch can't be read" }
+}
+
+// Returns none for a cleared cell.
+pub fn Store.patch_at(self, cell: Cell) -> PatchId? {
+  key = @root.grid.tile_of(cell)
+  label = @read_tile(key).labels[@root.grid.index_of(cell)]
+  if label == tile.cleared { none } else { @read_outline(key).fragments[label].patch }
+}
+
+// Commits the tiles that were written, along with these. A patch of none is one that has ended.
+pub fn Store.commit(
+  take self,
+  take graph: Graph,
+  patches: [(PatchId, Patch?)],
+  totals: Totals,
+) -> pager.Outcome {
+  @root.totals = totals
+  @root.tiles.apply(edit @pages, @tile_changes)
+  @root.outlines = graph.store(edit @pages)
+  @root.patches.apply(edit @pages, patches.map(((id, patch)) => Change {
+    key: id,
+    value: patch.map(kept => bytes.encode(kept)),
+  }))
+
+  (take @pages).commit(bytes.encode(@root))
+}

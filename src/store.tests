@@ -1,0 +1,43 @@
+import system { FakeDisk }
+
+with Fs, Disk, FileInfo, FileControl = FakeDisk.new()
+
+const largest_grid = Grid { width: max_length, height: max_length, tile_side: 2 }
+
+fn commit_tiles(keys: [TileKey], cells: Tile, patches: [(PatchId, Patch?)] = []) {
+  var map = Store.open("map", :writing)
+  for key in keys { map.write_tile(key, cells) }
+  graph = map.graph()
+  expect map.commit(graph, patches, Totals {}) is :applied
+}
+
+fn stored_tiles(x: Int, y: Int, width: Int, height: Int) -> List<TileKey> {
+  rect = largest_grid.rect(x, y, width, height) else panic("it's inside")
+  Store.open("map", :reading).tiles_in(largest_grid.tiles_under(rect))
+}
+
+test "only tiles with forest are stored, and they're found in a rectangle of any size" {
+  create("map", largest_grid)
+  (near, beside, far) = (tile_key(1, 1), tile_key(9, 1), tile_key(1, 1_000_000_000))
+  cells = Tile.label(2, [true, false, false, true])
+  commit_tiles([near, beside, far], cells)
+  expect Store.open("map", :reading).read_tile(far) == cells
+  expect stored_tiles(0, 0, 4, 4) == [near]
+  expect stored_tiles(0, 0, 4, max_length) == [near, far]
+
+  commit_tiles([near, tile_key(5, 5)], Tile.bare(2))
+  expect stored_tiles(0, 0, max_length, max_length) == [beside, far]
+  map = Store.open("map", :reading)
+  expect map.read_tile(near) == Tile.bare(2) and map.tile_count() == 2
+}
+
+test "patches are stored by identity until they end" {
+  create("map", largest_grid)
+  patch = Patch { area: 3, marker: Cell { x: 1, y: 2 } }
+  commit_tiles([], Tile.bare(2), [(9, patch), (4, patch), (6, patch)])
+  commit_tiles([], Tile.bare(2), [(6, none)])
+  map = Store.open("map", :reading)
+  var ids = List<Int>()
+  map.each_patch((id, _) => ids.push(id))
+  expect ids == [4, 9] and map.patch(4) == patch and map.patch(6) is none
+}
