@@ -11,6 +11,8 @@ import ./tree { Tree }
 // `first` is an index in the tile. `patch` is only none during an update that changes the fragment.
 pub data Fragment { patch: PatchId?, first: Size, area: Size }
 
+pub fn Fragment.stored_patch(self) -> PatchId { @patch else panic("a stored fragment has a patch") }
+
 pub data FragmentId { tile: TileKey, number: Size }
 
 // From a fragment of this tile to one of the tile across `edge`. That tile has the link back.
