@@ -89,3 +89,8 @@ pub fn Grid.tiles_under(self, rect: Rect) -> Rect {
 }
 
 pub fn Rect.area(self) -> Int { (@right - @left) * (@bottom - @top) }
+
+// For a rectangle of columns and rows of tiles.
+pub fn Rect.has_tile(self, tile: TileKey) -> Bool {
+  @left <= tile % max_length < @right and @top <= tile / max_length < @bottom
+}

@@ -1,6 +1,6 @@
 // A map in its files: the tiles' pages, and the trees that find tiles, outlines and patches.
 import bytes { Bytes }
-import ./grid { Cell, Grid, Rect, TileKey, max_length, tile_key }
+import ./grid { Cell, Grid, Rect, TileKey, tile_key }
 import ./identity { PatchId }
 import ./page { Damaged }
 import ./pager { Pager }
@@ -80,7 +80,7 @@ pub fn Store.tiles_in(self, span: Rect) -> List<TileKey> {
     span,
     @root.tile_count,
     (low, high) => @root.tiles.scan(@pages, low, high, (key, _) => {
-      if span.left <= key % max_length < span.right { keys.push(key) }
+      if span.has_tile(key) { keys.push(key) }
     }),
   )
   keys

@@ -1,4 +1,5 @@
 import system { FakeDisk }
+import ./grid { max_length }
 
 with Fs, Disk, FileInfo, FileControl = FakeDisk.new()
 
