@@ -1,0 +1,92 @@
+// A slow, plain version of the rules, with no tiles. It floods the whole map again at each update,
+// and calls none of the engine's code.
+
+// `ids` has each cell's patch in reading order, or 0 if it's cleared.
+pub data Model { width: Int, ids: List<Int>, next_id: Int = 1, updates: Int = 0 }
+
+pub fn Model.new(width: Size, height: Size) -> Model {
+  Model { width, ids: List.filled(width * height, 0) }
+}
+
+// Gives each forested cell the number of its connected area, counting from 1 in reading order.
+fn flood(width: Int, forest: [Bool]) -> List<Int> {
+  var regions = List.filled(forest.size, 0), count = 0
+  for start in 0..forest.size {
+    if not forest[start] or regions[start] != 0 { continue }
+    count += 1
+    var stack: List<Int> = [start]
+    while stack.pop() is some(at) {
+      if forest.get(at) != true or regions[at] != 0 { continue }
+      regions[at] = count
+      stack.extend([at - width, at + width])
+      if at % width > 0 { stack.push(at - 1) }
+      if at % width < width - 1 { stack.push(at + 1) }
+    }
+  }
+
+  regions
+}
+
+fn areas_of(ids: [Int]) -> Map<Int, Int> {
+  var areas = Map<Int, Int>()
+  for id in ids {
+    if id != 0 { areas.increment(id) }
+  }
+
+  areas
+}
+
+pub fn Model.areas(self) -> Map<Int, Int> { areas_of(@ids) }
+
+// Changes the map to `forest`, and returns the report that should be printed, if there is one.
+pub fn Model.update(edit self, forest: [Bool]) -> Text? {
+  if forest == @ids.map(id => id != 0) { return none }
+  (before, regions) = (copy @ids, flood(@width, forest))
+
+  // The pieces are met in reading order, and a stable sort keeps that order among ties.
+  var sizes = Map<(Int, Int), Int>()
+  for at, id in before {
+    if id != 0 and forest[at] { sizes.increment((id, regions[at])) }
+  }
+
+  var passed_on = Set<Int>(), names = Map.of_pairs([(0, 0)])
+  for (id, region) in sizes.keys().sorted_by(piece => -sizes[piece]) {
+    if not passed_on.has(id) and not names.has(region) { names[region] = id }
+    passed_on.add(id)
+  }
+
+  for region in regions {
+    if not names.has(region) {
+      names[region] = @next_id
+      @next_id += 1
+    }
+  }
+
+  @ids = regions.map(region => names[region])
+  @updates += 1
+  "update {@updates}: " + describe(before, @ids)
+}
+
+fn describe(before: [Int], after: [Int]) -> Text {
+  var pairs = Set<(Int, Int)>(), cleared = 0, grown = 0
+  for at, id in before {
+    if id != 0 and after[at] != 0 { pairs.add((id, after[at])) }
+    if id != 0 and after[at] == 0 { cleared += 1 }
+    if id == 0 and after[at] != 0 { grown += 1 }
+  }
+
+  (old_areas, new_areas, descents) = (areas_of(before), areas_of(after), pairs.keys().sorted())
+  var splits = "", mergers = "", ends = "", areas = ""
+  for id in Set.of(old_areas.keys() + new_areas.keys()).keys().sorted() {
+    into = descents.filter(pair => pair.0 == id).map(pair => "{pair.1}")
+    from = descents.filter(pair => pair.1 == id).map(pair => "{pair.0}")
+    (was, now) = (old_areas.get(id) else 0, new_areas.get(id) else 0)
+    if into.size > 1 { splits.add("split {id} -> {into.join(" ")}\n") }
+    if from.size > 1 { mergers.add("merged {from.join(" ")} -> {id}\n") }
+    if was > 0 and into.is_empty() { ends.add("vanished {id}\n") }
+    if now > 0 and from.is_empty() { ends.add("appeared {id}\n") }
+    if was != now { areas.add("area {id} {was} -> {now}\n") }
+  }
+
+  "{cleared} cleared, {grown} grown, {after.count(id => id != 0)} forested\n{splits}{mergers}{ends}{areas}"
+}

@@ -1,0 +1,95 @@
+// One update, from its edits to its commit.
+import ./edits { Edit }
+import ./grid { TileKey }
+import ./identity { PatchId, Piece }
+import ./pager
+import ./report { Report }
+import ./revision { Revision }
+import ./search { Search }
+import ./store { Patch, Store }
+import ./tile { Tile }
+
+pub data Committed { report: Report, outcome: pager.Outcome }
+
+// Makes the edits in order, as one update. If no cell ends up changed, it commits nothing and
+// returns none, so it's safe to repeat an update that may have been made already.
+pub fn apply(take map: Store, changes: [Edit]) -> Committed? {
+  revisions = relabel(edit map, changes)
+  if revisions.is_empty() { return none }
+
+  var search = Search.run(map, revisions), totals = map.totals()
+  (pieces, targets, before) = (search.pieces(), search.new_patches(), search.old_patches())
+  ids = name_patches(pieces, targets, edit totals.next_id)
+  after = Map.of_pairs(targets.map((target, patch) => (ids[target], patch)))
+
+  var cleared = 0, grown = 0
+  for _, revision in revisions {
+    (cleared, grown) = (cleared + revision.cleared, grown + revision.grown)
+  }
+
+  totals.updates += 1
+  totals.forested += grown - cleared
+  totals.patches += after.size - before.size
+
+  descents = pieces.map(piece => (piece.source, ids[piece.target]))
+  events = report.events(areas(before), areas(after), descents)
+  outcome = map.commit(search.into_graph(ids), patch_changes(before, after), totals)
+  Committed {
+    report: Report { number: totals.updates, cleared, grown, forested: totals.forested, events },
+    outcome,
+  }
+}
+
+// Edits and renumbers the tiles that the edits touch, and returns those that changed.
+fn relabel(edit map: Store, changes: [Edit]) -> Map<TileKey, Revision> {
+  grid = map.grid()
+  var revisions = Map<TileKey, Revision>()
+  for key, indexes in edits.by_tile(grid, changes, span => map.tiles_in(span)) {
+    old_cells = map.read_tile(key)
+    var forest = old_cells.forest()
+    for index in indexes { changes[index].apply(grid, key, edit forest) }
+    new_cells = Tile.label(grid.tile_side, forest)
+    if new_cells == old_cells { continue }
+    revisions[key] = Revision.of(map.read_outline(key), old_cells, new_cells)
+    map.write_tile(key, new_cells)
+  }
+
+  revisions
+}
+
+// Returns each target's identity. Those that inherit none get new ones, in reading order.
+fn name_patches(
+  pieces: [Piece],
+  targets: Map<Int, Patch>,
+  edit next_id: PatchId,
+) -> Map<Int, PatchId> {
+  var ids = Map.of(identity.keepers(pieces), piece => (piece.target, piece.source))
+  var unnamed = targets.keys().filter(target => not ids.has(target))
+  unnamed.sort_by_int(target => targets[target].marker.position())
+  for target in unnamed {
+    ids[target] = next_id
+    next_id += 1
+  }
+
+  ids
+}
+
+fn areas(patches: Map<PatchId, Patch>) -> Map<PatchId, Int> {
+  Map.of_pairs(patches.map((id, patch) => (id, patch.area)))
+}
+
+fn patch_changes(
+  before: Map<PatchId, Patch>,
+  after: Map<PatchId, Patch>,
+) -> List<(PatchId, Patch?)> {
+  var changes = List<(PatchId, Patch?)>()
+  for id, _ in before {
+    if not after.has(id) { changes.push((id, none)) }
+  }
+
+  for id, patch in after {
+    if before.get(id) != patch { changes.push((id, patch)) }
+  }
+
+  changes
+}

@@ -1,0 +1,128 @@
+import random
+import system { FakeDisk }
+import ./edits { Paint }
+import ./grid { Cell, Grid, TileSide }
+import ./model { Model }
+
+with Fs, Disk, FileInfo, FileControl = FakeDisk.new()
+
+// A map on disk, and the model that it has to agree with.
+type Trial { grid: Grid, model: Model }
+
+fn Trial.new(width: Size, height: Size, tile_side: TileSide) -> Trial {
+  grid = Grid { width, height, tile_side }
+  store.create("map", grid)
+  Trial { grid, model: Model.new(width, height) }
+}
+
+fn Trial.painted(self, paint: Paint, x: Int, y: Int, width: Int = 1, height: Int = 1) -> Edit {
+  Edit { rect: @grid.rect(x, y, width, height) else panic("it's inside"), paint }
+}
+
+// Makes an update in both, and compares their reports and patches. Returns the report.
+fn Trial.update(edit self, changes: [Edit]) -> Text {
+  var forest = @model.ids.map(id => id != 0)
+  for change in changes {
+    for y in change.rect.top..change.rect.bottom {
+      for x in change.rect.left..change.rect.right {
+        forest[y * @grid.width + x] = change.paint is :grow
+      }
+    }
+  }
+
+  printed = apply(Store.open("map", :writing), changes)?.report.lines()
+  expect printed == @model.update(forest)
+
+  map = Store.open("map", :reading)
+  var areas = Map<Int, Int>()
+  map.each_patch((id, patch) => {
+    areas[id] = patch.area
+    expect @model.ids[patch.marker.y * @grid.width + patch.marker.x] == id
+  })
+
+  expect areas == @model.areas()
+  expect map.totals().patches == areas.size and map.totals().forested == areas.values().sum()
+  printed else ""
+}
+
+fn Trial.compare_cells(self) {
+  map = Store.open("map", :reading)
+  for at, id in @model.ids {
+    expect (map.patch_at(Cell { x: at % @grid.width, y: at / @grid.width }) else 0) == id
+  }
+}
+
+// Makes the map look like `picture`, whose rows have spaces between them.
+fn Trial.draw(edit self, picture: Str) -> Text {
+  var changes = List<Edit>()
+  for y, row in picture.words().list() {
+    for x, cell in row.bytes {
+      changes.push(@painted(if cell == '#' { :grow } else { :clear }, x, y))
+    }
+  }
+
+  printed = @update(changes)
+  @compare_cells()
+  printed
+}
+
+test "the largest piece keeps the identity, and a tie goes to the first" {
+  var trial = Trial.new(9, 1, each(1, 2, 4, 64))
+  _ = trial.draw("#########")
+  expect trial.draw("#.#######").ends_with("split 1 -> 1 2\narea 1 9 -> 7\narea 2 0 -> 1\n")
+  expect trial.draw("#.###.###").ends_with("split 1 -> 1 3\narea 1 7 -> 3\narea 3 0 -> 3\n")
+  expect trial.model.ids == [2, 0, 1, 1, 1, 0, 3, 3, 3]
+}
+
+test "a ring only splits at its second cut" {
+  var trial = Trial.new(5, 4, each(1, 2, 3))
+  _ = trial.draw("##### #...# #...# #####")
+  expect not trial.draw("##.## #...# #...# #####").contains("split")
+  expect trial.draw("##.## #...# #...# #.###").contains("split 1 -> 1 2\n")
+}
+
+test "a patch that's cut and bridged in one update hasn't split" {
+  var trial = Trial.new(5, 2, each(1, 2, 3))
+  _ = trial.draw("##### .....")
+  expect trial.draw("##.## .###.") == "update 2: 1 cleared, 3 grown, 7 forested\narea 1 5 -> 7\n"
+}
+
+test "edits that undo each other aren't an update" {
+  var trial = Trial.new(5, 5, 2)
+  expect trial.update([trial.painted(:grow, 1, 1, 3, 3), trial.painted(:clear, 0, 0, 5, 5)]) == ""
+}
+
+type SmallSide = Int where 1 <= it <= 5
+type Percent = Int where 0 <= it <= 100
+
+test "random updates agree with the model" (seed: u64, tile_side: SmallSide, growth: Percent) {
+  var rng = random.new(seed)
+  (width, height) = (6 + rng.below(9), 1 + rng.below(12))
+  var trial = Trial.new(width, height, tile_side)
+
+  // About two thirds forest makes long, winding patches that one cell can cut.
+  _ = trial.draw(
+    List
+      .filled_by(
+        height,
+        _ => List.filled_by(width, _ => if rng.below(3) > 0 { "#" } else { "." }).join(""),
+      )
+      .join(" ")
+  )
+  for _ in 0..12 {
+    var changes = List<Edit>()
+    for _ in 0..=rng.below(6) {
+      (x, y) = (rng.below(width), rng.below(height))
+      paint: Paint = if rng.below(100) < growth { :grow } else { :clear }
+      changes.push(match rng.below(12) {
+        0 => trial.painted(paint, x, y, 1 + rng.below(width - x), 1 + rng.below(height - y))
+        1 => trial.painted(paint, x, y, 1 + rng.below(width - x), 1)
+        else => trial.painted(paint, x, y)
+      })
+    }
+
+    _ = trial.update(changes)
+  }
+
+  trial.compare_cells()
+}
