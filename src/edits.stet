@@ -5,6 +5,37 @@ pub type Paint = clear | grow
 
 pub data Edit { rect: Rect, paint: Paint }
 
+pub table Problem | message: Str {
+  not_an_edit     | "expected clear or grow, and then X Y or X Y WIDTH HEIGHT"
+  empty           | "a width and a height have to be at least 1"
+  outside         | "that isn't all inside the map"
+}
+
+pub data BadLine { number: Int, problem: Problem }
+
+// Reads one edit from each line. A # begins a comment.
+pub fn parse(grid: Grid, input: [u8]) -> List<Edit> {
+  var changes = List<Edit>(), number = 0
+  for line in input.split('\n') {
+    number += 1
+    words = line.cut('#').0.words().list()
+    if words.is_empty() { continue }
+    changes.push(parse_words(grid, words) catch problem { fail BadLine { number, problem } })
+  }
+
+  changes
+}
+
+fn parse_words(grid: Grid, words: [[u8]]) -> Edit {
+  paint = Paint.from_name(words[0].utf8_lossy()) else fail Problem.not_an_edit
+  var numbers = List<Int>()
+  for word in words[1..] { numbers.push(word.to_int() else fail Problem.not_an_edit) }
+  if numbers.size == 2 { numbers.extend([1, 1]) }
+  [x, y, width, height] = numbers else fail Problem.not_an_edit
+  if width < 1 or height < 1 { fail Problem.empty }
+  Edit { rect: grid.rect(x, y, width, height) else fail Problem.outside, paint }
+}
+
 // Lists each tile's edits, by their indexes. `stored_in` finds the tiles that have forest.
 pub fn by_tile<E>(
   grid: Grid,

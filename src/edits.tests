@@ -20,3 +20,22 @@ test "clearing the whole map only visits tiles that have forest, or may have by 
     and plan[tile_key(1, 0)] == [0, 1]
     and plan[tile_key(7, 7)] == [1]
 }
+
+test "cells and rectangles are read, and comments and blank lines are skipped" {
+  expect parse(largest_grid, "# survey\r\n\r\n grow 1 2 3 4\r\nclear\t5 6 # storm")
+    == [painted(:grow, 1, 2, 3, 4), painted(:clear, 5, 6, 1, 1)]
+}
+
+test "a bad line is named" {
+  line = each(
+    "cut 1 2",
+    "grow",
+    "grow 1 2 3",
+    "grow 1 y",
+    "grow 1 2 3 4 5",
+    "grow 1 99999999999999999999",
+  )
+  expect parse(largest_grid, "\n{line}") fails BadLine { number: 2, problem: :not_an_edit }
+  expect parse(largest_grid, "grow 1 2 0 1") fails BadLine { number: 1, problem: :empty }
+  expect parse(largest_grid, "grow -1 2") fails BadLine { number: 1, problem: :outside }
+}

@@ -1,0 +1,63 @@
+// What each command does, and what it prints.
+import io
+import ./edits { BadLine, Edit }
+import ./grid { Cell, Coordinate, Grid }
+import ./identity { PatchId }
+import ./store { Patch, Store }
+import ./update
+
+// The request doesn't suit the map, which is left as it was.
+pub data Refused { reason: Text }
+
+pub fn create(folder: Path, grid: Grid) {
+  store.create(folder, grid) catch io.Error { reason: :exists, .. } {
+    fail Refused { reason: "{folder} exists already" }
+  }
+}
+
+pub fn apply_edits(folder: Path, input: [u8], print: fn([u8]) fails io.Error) {
+  map = Store.open(folder, :writing)
+  changes = edits.parse(map.grid(), input) catch BadLine(line) {
+    fail Refused { reason: "line {line.number}: {line.problem.message}" }
+  }
+
+  commit_and_report(map, changes, print)
+}
+
+fn commit_and_report(take map: Store, changes: [Edit], print: fn([u8]) fails io.Error) {
+  committed = update.apply(map, changes) else return print("no change\n")
+  if committed.outcome is :journaled(cause) {
+    Log.line("forest: the update is safe in the journal, and the next one will finish it: {cause}")
+  }
+
+  print(committed.report.lines())
+}
+
+pub fn status(folder: Path, print: fn([u8]) fails io.Error) {
+  map = Store.open(folder, :reading)
+  (grid, totals) = (map.grid(), map.totals())
+  print("width {grid.width}\nheight {grid.height}\ntile {grid.tile_side}\n")
+  print("updates {totals.updates}\npatches {totals.patches}\nforested {totals.forested}\n")
+}
+
+pub fn patches(folder: Path, print: fn([u8]) fails io.Error) {
+  Store.open(folder, :reading).each_patch((id, found) => print(patch_line(id, found)))
+}
+
+pub fn patch(folder: Path, id: PatchId, print: fn([u8]) fails io.Error) {
+  map = Store.open(folder, :reading)
+  if id >= map.totals().next_id { fail Refused { reason: "there has never been a patch {id}" } }
+  found = map.patch(id) else fail Refused { reason: "patch {id} has merged or vanished" }
+  print(patch_line(id, found))
+}
+
+pub fn patch_at(folder: Path, x: Coordinate, y: Coordinate, print: fn([u8]) fails io.Error) {
+  map = Store.open(folder, :reading)
+  if map.grid().rect(x, y, 1, 1) is none { fail Refused { reason: "that cell is outside the map" } }
+  id = map.patch_at(Cell { x, y }) else return print("cleared\n")
+  print(patch_line(id, map.existing_patch(id)))
+}
+
+fn patch_line(id: PatchId, found: Patch) -> Text {
+  "patch {id} area {found.area} at {found.marker.x} {found.marker.y}\n"
+}
