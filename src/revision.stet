@@ -1,6 +1,8 @@
 // What an update does to one tile's fragments.
+import graph { UnionFind }
+import ./grid { Grid, TileKey }
 import ./identity { PatchId }
-import ./patch_graph { Outline }
+import ./patch_graph { FragmentId, Outline }
 import ./tile { Tile }
 
 // The cells of the old patch `source` that are in the new fragment `number`. `first` is an index.
@@ -64,4 +66,35 @@ pub fn Revision.of(take before: Outline, old_cells: Tile, new_cells: Tile) -> Re
   }
 
   Revision { before, after, renumbered, overlaps: overlaps.values(), cleared, grown }
+}
+
+// A *wound* is a set of wounded fragments that were linked together. For each, this returns the
+// intact fragments that were linked to it, by their new numbers.
+pub fn wound_borders(grid: Grid, revisions: Map<TileKey, Revision>) -> List<List<FragmentId>> {
+  var index_of = Map<FragmentId, Size>()
+  var wounds = UnionFind.new()
+  var contacts = List<(Size, FragmentId)>()
+  for key, revision in revisions {
+    for number, new_number in revision.renumbered {
+      if new_number is not none { continue }
+      id = FragmentId { tile: key, number }
+      index = index_of.get_or_insert(id, index_of.size)
+      for neighbor in revision.before.neighbors(grid, id) {
+        match successor(revisions, neighbor) {
+          some(intact) => contacts.push((index, intact))
+          none => _ = wounds.union(index, index_of.get_or_insert(neighbor, index_of.size))
+        }
+      }
+    }
+  }
+
+  var borders = Map<Size, List<FragmentId>>()
+  for (index, intact) in contacts { borders.get_or_insert(wounds.find(index), []).push(intact) }
+  borders.values()
+}
+
+// Returns the id that an old fragment has after the update, or none if it's wounded.
+fn successor(revisions: Map<TileKey, Revision>, id: FragmentId) -> FragmentId? {
+  revision = revisions.get(id.tile) else return id
+  FragmentId { tile: id.tile, number: try revision.renumbered[id.number] }
 }

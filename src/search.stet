@@ -1,10 +1,15 @@
 // Follows the graph out from an update's changes, to find which fragments now belong together.
+//
+// A patch may cover millions of tiles, so the search stops as early as it can. Around each wound,
+// it follows the arms that may have come apart, all at the same pace, until just one is left that
+// has neither ended nor met the others. That's usually the patch's bulk. It stays unseen, and its
+// area is found by subtraction. It's only followed to its end if it may lose its identity.
 import graph { UnionFind }
 import ./grid { Cell, TileKey, earlier }
-import ./identity { PatchId, Piece }
+import ./identity { PatchId, Piece, keepers }
 import ./page { Damaged }
 import ./patch_graph { Fragment, FragmentId, Graph }
-import ./revision { Revision }
+import ./revision { Revision, wound_borders }
 import ./store { Patch, Store }
 
 // A fragment that the search has reached. `source` is its old patch, or none if it's fresh.
@@ -18,7 +23,14 @@ data Source {
   patch: Patch,
   unseen_area: Int,           // The area of its intact fragments that haven't been reached.
   frontier: List<Size> = [],  // Its nodes whose links haven't been followed.
+  has_seen_marker: Bool = false,
 }
+
+// Frontier nodes of one old patch that are in one zone, and are known to be connected.
+type Arm = Deque<Size>
+
+// The position of a piece that hasn't all been seen, which loses every tie.
+const unknown_position = Int.max_value()
 
 pub type Search {
   graph: Graph,
@@ -28,6 +40,9 @@ pub type Search {
   sources: Map<PatchId, Source> = Map(),
   // The nodes that are known to be connected. Each set's root is a Piece's target.
   joined: UnionFind = UnionFind.new(),
+  // The nodes that were connected before the update, through wounds or by links that have been
+  // followed.
+  zones: UnionFind = UnionFind.new(),
 }
 
 // Repairs the graph, and finds the new patches.
@@ -39,7 +54,8 @@ pub fn Search.run(map: Store, revisions: Map<TileKey, Revision>) -> Search {
   )
   for key, revision in revisions { search.start_from_fresh(map, key, revision) }
   search.start_from_wounds(map, revisions)
-  for id in search.sources.keys() { search.exhaust(map, id) }
+  for id in search.sources.keys() { search.separate(map, id) }
+  search.exhaust_losers(map)
   search
 }
 
@@ -63,19 +79,14 @@ fn Search.start_from_fresh(edit self, map: Store, key: TileKey, revision: Revisi
 fn Search.start_from_wounds(edit self, map: Store, revisions: Map<TileKey, Revision>) {
   for key, revision in revisions {
     for number, fragment in revision.before.fragments {
-      if revision.renumbered[number] is not none { continue }
-      @account_for(map, fragment)
-      for neighbor in revision.before.neighbors(@graph.grid, FragmentId { tile: key, number }) {
-        if successor(revisions, neighbor) is some(intact) { _ = @reach(map, intact) }
-      }
+      if revision.renumbered[number] is none { @account_for(map, key, fragment) }
     }
   }
-}
 
-// Returns the id that an old fragment has after the update, or none if it's wounded.
-fn successor(revisions: Map<TileKey, Revision>, id: FragmentId) -> FragmentId? {
-  revision = revisions.get(id.tile) else return id
-  FragmentId { tile: id.tile, number: try revision.renumbered[id.number] }
+  for border in wound_borders(@graph.grid, revisions) {
+    nodes = border.map(id => @reach(map, id))
+    for node in nodes { _ = @zones.union(nodes[0], node) }
+  }
 }
 
 // Returns the fragment's node. A new one joins its old patch's frontier.
@@ -87,7 +98,7 @@ fn Search.reach(edit self, map: Store, id: FragmentId) -> Size {
   @node_of[id] = node
   @nodes.push(Node { id, source: fragment.patch, first, area: fragment.area })
   if fragment.patch is some(source) {
-    @account_for(map, fragment)
+    @account_for(map, id.tile, fragment)
     @sources[source].frontier.push(node)
     @shares.push(Share { source, node, first, area: fragment.area })
   }
@@ -96,25 +107,100 @@ fn Search.reach(edit self, map: Store, id: FragmentId) -> Size {
 }
 
 // Takes an old fragment out of the unseen part of its patch.
-fn Search.account_for(edit self, map: Store, fragment: Fragment) {
+fn Search.account_for(edit self, map: Store, key: TileKey, fragment: Fragment) {
   id = fragment.stored_patch()
   if not @sources.has(id) {
     patch = map.existing_patch(id)
     @sources[id] = Source { patch, unseen_area: patch.area }
   }
 
-  @sources[id].unseen_area -= fragment.area
+  edit source = @sources[id]
+  source.unseen_area -= fragment.area
+  if @graph.grid.cell_at(key, fragment.first) == source.patch.marker {
+    source.has_seen_marker = true
+  }
 }
 
-// Reaches all that's left of an old patch.
-fn Search.exhaust(edit self, map: Store, id: PatchId) {
-  while @sources[id].frontier.pop() is some(node) {
-    for neighbor in @graph.neighbors(@nodes[node].id) {
-      _ = @joined.union(node, @reach(map, neighbor))
+fn Search.follow_links(edit self, map: Store, node: Size) {
+  for id in @graph.neighbors(@nodes[node].id) {
+    neighbor = @reach(map, id)
+    _ = @joined.union(node, neighbor)
+    if @nodes[neighbor].source is not none { _ = @zones.union(node, neighbor) }
+  }
+}
+
+// Follows an old patch until no zone has two arms. Then all of its frontier is still connected,
+// along with all that's unseen: an old path between any two of those fragments enters and leaves
+// each zone by the same arm, and the rest of it is intact. So wounds that are far apart needn't
+// find each other.
+fn Search.separate(edit self, map: Store, id: PatchId) {
+  var arms = replace(edit @sources[id].frontier, []).map(node => Deque.of([node]))
+  loop {
+    arms = @regroup(arms)
+    zones = arms.map(arm => @zones.find(arm[0]))
+    var arms_in = Map<Size, Int>()
+    for zone in zones { arms_in.increment(zone) }
+    rival_count = zones.count(zone => arms_in[zone] > 1)
+    if rival_count == 0 { break }
+
+    // A round takes enough steps to be worth the cost of regrouping every arm.
+    steps = arms.size / rival_count
+    for index, zone in zones {
+      if arms_in[zone] > 1 { @advance(map, id, edit arms[index], steps) }
     }
   }
 
-  if @sources[id].unseen_area != 0 {
+  for arm in arms {
+    _ = @joined.union(arms[0][0], arm[0])
+    for node in arm { @sources[id].frontier.push(node) }
+  }
+
+  @check_area(id)
+}
+
+// Drops the arms that have ended, and combines those that have met.
+fn Search.regroup(edit self, take arms: List<Arm>) -> List<Arm> {
+  var combined = List<Arm>(), index_of = Map<(Size, Size), Size>()
+  while arms.pop() is some(popped) {
+    var arm = popped
+    node = arm.first() else continue
+    index = index_of.get_or_insert((@zones.find(node), @joined.find(node)), combined.size)
+    if index == combined.size { combined.push(Arm()) }
+    if arm.size > combined[index].size { swap(edit arm, edit combined[index]) }
+    for each in arm { combined[index].push_back(each) }
+  }
+
+  combined
+}
+
+// Goes breadth first, since arms usually meet close to their wound.
+fn Search.advance(edit self, map: Store, id: PatchId, edit arm: Arm, steps: Int) {
+  for _ in 0..steps {
+    @follow_links(map, arm.pop_front() else return)
+    while @sources[id].frontier.pop() is some(node) { arm.push_back(node) }
+  }
+}
+
+// A piece that loses its identity has to be given another in all of its fragments. One that wins
+// even with an unknown position would win with any.
+fn Search.exhaust_losers(edit self, map: Store) {
+  loop {
+    pieces = @pieces()
+    winners = Set.of(keepers(pieces).map(piece => (piece.source, piece.target)))
+    losers = pieces.filter(
+      piece => piece.position == unknown_position and not winners.has((piece.source, piece.target))
+    )
+    if losers.is_empty() { return }
+    for piece in losers {
+      while @sources[piece.source].frontier.pop() is some(node) { @follow_links(map, node) }
+      @check_area(piece.source)
+    }
+  }
+}
+
+fn Search.check_area(self, id: PatchId) {
+  source = @sources[id]
+  if source.unseen_area < 0 or (source.unseen_area > 0 and source.frontier.is_empty()) {
     fail Damaged { detail: "the fragments of patch {id} don't add up to its area" }
   }
 }
@@ -132,6 +218,13 @@ pub fn Search.pieces(edit self) -> List<Piece> {
     piece.position = min(piece.position, position)
   }
 
+  for id, source in @sources {
+    if source.unseen_area == 0 { continue }
+    edit piece = pieces[(id, @joined.find(source.frontier[0]))]
+    piece.area += source.unseen_area
+    piece.position = unknown_position
+  }
+
   pieces.values()
 }
 
@@ -142,6 +235,13 @@ pub fn Search.new_patches(edit self) -> Map<Int, Patch> {
     edit patch = patches.get_or_insert(@joined.find(index), Patch { area: 0, marker: node.first })
     patch.area += node.area
     patch.marker = earlier(patch.marker, node.first)
+  }
+
+  for _, source in @sources {
+    if source.unseen_area == 0 { continue }
+    edit patch = patches[@joined.find(source.frontier[0])]
+    patch.area += source.unseen_area
+    if not source.has_seen_marker { patch.marker = earlier(patch.marker, source.patch.marker) }
   }
 
   patches

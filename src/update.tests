@@ -3,6 +3,7 @@ import system { FakeDisk }
 import ./edits { Paint }
 import ./grid { Cell, Grid, TileSide }
 import ./model { Model }
+import ./page
 
 with Fs, Disk, FileInfo, FileControl = FakeDisk.new()
 
@@ -90,6 +91,52 @@ test "a patch that's cut and bridged in one update hasn't split" {
 test "edits that undo each other aren't an update" {
   var trial = Trial.new(5, 5, 2)
   expect trial.update([trial.painted(:grow, 1, 1, 3, 3), trial.painted(:clear, 0, 0, 5, 5)]) == ""
+}
+
+test "a small piece that's cut out between two wounds leaves the rest in two" {
+  var trial = Trial.new(20, 1, each(1, 2, 3))
+  _ = trial.draw("####################")
+  expect trial.draw("######.###.#########").contains("split 1 -> 1 2 3\n")
+}
+
+test "a piece that spans more tiles but has fewer cells loses the identity" {
+  var trial = Trial.new(20, 4, 4)
+  _ = trial.draw(
+    "#################### ####................ ####................ ####................"
+  )
+  _ = trial.update([trial.painted(:clear, 4, 0)])
+  trial.compare_cells()
+  expect trial.model.ids[0] == 1 and trial.model.ids[19] == 2
+}
+
+// Returns how many times an update reads from the disk.
+fn Trial.reads_for(self, changes: [Edit]) -> Int {
+  before = Disk.read_at.calls.size
+  expect apply(Store.open("map", :writing), changes) is not none
+  Disk.read_at.calls.size - before
+}
+
+test "small updates to a patch of 4,096 tiles only read about their own tiles" {
+  var trial = Trial.new(128, 128, 2)
+  _ = trial.update([trial.painted(:grow, 0, 0, 128, 128)])
+  far_apart = [trial.painted(:clear, 10, 10), trial.painted(:clear, 120, 120)]
+  island = [trial.painted(:clear, 60, 60, 3, 3), trial.painted(:grow, 61, 61)]
+  bridge = [trial.painted(:grow, 61, 60)]
+  whole_tile = [trial.painted(:clear, 30, 90, 2, 2)]
+  updates: [[Edit]] = [far_apart, island, bridge, whole_tile]
+  for changes in updates { expect 0 < trial.reads_for(changes) < 150 }
+}
+
+test "an update works without the pages of the tiles that it doesn't touch" {
+  var trial = Trial.new(12, 2, 2)
+  _ = trial.draw("############ ............")
+
+  // The tiles were given pages 1 to 6, from the left. The edits are in the third.
+  for number in [1, 2, 4, 5, 6] { Fs.files["map/pages"][number * page.size] ^= 1 }
+  expect Store.open("map", :reading).patch_at(Cell { x: 0, y: 0 }) fails page.Damaged { .. }
+  expect Store.open("map", :reading).patch_at(Cell { x: 11, y: 0 }) fails page.Damaged { .. }
+  expect trial.update([trial.painted(:clear, 4, 0)]).contains("split 1 -> 1 2\n")
+  expect trial.update([trial.painted(:grow, 4, 0)]).contains("merged 1 2 -> 1\n")
 }
 
 type SmallSide = Int where 1 <= it <= 5
