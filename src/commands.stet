@@ -40,6 +40,10 @@ pub fn status(folder: Path, print: fn([u8]) fails io.Error) {
   print("updates {totals.updates}\npatches {totals.patches}\nforested {totals.forested}\n")
 }
 
+pub fn history(folder: Path, from: Size, print: fn([u8]) fails io.Error) {
+  Store.open(folder, :reading).each_report(from, report => print(report.lines()))
+}
+
 pub fn patches(folder: Path, print: fn([u8]) fails io.Error) {
   Store.open(folder, :reading).each_patch((id, found) => print(patch_line(id, found)))
 }

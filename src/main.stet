@@ -14,6 +14,7 @@ type Command =
   | create(map: cli.File, width: Length, height: Length, Create)  // make a map with no forest
   | update(map: cli.File, Update)  // apply lines of "clear|grow X Y [WIDTH HEIGHT]" as one update
   | status(map: cli.File)  // print the map's size and totals
+  | history(map: cli.File, History)  // print the reports of past updates again
   | patches(map: cli.File)  // list every patch, with its area and one of its cells
   | patch(map: cli.File, id: PatchId)  // print one patch
   | at(map: cli.File, x: Coordinate, y: Coordinate)  // print the patch that a cell is in
@@ -26,9 +27,14 @@ data Update {
   file: cli.FileOrDash?,  // the edits, which otherwise come from standard input
 }
 
+data History {
+  from: Size = 1,  // the first update to print
+}
+
 Options is cli.Cli { command as "COMMAND" }
 Create is cli.Cli { tile as "--tile SIDE" }
 Update is cli.Cli { file as "FILE" }
+History is cli.Cli { from as "--from NUMBER" }
 
 fn run(command: Command, print: fn([u8]) fails io.Error) {
   match command {
@@ -36,6 +42,7 @@ fn run(command: Command, print: fn([u8]) fails io.Error) {
       commands.create(map.path(), Grid { width, height, tile_side: options.tile })
     :update(map, options) => commands.apply_edits(map.path(), read_input(options.file), print)
     :status(map) => commands.status(map.path(), print)
+    :history(map, options) => commands.history(map.path(), options.from, print)
     :patches(map) => commands.patches(map.path(), print)
     :patch(map, id) => commands.patch(map.path(), id, print)
     :at(map, x, y) => commands.patch_at(map.path(), x, y, print)

@@ -1,5 +1,5 @@
 // These tests run the real main on a simulated machine.
-import server/scenarios { CommandResult, read_file_bytes, run_command, write_file }
+import server/scenarios { CommandResult, read_file_bytes, run_command, start_command, write_file }
 
 // Starts with a map whose one patch is two squares and a corridor, across several tiles.
 fn with_map(scene: fn()) {
@@ -63,5 +63,25 @@ test "bad arguments, missing files and damage have their own exit codes" with sc
     expect run_command("update absent road") == failure(2, `"absent/": no such file or folder`)
     write_file("map/pages", "not a map")
     expect run_command("status map") == failure(3, "the map is damaged: page 0 is missing")
+  })
+}
+
+test "the history repeats each report" with scenarios {
+  with_map(() => {
+    first = output_of("history map")
+    later = output_of("update map road") + output_of("update map", "clear 0 0 12 6")
+    expect first.starts_with("update 1: ") and later.contains("vanished 2\n")
+    expect output_of("history map") == first + later
+    expect output_of("history map --from 2") == later
+    expect output_of("history map --from 4") == ""
+  })
+}
+
+test "a report that nobody read is still in the history" with scenarios {
+  with_map(() => {
+    process = start_command("update map road")
+    process.close_output()
+    expect process.wait_for_exit(1m) == 141
+    expect output_of("history map --from 2").contains("split 1 -> 1 2\n")
   })
 }

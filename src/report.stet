@@ -1,4 +1,5 @@
 // What an update did to the patches, and how that's printed.
+import bytes { Bytes }
 import ./identity { PatchId }
 
 pub type Event =
@@ -10,6 +11,8 @@ pub type Event =
 
 // `forested` is the number of forested cells after the update.
 pub data Report { number: Int, cleared: Int, grown: Int, forested: Int, events: List<Event> }
+
+pub Report is Bytes { is_saved = true }
 
 // `before` and `after` have the areas of the patches that an update involves. `descents` has a pair
 // for each old patch and each new one that has some of its cells.

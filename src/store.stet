@@ -1,10 +1,12 @@
-// A map in its files: the tiles' pages, and the trees that find tiles, outlines and patches.
+// A map in its files: the tiles' pages, and the trees that find tiles, outlines, patches and
+// reports.
 import bytes { Bytes }
 import ./grid { Cell, Grid, Rect, TileKey, tile_key }
 import ./identity { PatchId }
 import ./page { Damaged }
 import ./pager { Pager }
 import ./patch_graph { Graph, Outline }
+import ./report { Report }
 import ./tile { Tile }
 import ./tree { Change, Tree }
 
@@ -23,6 +25,7 @@ data Root {
   tiles: Tree = Tree {},     // The page of each tile that has any forest.
   outlines: Tree = Tree {},  // The Outline of each of those tiles.
   patches: Tree = Tree {},   // The Patch for each identity.
+  history: Tree = Tree {},   // The Report for each update's number.
 }
 
 Root is Bytes { is_saved = true }
@@ -120,6 +123,14 @@ fn decode_patch(stored: [u8]) -> Patch {
   bytes.try_decode<Patch>(stored) else fail Damaged { detail: "a patch can't be read" }
 }
 
+pub fn Store.each_report<E>(self, from: Size, visit: fn(Report) fails E) {
+  @root.history.scan(@pages, low: from, visit: (number, stored) => {
+    found = bytes.try_decode<Report>(stored)
+      else fail Damaged { detail: "the report of update {number} can't be read" }
+    visit(found)
+  })
+}
+
 // Returns none for a cleared cell.
 pub fn Store.patch_at(self, cell: Cell) -> PatchId? {
   key = @root.grid.tile_of(cell)
@@ -133,6 +144,7 @@ pub fn Store.commit(
   take graph: Graph,
   patches: [(PatchId, Patch?)],
   totals: Totals,
+  summary: Report,
 ) -> pager.Outcome {
   @root.totals = totals
   @root.tiles.apply(edit @pages, @tile_changes)
@@ -142,5 +154,6 @@ pub fn Store.commit(
     value: patch.map(kept => bytes.encode(kept)),
   }))
 
+  @root.history.apply(edit @pages, [Change { key: summary.number, value: bytes.encode(summary) }])
   (take @pages).commit(bytes.encode(@root))
 }

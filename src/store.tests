@@ -9,7 +9,8 @@ fn commit_tiles(keys: [TileKey], cells: Tile, patches: [(PatchId, Patch?)] = [])
   var map = Store.open("map", :writing)
   for key in keys { map.write_tile(key, cells) }
   graph = map.graph()
-  expect map.commit(graph, patches, Totals {}) is :applied
+  summary = Report { number: 1, cleared: 0, grown: 0, forested: 0, events: [] }
+  expect map.commit(graph, patches, Totals {}, summary) is :applied
 }
 
 fn stored_tiles(x: Int, y: Int, width: Int, height: Int) -> List<TileKey> {

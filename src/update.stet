@@ -33,11 +33,9 @@ pub fn apply(take map: Store, changes: [Edit]) -> Committed? {
 
   descents = pieces.map(piece => (piece.source, ids[piece.target]))
   events = report.events(areas(before), areas(after), descents)
-  outcome = map.commit(search.into_graph(ids), patch_changes(before, after), totals)
-  Committed {
-    report: Report { number: totals.updates, cleared, grown, forested: totals.forested, events },
-    outcome,
-  }
+  summary = Report { number: totals.updates, cleared, grown, forested: totals.forested, events }
+  outcome = map.commit(search.into_graph(ids), patch_changes(before, after), totals, summary)
+  Committed { report: summary, outcome }
 }
 
 // Edits and renumbers the tiles that the edits touch, and returns those that changed.
