@@ -3,6 +3,7 @@ import io
 import ./edits { BadLine, Edit }
 import ./grid { Cell, Coordinate, Grid }
 import ./identity { PatchId }
+import ./picture
 import ./store { Patch, Store }
 import ./update
 
@@ -22,6 +23,18 @@ pub fn apply_edits(folder: Path, input: [u8], print: fn([u8]) fails io.Error) {
   }
 
   commit_and_report(map, changes, print)
+}
+
+// Makes the cells under a picture match it. `corner` is where its top left pixel goes.
+pub fn load_picture(folder: Path, input: [u8], corner: Cell, print: fn([u8]) fails io.Error) {
+  pixels = picture.parse(input) catch problem {
+    fail Refused { reason: "the picture can't be read: {problem.message}" }
+  }
+
+  map = Store.open(folder, :writing)
+  rect = map.grid().rect(corner.x, corner.y, pixels.width, pixels.height)
+    else fail Refused { reason: "the picture isn't all inside the map" }
+  commit_and_report(map, [Edit { rect, paint: :picture(pixels) }], print)
 }
 
 fn commit_and_report(take map: Store, changes: [Edit], print: fn([u8]) fails io.Error) {

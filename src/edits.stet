@@ -1,7 +1,9 @@
 // The changes that an update asks for, and how they fall on tiles.
 import ./grid { Grid, Rect, TileKey, tile_key }
+import ./picture { Picture }
 
-pub type Paint = clear | grow
+// A picture is as large as its edit's rectangle.
+pub type Paint = clear | grow | picture(Picture)
 
 pub data Edit { rect: Rect, paint: Paint }
 
@@ -27,7 +29,12 @@ pub fn parse(grid: Grid, input: [u8]) -> List<Edit> {
 }
 
 fn parse_words(grid: Grid, words: [[u8]]) -> Edit {
-  paint = Paint.from_name(words[0].utf8_lossy()) else fail Problem.not_an_edit
+  paint = match words[0].utf8() {
+    some("clear") => Paint.clear
+    some("grow") => Paint.grow
+    else => fail Problem.not_an_edit
+  }
+
   var numbers = List<Int>()
   for word in words[1..] { numbers.push(word.to_int() else fail Problem.not_an_edit) }
   if numbers.size == 2 { numbers.extend([1, 1]) }
@@ -73,7 +80,11 @@ pub fn Edit.apply(self, grid: Grid, key: TileKey, edit forest: [Bool]) {
   (corner, side) = (grid.cell_at(key, 0), grid.tile_side)
   for y in max(@rect.top, corner.y)..min(@rect.bottom, corner.y + side) {
     for x in max(@rect.left, corner.x)..min(@rect.right, corner.x + side) {
-      forest[(y - corner.y) * side + x - corner.x] = @paint is :grow
+      forest[(y - corner.y) * side + x - corner.x] = match @paint {
+        :clear => false
+        :grow => true
+        :picture(pixels) => pixels.is_forest(x - @rect.left, y - @rect.top)
+      }
     }
   }
 }

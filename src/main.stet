@@ -3,7 +3,7 @@ import cli
 import io
 import system
 import ./commands { Refused }
-import ./grid { Coordinate, Grid, Length, TileSide }
+import ./grid { Cell, Coordinate, Grid, Length, TileSide }
 import ./identity { PatchId }
 import ./page { Damaged }
 
@@ -13,6 +13,7 @@ data Options { command: Command }
 type Command =
   | create(map: cli.File, width: Length, height: Length, Create)  // make a map with no forest
   | update(map: cli.File, Update)  // apply lines of "clear|grow X Y [WIDTH HEIGHT]" as one update
+  | load(map: cli.File, picture: cli.FileOrDash, Load)  // copy a PBM picture in as one update
   | status(map: cli.File)  // print the map's size and totals
   | history(map: cli.File, History)  // print the reports of past updates again
   | patches(map: cli.File)  // list every patch, with its area and one of its cells
@@ -27,6 +28,11 @@ data Update {
   file: cli.FileOrDash?,  // the edits, which otherwise come from standard input
 }
 
+data Load {
+  left: Coordinate = 0,  // the column for the picture's left edge
+  top: Coordinate = 0,   // the row for its top edge
+}
+
 data History {
   from: Size = 1,  // the first update to print
 }
@@ -34,6 +40,7 @@ data History {
 Options is cli.Cli { command as "COMMAND" }
 Create is cli.Cli { tile as "--tile SIDE" }
 Update is cli.Cli { file as "FILE" }
+Load is cli.Cli { left as "--left X", top as "--top Y" }
 History is cli.Cli { from as "--from NUMBER" }
 
 fn run(command: Command, print: fn([u8]) fails io.Error) {
@@ -41,6 +48,10 @@ fn run(command: Command, print: fn([u8]) fails io.Error) {
     :create(map, width, height, options) =>
       commands.create(map.path(), Grid { width, height, tile_side: options.tile })
     :update(map, options) => commands.apply_edits(map.path(), read_input(options.file), print)
+    :load(map, picture, options) => {
+      corner = Cell { x: options.left, y: options.top }
+      commands.load_picture(map.path(), read_input(picture), corner, print)
+    }
     :status(map) => commands.status(map.path(), print)
     :history(map, options) => commands.history(map.path(), options.from, print)
     :patches(map) => commands.patches(map.path(), print)

@@ -85,3 +85,21 @@ test "a report that nobody read is still in the history" with scenarios {
     expect output_of("history map --from 2").contains("split 1 -> 1 2\n")
   })
 }
+
+test "a picture clears and grows the cells under it, and no others" with scenarios {
+  with_map(() => {
+    write_file("survey", "P1 3 4 000 010 000 111")
+    expect output_of("load map survey --left 4") == """
+      update 2: 2 cleared, 3 grown, 29 forested
+      split 1 -> 1 2 3
+      area 1 28 -> 19
+      area 2 0 -> 9
+      area 3 0 -> 1
+
+      """
+    expect run_command("load map survey --top 3")
+      == failure(1, "the picture isn't all inside the map")
+    expect run_command("load map road")
+      == failure(1, "the picture can't be read: it isn't a PBM picture")
+  })
+}

@@ -1,0 +1,70 @@
+// Reads a picture in the PBM format, plain (P1) or raw (P4). Its black pixels are forest.
+import ./grid { Length }
+
+// `rows` is packed as in a raw PBM: each row fills whole bytes, from their highest bits.
+pub type Picture { pub readonly width: Length, pub readonly height: Length, rows: List<u8> }
+
+pub table Problem | message: Str {
+  not_pbm         | "it isn't a PBM picture"
+  bad_size        | "its width or height is missing or out of range"
+  wrong_length    | "it doesn't have as many pixels as its header says"
+}
+
+const digits = ascii_set("0123456789")
+const line_ends = ascii_set("\r\n")
+
+pub fn Picture.is_forest(self, x: Size, y: Size) -> Bool {
+  ((@rows[y * @width.ceil_div(8) + x / 8] >> (7 - x % 8)) & 1) == 1
+}
+
+pub fn parse(input: [u8]) -> Picture {
+  is_plain = input.starts_with("P1")
+  if not is_plain and not input.starts_with("P4") { fail Problem.not_pbm }
+  (width, after_width) = read_length(input[2..])
+  (height, rest) = read_length(after_width)
+  if is_plain {
+    return Picture { width, height, rows: pack(rest, width, height) }
+  }
+
+  // One blank ends the header, since the pixels' bytes may look like more of them.
+  pixels = skip_comment(rest)
+  if pixels.size != 1 + width.ceil_div(8) * height { fail Problem.wrong_length }
+  if not pixels[0].is_space() { fail Problem.not_pbm }
+  Picture { width, height, rows: pixels[1..] }
+}
+
+// Returns the number, and what follows it.
+fn read_length(text: [u8]) -> (Length, [u8]) {
+  rest = skip_blanks(text)
+  end = rest.skip(0, digits)
+  number = rest[..end].to_int() else fail Problem.bad_size
+  length = Length.of(number) else fail Problem.bad_size
+  (length, rest[end..])
+}
+
+fn pack(text: [u8], width: Length, height: Length) -> List<u8> {
+  var rows = List<u8>(), rest = text
+  for _ in 0..height {
+    for x in 0..width {
+      rest = skip_blanks(rest)
+      pixel = rest.first() else fail Problem.wrong_length
+      if pixel is not '0' | '1' { fail Problem.not_pbm }
+      if x % 8 == 0 { rows.push(0) }
+      rows[rows.size - 1] |= (pixel - '0') << (7 - x % 8)
+      rest = rest[1..]
+    }
+  }
+
+  if not skip_blanks(rest).is_empty() { fail Problem.wrong_length }
+  rows
+}
+
+fn skip_blanks(text: [u8]) -> [u8] {
+  var rest = text.trim_start()
+  while rest.starts_with("#") { rest = skip_comment(rest).trim_start() }
+  rest
+}
+
+fn skip_comment(text: [u8]) -> [u8] {
+  if text.starts_with("#") { text[text.find_in(line_ends) else text.size..] } else { text }
+}
