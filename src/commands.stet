@@ -1,7 +1,7 @@
 // What each command does, and what it prints.
 import io
 import ./edits { BadLine, Edit }
-import ./grid { Cell, Coordinate, Grid }
+import ./grid { Cell, Coordinate, Grid, Length, Rect }
 import ./identity { PatchId }
 import ./picture
 import ./store { Patch, Store }
@@ -73,6 +73,33 @@ pub fn patch_at(folder: Path, x: Coordinate, y: Coordinate, print: fn([u8]) fail
   if map.grid().rect(x, y, 1, 1) is none { fail Refused { reason: "that cell is outside the map" } }
   id = map.patch_at(Cell { x, y }) else return print("cleared\n")
   print(patch_line(id, map.existing_patch(id)))
+}
+
+// Prints a line for each row of cells, with each cell's patch, or a dot if it's cleared.
+pub fn show(
+  folder: Path,
+  corner: Cell,
+  width: Length,
+  height: Length,
+  print: fn([u8]) fails io.Error,
+) {
+  map = Store.open(folder, :reading)
+  (grid, side) = (map.grid(), map.grid().tile_side)
+  window = grid.rect(corner.x, corner.y, width, height)
+    else fail Refused { reason: "that isn't all inside the map" }
+  span = grid.tiles_under(window)
+  for row in span.top..span.bottom {
+    keys = map.tiles_in(Rect { ..span, top: row, bottom: row + 1 })
+    band = Map.of(keys, key => (key, map.cell_patches(key)))
+    for y in max(window.top, row * side)..min(window.bottom, (row + 1) * side) {
+      for x in window.left..window.right {
+        cell = Cell { x, y }
+        id = if band.get(grid.tile_of(cell)) is some(ids) { ids[grid.index_of(cell)] } else { none }
+        if id is some(known) { print("{known}") } else { print(".") }
+        print(if x + 1 == window.right { "\n" } else { " " })
+      }
+    }
+  }
 }
 
 fn patch_line(id: PatchId, found: Patch) -> Text {

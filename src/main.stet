@@ -19,6 +19,8 @@ type Command =
   | patches(map: cli.File)  // list every patch, with its area and one of its cells
   | patch(map: cli.File, id: PatchId)  // print one patch
   | at(map: cli.File, x: Coordinate, y: Coordinate)  // print the patch that a cell is in
+  // print the patch of each cell in a rectangle
+  | show(map: cli.File, x: Coordinate, y: Coordinate, width: Length, height: Length)
 
 data Create {
   tile: TileSide = 64,  // the side of a tile, in cells
@@ -57,6 +59,8 @@ fn run(command: Command, print: fn([u8]) fails io.Error) {
     :patches(map) => commands.patches(map.path(), print)
     :patch(map, id) => commands.patch(map.path(), id, print)
     :at(map, x, y) => commands.patch_at(map.path(), x, y, print)
+    :show(map, x, y, width, height) =>
+      commands.show(map.path(), Cell { x, y }, width, height, print)
   }
 }
 

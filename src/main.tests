@@ -103,3 +103,17 @@ test "a picture clears and grows the cells under it, and no others" with scenari
       == failure(1, "the picture can't be read: it isn't a PBM picture")
   })
 }
+
+test "a window shows each cell's patch, across tiles with and without forest" with scenarios {
+  with_map(() => {
+    _ = output_of("update map road")
+    expect output_of("show map 2 1 7 4") == """
+      1 1 1 . 2 2 2
+      1 1 . . . 2 2
+      1 1 . . . . .
+      . . . . . . .
+
+      """
+    expect run_command("show map 2 1 11 1") == failure(1, "that isn't all inside the map")
+  })
+}

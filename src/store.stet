@@ -131,11 +131,15 @@ pub fn Store.each_report<E>(self, from: Size, visit: fn(Report) fails E) {
   })
 }
 
-// Returns none for a cleared cell.
+// Returns the patch of each of a tile's cells, or none where it's cleared.
+pub fn Store.cell_patches(self, key: TileKey) -> List<PatchId?> {
+  fragments = @read_outline(key).fragments
+  @read_tile(key).labels
+    .map(label => if label == tile.cleared { none } else { fragments[label].patch })
+}
+
 pub fn Store.patch_at(self, cell: Cell) -> PatchId? {
-  key = @root.grid.tile_of(cell)
-  label = @read_tile(key).labels[@root.grid.index_of(cell)]
-  if label == tile.cleared { none } else { @read_outline(key).fragments[label].patch }
+  @cell_patches(@root.grid.tile_of(cell))[@root.grid.index_of(cell)]
 }
 
 // Commits the tiles that were written, along with these. A patch of none is one that has ended.
