@@ -1,5 +1,6 @@
 // What each command does, and what it prints.
 import io
+import ./audit
 import ./edits { BadLine, Edit }
 import ./grid { Cell, Coordinate, Grid, Length, Rect }
 import ./identity { PatchId }
@@ -51,6 +52,12 @@ pub fn status(folder: Path, print: fn([u8]) fails io.Error) {
   (grid, totals) = (map.grid(), map.totals())
   print("width {grid.width}\nheight {grid.height}\ntile {grid.tile_side}\n")
   print("updates {totals.updates}\npatches {totals.patches}\nforested {totals.forested}\n")
+}
+
+pub fn check(folder: Path, print: fn([u8]) fails io.Error) {
+  map = Store.open(folder, :reading)
+  audit.check(map)
+  print("ok: {map.totals().patches} patches, {map.totals().forested} forested\n")
 }
 
 pub fn history(folder: Path, from: Size, print: fn([u8]) fails io.Error) {

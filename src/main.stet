@@ -15,6 +15,7 @@ type Command =
   | update(map: cli.File, Update)  // apply lines of "clear|grow X Y [WIDTH HEIGHT]" as one update
   | load(map: cli.File, picture: cli.FileOrDash, Load)  // copy a PBM picture in as one update
   | status(map: cli.File)  // print the map's size and totals
+  | check(map: cli.File)  // read the whole map, and check its patches against its cells
   | history(map: cli.File, History)  // print the reports of past updates again
   | patches(map: cli.File)  // list every patch, with its area and one of its cells
   | patch(map: cli.File, id: PatchId)  // print one patch
@@ -55,6 +56,7 @@ fn run(command: Command, print: fn([u8]) fails io.Error) {
       commands.load_picture(map.path(), read_input(picture), corner, print)
     }
     :status(map) => commands.status(map.path(), print)
+    :check(map) => commands.check(map.path(), print)
     :history(map, options) => commands.history(map.path(), options.from, print)
     :patches(map) => commands.patches(map.path(), print)
     :patch(map, id) => commands.patch(map.path(), id, print)

@@ -30,6 +30,7 @@ test "a road splits a patch, and regrowth joins it again" with scenarios {
     expect output_of("update map road")
       == "update 2: 1 cleared, 0 grown, 27 forested\nsplit 1 -> 1 2\narea 1 28 -> 17\narea 2 0 -> 10\n"
     expect output_of("patches map") == "patch 1 area 17 at 0 0\npatch 2 area 10 at 7 0\n"
+    expect output_of("check map") == "ok: 2 patches, 27 forested\n"
     expect output_of("at map 6 1") == "patch 2 area 10 at 7 0\n"
     expect output_of("at map 5 1") == "cleared\n"
     expect output_of("update map road") == "no change\n"

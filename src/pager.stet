@@ -83,6 +83,13 @@ pub fn Pager.read(self, number: page.Number, kind: page.Kind) -> Payload {
   read_page(@file, @pending.pages, number, kind)
 }
 
+// Fails if any page is damaged, even a free one.
+pub fn Pager.read_every_page(self) {
+  for number in 0..@header.page_count {
+    if not @pending.pages.has(number) { _ = read_stored(@file, number) }
+  }
+}
+
 pub fn Pager.write(edit self, number: page.Number, kind: page.Kind, take payload: Payload) {
   require 0 < number < @header.page_count
 

@@ -105,6 +105,10 @@ pub fn Store.read_outline(self, key: TileKey) -> Outline {
   patch_graph.read_outline(@pages, @root.grid, @root.outlines, key)
 }
 
+pub fn Store.each_outline<E>(self, visit: fn(TileKey, Outline) fails E) {
+  @root.outlines.scan(@pages, visit: (key, stored) => visit(key, Outline.decode(stored)))
+}
+
 pub fn Store.graph(self) -> Graph { Graph.new(@root.grid, @root.outlines) }
 
 // Returns none if no patch has that identity now.

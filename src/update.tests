@@ -1,5 +1,6 @@
 import random
 import system { FakeDisk }
+import ./audit
 import ./edits { Paint }
 import ./grid { Cell, Grid, TileSide }
 import ./model { Model }
@@ -48,6 +49,7 @@ fn Trial.update(edit self, changes: [Edit]) -> Text {
 
 fn Trial.compare_cells(self) {
   map = Store.open("map", :reading)
+  audit.check(map)
   for at, id in @model.ids {
     expect (map.patch_at(Cell { x: at % @grid.width, y: at / @grid.width }) else 0) == id
   }
