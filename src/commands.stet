@@ -4,6 +4,7 @@ import ./audit
 import ./edits { BadLine, Edit }
 import ./grid { Cell, Coordinate, Grid, Length, Rect }
 import ./identity { PatchId }
+import ./pager
 import ./picture
 import ./store { Patch, Store }
 import ./update
@@ -17,8 +18,15 @@ pub fn create(folder: Path, grid: Grid) {
   }
 }
 
+// A `create` that was cut short may have left an empty folder, which is the same as none.
+fn open(folder: Path, access: pager.Access) -> Store {
+  Store.open(folder, access) catch io.Error { reason: :missing, .. } {
+    fail Refused { reason: "there's no map in {folder}" }
+  }
+}
+
 pub fn apply_edits(folder: Path, input: [u8], print: fn([u8]) fails io.Error) {
-  map = Store.open(folder, :writing)
+  map = open(folder, :writing)
   changes = edits.parse(map.grid(), input) catch BadLine(line) {
     fail Refused { reason: "line {line.number}: {line.problem.message}" }
   }
@@ -32,7 +40,7 @@ pub fn load_picture(folder: Path, input: [u8], corner: Cell, print: fn([u8]) fai
     fail Refused { reason: "the picture can't be read: {problem.message}" }
   }
 
-  map = Store.open(folder, :writing)
+  map = open(folder, :writing)
   rect = map.grid().rect(corner.x, corner.y, pixels.width, pixels.height)
     else fail Refused { reason: "the picture isn't all inside the map" }
   commit_and_report(map, [Edit { rect, paint: :picture(pixels) }], print)
@@ -48,35 +56,35 @@ fn commit_and_report(take map: Store, changes: [Edit], print: fn([u8]) fails io.
 }
 
 pub fn status(folder: Path, print: fn([u8]) fails io.Error) {
-  map = Store.open(folder, :reading)
+  map = open(folder, :reading)
   (grid, totals) = (map.grid(), map.totals())
   print("width {grid.width}\nheight {grid.height}\ntile {grid.tile_side}\n")
   print("updates {totals.updates}\npatches {totals.patches}\nforested {totals.forested}\n")
 }
 
 pub fn check(folder: Path, print: fn([u8]) fails io.Error) {
-  map = Store.open(folder, :reading)
+  map = open(folder, :reading)
   audit.check(map)
   print("ok: {map.totals().patches} patches, {map.totals().forested} forested\n")
 }
 
 pub fn history(folder: Path, from: Size, print: fn([u8]) fails io.Error) {
-  Store.open(folder, :reading).each_report(from, report => print(report.lines()))
+  open(folder, :reading).each_report(from, report => print(report.lines()))
 }
 
 pub fn patches(folder: Path, print: fn([u8]) fails io.Error) {
-  Store.open(folder, :reading).each_patch((id, found) => print(patch_line(id, found)))
+  open(folder, :reading).each_patch((id, found) => print(patch_line(id, found)))
 }
 
 pub fn patch(folder: Path, id: PatchId, print: fn([u8]) fails io.Error) {
-  map = Store.open(folder, :reading)
+  map = open(folder, :reading)
   if id >= map.totals().next_id { fail Refused { reason: "there has never been a patch {id}" } }
   found = map.patch(id) else fail Refused { reason: "patch {id} has merged or vanished" }
   print(patch_line(id, found))
 }
 
 pub fn patch_at(folder: Path, x: Coordinate, y: Coordinate, print: fn([u8]) fails io.Error) {
-  map = Store.open(folder, :reading)
+  map = open(folder, :reading)
   if map.grid().rect(x, y, 1, 1) is none { fail Refused { reason: "that cell is outside the map" } }
   id = map.patch_at(Cell { x, y }) else return print("cleared\n")
   print(patch_line(id, map.existing_patch(id)))
@@ -90,7 +98,7 @@ pub fn show(
   height: Length,
   print: fn([u8]) fails io.Error,
 ) {
-  map = Store.open(folder, :reading)
+  map = open(folder, :reading)
   (grid, side) = (map.grid(), map.grid().tile_side)
   window = grid.rect(corner.x, corner.y, width, height)
     else fail Refused { reason: "that isn't all inside the map" }

@@ -1,11 +1,16 @@
 // These tests run the real main on a simulated machine.
-import server/scenarios { CommandResult, read_file_bytes, run_command, start_command, write_file }
+import server/scenarios {
+  CommandResult, check_all_or_nothing, check_concurrent, read_file_bytes, run_command,
+  start_command, write_file,
+}
 
 // Starts with a map whose one patch is two squares and a corridor, across several tiles.
 fn with_map(scene: fn()) {
   files: List<(Str, [u8])> = [
     ("woods", "grow 0 0 4 4\ngrow 4 1 3 1\ngrow 7 0 3 3\n"),
     ("road", "clear 5 0 1 6\n"),
+    ("planting", "grow 0 4 12 2\ngrow 8 3\n"),
+    ("fire", "clear 0 0 8 6\n"),
   ]
   scenarios.run(main, autostart: false, files: files, () => {
     expect run_command("create map 12 6 --tile 4") == CommandResult {}
@@ -61,7 +66,7 @@ test "bad arguments, missing files and damage have their own exit codes" with sc
     expect run_command("create other 0 5").exit_code == 2
     expect run_command("create other 5 5 --tile 65").exit_code == 2
     expect run_command("update map absent") == failure(2, `"absent": no such file or folder`)
-    expect run_command("update absent road") == failure(2, `"absent/": no such file or folder`)
+    expect run_command("update absent road") == failure(1, "there's no map in absent")
     write_file("map/pages", "not a map")
     expect run_command("status map") == failure(3, "the map is damaged: page 0 is missing")
   })
@@ -117,4 +122,30 @@ test "a window shows each cell's patch, across tiles with and without forest" wi
       """
     expect run_command("show map 2 1 11 1") == failure(1, "that isn't all inside the map")
   })
+}
+
+const state_commands: List<Text> = ["show map 0 0 12 6", "patches map", "history map", "check map"]
+
+// These rewrite pages, add pages and free pages.
+test "whatever fails, an update happens whole or not at all" with scenarios {
+  file = each("road", "planting", "fire")
+  with_map(() => check_all_or_nothing("update map {file}", reads: state_commands))
+}
+
+test "whatever fails, a map is created whole or not at all" with scenarios {
+  with_map(() => check_all_or_nothing("create other 9 9", reads: ["check other"]))
+}
+
+table Concurrent | arguments: Str {
+  split          | "update map road"
+  join           | "update map planting"
+  list           | "patches map"
+  audit          | "check map"
+}
+
+test "two commands at once act as if one ran after the other" (
+  first: Concurrent,
+  second: Concurrent,
+) with scenarios {
+  with_map(() => check_concurrent(first.arguments, second.arguments, reads: state_commands))
 }

@@ -27,7 +27,7 @@ expect_text out 'split 1 -> 1 2'
 expect_exit 0 "$PROGRAM" patches map
 printf 'patch 1 area 12000 at 0 0\npatch 2 area 7900 at 121 0\n' | diff - out
 
-expect_exit 2 "$PROGRAM" status missing
+expect_exit 2 "$PROGRAM" update map missing
 expect_text err 'no such file or folder'
 
 expect_exit 0 "$PROGRAM" --help
