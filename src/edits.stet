@@ -53,9 +53,9 @@ pub fn by_tile<E>(
   for index, change in edits {
     span = grid.tiles_under(change.rect)
 
-    // A vast clearing only matters where there's forest, or where an earlier edit may put some.
-    keys = if change.paint is :clear and span.area() > plan.size {
-      Set.of(stored_in(span) + plan.keys().filter(key => span.has_tile(key))).keys()
+    // A clearing only matters where there's forest, or where an earlier edit may put some.
+    keys = if change.paint is :clear {
+      Set.of(stored_in(span) + planned_in(plan, span)).keys()
     } else {
       every_tile(span)
     }
@@ -64,6 +64,14 @@ pub fn by_tile<E>(
   }
 
   plan
+}
+
+fn planned_in(plan: Map<TileKey, List<Size>>, span: Rect) -> List<TileKey> {
+  if span.area() > plan.size {
+    plan.keys().filter(key => span.has_tile(key))
+  } else {
+    every_tile(span).filter(key => plan.has(key))
+  }
 }
 
 fn every_tile(span: Rect) -> List<TileKey> {

@@ -39,3 +39,8 @@ test "a bad line is named" {
   expect parse(largest_grid, "grow 1 2 0 1") fails BadLine { number: 1, problem: :empty }
   expect parse(largest_grid, "grow -1 2") fails BadLine { number: 1, problem: :outside }
 }
+
+test "clearings of bare land visit no tiles, however they build up" {
+  clearings = List.filled_by(29, power => painted(:clear, 0, 3 * power + 3, 3 << power, 3))
+  expect by_tile(largest_grid, [painted(:grow, 0, 0, 1, 1)] + clearings, _ => []).size == 1
+}
