@@ -14,6 +14,8 @@ fn path(folder: Path) -> Path { "{folder}/journal" }
 
 // This is the commit point: the file appears whole or not at all.
 pub fn Journal.save(self, folder: Path) {
+  claim if succeeds { io.save returned _ }
+
   var stored = bytes.encode(self)
   stored.put_le32(crc.crc32c(0, stored))
   io.save(path(folder), stored)
@@ -33,6 +35,10 @@ fn decode(stored: [u8]) -> Journal? {
 
 // Writes the pages to their places, and then removes the journal. It's safe to repeat.
 pub fn Journal.apply(self, folder: Path, file: io.File) {
+  // The journal is only removed once the pages are durable.
+  claim before io.remove(_, _) { io.File.sync returned _ }
+  claim before io.File.write_at(_, _, _) { io.File.sync never called }
+
   // Space that the file gained before a failed sync can stay lost until it's cut off.
   file.resize(@pages_before * page.size)
   for number in @pages.keys().sorted() {

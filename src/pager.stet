@@ -128,6 +128,10 @@ pub fn number_in(stored: [u8]) -> page.Number {
 
 // Makes all the changes durable together, with a new root.
 pub fn Pager.commit(take self, root: [u8]) -> Outcome {
+  // No page is overwritten, and nothing counts as committed, until the journal has been saved.
+  claim before io.File.write_at(_, _, _) { io.save returned _ }
+  claim if succeeds { io.save returned _ }
+
   @header.root = root
   @pending.pages[0] = @header.page()
   @pending.save(@folder)

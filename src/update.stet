@@ -14,7 +14,11 @@ pub data Committed { report: Report, outcome: pager.Outcome }
 // Makes the edits in order, as one update. If no cell ends up changed, it commits nothing and
 // returns none, so it's safe to repeat an update that may have been made already.
 pub fn apply(take map: Store, changes: [Edit]) -> Committed? {
-  revisions = relabel(edit map, changes)
+  // The only cells that are read are those of the tiles that the edits were found to touch.
+  claim before Store.read_tile(_, key) { last edits.by_tile returned touched and touched.has(key) }
+
+  plan = edits.by_tile(map.grid(), changes, span => map.tiles_in(span))
+  revisions = relabel(edit map, changes, plan)
   if revisions.is_empty() { return none }
 
   var search = Search.run(map, revisions), totals = map.totals()
@@ -39,10 +43,16 @@ pub fn apply(take map: Store, changes: [Edit]) -> Committed? {
 }
 
 // Edits and renumbers the tiles that the edits touch, and returns those that changed.
-fn relabel(edit map: Store, changes: [Edit]) -> Map<TileKey, Revision> {
+fn relabel(
+  edit map: Store,
+  changes: [Edit],
+  plan: Map<TileKey, List<Size>>,
+) -> Map<TileKey, Revision> {
+  claim before Store.read_tile(_, key) { plan.has(key) }
+
   grid = map.grid()
   var revisions = Map<TileKey, Revision>()
-  for key, indexes in edits.by_tile(grid, changes, span => map.tiles_in(span)) {
+  for key, indexes in plan {
     old_cells = map.read_tile(key)
     var forest = old_cells.forest()
     for index in indexes { changes[index].apply(grid, key, edit forest) }
