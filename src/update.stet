@@ -2,6 +2,7 @@
 import ./edits { Edit }
 import ./grid { TileKey }
 import ./identity { PatchId, Piece }
+import ./page { Damaged }
 import ./pager
 import ./report { Report }
 import ./revision { Revision }
@@ -29,6 +30,10 @@ pub fn apply(take map: Store, changes: [Edit]) -> Committed? {
   var cleared = 0, grown = 0
   for _, revision in revisions {
     (cleared, grown) = (cleared + revision.cleared, grown + revision.grown)
+  }
+
+  if total_area(after) - total_area(before) != grown - cleared {
+    fail Damaged { detail: "the patches' areas wouldn't add up to the forested cells" }
   }
 
   totals.updates += 1
@@ -81,6 +86,8 @@ fn name_patches(
 
   ids
 }
+
+fn total_area(patches: Map<PatchId, Patch>) -> Int { patches.values().sum(patch => patch.area) }
 
 fn areas(patches: Map<PatchId, Patch>) -> Map<PatchId, Int> {
   Map.of_pairs(patches.map((id, patch) => (id, patch.area)))

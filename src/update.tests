@@ -4,7 +4,6 @@ import ./audit
 import ./edits { Paint }
 import ./grid { Cell, Grid, TileSide }
 import ./model { Model }
-import ./page
 
 with Fs, Disk, FileInfo, FileControl = FakeDisk.new()
 
@@ -135,10 +134,31 @@ test "an update works without the pages of the tiles that it doesn't touch" {
 
   // The tiles were given pages 1 to 6, from the left. The edits are in the third.
   for number in [1, 2, 4, 5, 6] { Fs.files["map/pages"][number * page.size] ^= 1 }
-  expect Store.open("map", :reading).patch_at(Cell { x: 0, y: 0 }) fails page.Damaged { .. }
-  expect Store.open("map", :reading).patch_at(Cell { x: 11, y: 0 }) fails page.Damaged { .. }
+  expect Store.open("map", :reading).patch_at(Cell { x: 0, y: 0 }) fails Damaged { .. }
+  expect Store.open("map", :reading).patch_at(Cell { x: 11, y: 0 }) fails Damaged { .. }
   expect trial.update([trial.painted(:clear, 4, 0)]).contains("split 1 -> 1 2\n")
   expect trial.update([trial.painted(:grow, 4, 0)]).contains("merged 1 2 -> 1\n")
+}
+
+test "an update isn't committed if its areas don't add up" {
+  var trial = Trial.new(3, 1, 3)
+  _ = trial.draw("###")
+
+  // This takes a cell away behind the graph's back.
+  var map = Store.open("map", :writing)
+  map.write_tile(0, Tile.label(3, List.filled_by(9, at => at < 2)))
+  (graph, totals) = (map.graph(), map.totals())
+  _ = map.commit(graph, [], totals, Report {
+    number: 1,
+    cleared: 0,
+    grown: 3,
+    forested: 3,
+    events: [],
+  })
+
+  pages = copy Fs.files["map/pages"]
+  expect apply(Store.open("map", :writing), [trial.painted(:clear, 0, 0)]) fails Damaged { .. }
+  expect Fs.files["map/pages"] == pages
 }
 
 type SmallSide = Int where 1 <= it <= 5
