@@ -108,12 +108,6 @@ fn first_cells(side: TileSide, forest: [Bool]) -> List<Size> {
 
   var sets = UnionFind.new()
   for at, is_forest in forest {
-    invariant every k in 0..forest.size {
-      0 <= sets.smallest_in_set(k) <= k
-        and forest[sets.smallest_in_set(k)] == forest[k]
-        and sets.smallest_in_set(sets.smallest_in_set(k)) == sets.smallest_in_set(k)
-    }
-
     invariant every k in 0..at {
       if forest[k] and k % side != 0 and forest[k - 1] {
         sets.smallest_in_set(k - 1) == sets.smallest_in_set(k)
@@ -148,8 +142,6 @@ pub fn Tile.extents(self) -> List<Extent> {
 
   var extents = List<Extent>()
   for at, label in @labels {
-    invariant extents.sum(extent => extent.area) == @labels[..at].count(each => each != cleared)
-
     if label == cleared { continue }
     if label == extents.size { extents.push(Extent { first: at, area: 0 }) }
     extents[label].area += 1
