@@ -1,5 +1,6 @@
 // What each command does, and what it prints.
 import io
+import runtime
 import ./audit
 import ./edits { BadLine, Edit }
 import ./grid { Cell, Coordinate, Grid, Length, Rect }
@@ -47,6 +48,12 @@ pub fn load_picture(folder: Path, input: [u8], corner: Cell, print: fn([u8]) fai
 }
 
 fn commit_and_report(take map: Store, changes: [Edit], print: fn([u8]) fails io.Error) {
+  // One mistyped width could otherwise take all of the machine's memory.
+  if runtime.read(:memory_limit) is some(memory)
+      and changes.any(change => change.is_too_large(map.grid(), memory)) {
+    fail Refused { reason: "that update is too large for memory, so make it in parts" }
+  }
+
   committed = update.apply(map, changes) else return print("no change\n")
   if committed.outcome is :journaled(cause) {
     Log.line("forest: the update is safe in the journal, and the next one will finish it: {cause}")

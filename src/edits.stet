@@ -43,6 +43,15 @@ fn parse_words(grid: Grid, words: [[u8]]) -> Edit {
   Edit { rect: grid.rect(x, y, width, height) else fail Problem.outside, paint }
 }
 
+// An update holds more than this in memory for each tile that it changes.
+const least_bytes_per_tile = 1024
+
+// Whether the edit alone is too large for that much memory. A clearing skips bare tiles, so its
+// rectangle doesn't tell.
+pub fn Edit.is_too_large(self, grid: Grid, memory: Int) -> Bool {
+  @paint is not :clear and grid.tiles_under(@rect).area() > memory / least_bytes_per_tile
+}
+
 // Lists each tile's edits, by their indexes. `stored_in` finds the tiles that have forest.
 pub fn by_tile<E>(
   grid: Grid,

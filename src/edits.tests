@@ -44,3 +44,9 @@ test "clearings of bare land visit no tiles, however they build up" {
   clearings = List.filled_by(29, power => painted(:clear, 0, 3 * power + 3, 3 << power, 3))
   expect by_tile(largest_grid, [painted(:grow, 0, 0, 1, 1)] + clearings, _ => []).size == 1
 }
+
+test "only growth can be too large for memory by its size alone" {
+  expect not painted(:grow, 0, 0, 6, 6).is_too_large(largest_grid, 4096)
+  expect painted(:grow, 0, 0, 7, 6).is_too_large(largest_grid, 4096)
+  expect not painted(:clear, 0, 0, max_length, max_length).is_too_large(largest_grid, 4096)
+}

@@ -30,5 +30,9 @@ printf 'patch 1 area 12000 at 0 0\npatch 2 area 7900 at 121 0\n' | diff - out
 expect_exit 2 "$PROGRAM" update map missing
 expect_text err 'no such file or folder'
 
+expect_exit 0 "$PROGRAM" create wide 100000 100000
+echo 'grow 0 0 30000 30000' | expect_exit 1 env STET_MEMORY=64M "$PROGRAM" update wide
+expect_text err 'too large for memory'
+
 expect_exit 0 "$PROGRAM" --help
 expect_text out usage
