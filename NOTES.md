@@ -19,3 +19,19 @@
 5. Every split and merger is reported, and none is reported that didn't happen.
 6. An update happens whole or not at all, whatever crashes, and one that was reported is never lost.
 7. An update never rereads the cells of a tile that it doesn't touch.
+
+## Other rules
+- Identities count up from 1. New patches of one update are numbered in reading order.
+- A patch that's wholly cleared has vanished, even if the same update grows forest beside it.
+- Edits that leave every cell as it was print `no change`, and aren't counted as an update. So an
+  update that was interrupted can be run again.
+- One bad line, or one cell outside the map, refuses the whole update.
+- The cell that's printed for a patch is its first when it gets a new identity. Later updates may
+  move it to any cell of the patch.
+- If a commit reaches the journal but its pages can't be written, the command warns and succeeds.
+  Readers see the update, and the next writer finishes it. So copy a map with its journal, and never
+  delete that.
+- An update may have been committed though its command failed or was killed. `history` tells.
+- Commands wait for an update that's in progress, and an update waits for the readers.
+- An update is refused if one rectangle of growth or one picture covers more tiles than there are
+  kilobytes of memory. One that runs out of memory before its commit leaves the map as it was.
