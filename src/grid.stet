@@ -16,14 +16,29 @@ pub data Cell { x: Coordinate, y: Coordinate }
 // The cell's place in reading order: the top row first, and then from the left.
 pub fn Cell.position(self) -> Int { @y * max_length + @x }
 
+// Every tie is settled by positions, so they have to be in that order on a map of any width.
+pub proof fn positions_are_in_reading_order(a: Cell, b: Cell) {
+  claim (a.position() < b.position()) == (a.y < b.y or (a.y == b.y and a.x < b.x))
+}
+
 pub fn earlier(a: Cell, b: Cell) -> Cell {
+  claim result == if (b.y, b.x) < (a.y, a.x) { b } else { a }
+
   if b.position() < a.position() { b } else { a }
 }
 
 // A tile's row and column in one number, so that keys are in reading order too.
 pub type TileKey = Int where 0 <= it < max_length * max_length
 
-pub fn tile_key(column: Coordinate, row: Coordinate) -> TileKey { row * max_length + column }
+pub spec fn column_of(tile: TileKey) -> Int { tile % max_length }
+
+pub spec fn row_of(tile: TileKey) -> Int { tile / max_length }
+
+pub fn tile_key(column: Coordinate, row: Coordinate) -> TileKey {
+  claim column_of(result) == column and row_of(result) == row
+
+  row * max_length + column
+}
 
 pub table Edge | step_x: Int | step_y: Int {
   top          | 0           | -1
@@ -58,8 +73,40 @@ pub fn Grid.cell_at(self, tile: TileKey, index: Size) -> Cell {
   }
 }
 
+// No two cells share a place in a tile.
+pub proof fn cells_are_found_again(grid: Grid, cell: Cell) {
+  claim grid.index_of(cell) < grid.tile_side * grid.tile_side
+  claim grid.cell_at(grid.tile_of(cell), grid.index_of(cell)) == cell
+}
+
+// So a fragment's first cell in its tile is also its first on the map.
+pub proof fn indexes_are_in_reading_order(grid: Grid, tile: TileKey, a: Size, b: Size) {
+  claim if grid.cell_at(tile, a) returns first and grid.cell_at(tile, b) returns second {
+    (first.position() < second.position()) == (a < b)
+  }
+}
+
+// Whether the tile has any of the map's cells.
+pub spec fn Grid.has_tile(self, tile: TileKey) -> Bool {
+  column_of(tile) * @tile_side < @width and row_of(tile) * @tile_side < @height
+}
+
+pub spec fn is_across(tile: TileKey, edge: Edge, other: TileKey) -> Bool {
+  (column, row) = (column_of(tile), row_of(tile))
+  (column_of(other), row_of(other)) == match edge {
+    :top => (column, row - 1)
+    :left => (column - 1, row)
+    :right => (column + 1, row)
+    :bottom => (column, row + 1)
+  }
+}
+
 // Returns the tile across an edge, or none at the map's border.
 pub fn Grid.neighbor(self, tile: TileKey, edge: Edge) -> TileKey? {
+  claim every other: TileKey {
+    (result == other) == (@has_tile(other) and is_across(tile, edge, other))
+  }
+
   (column, row) = (tile % max_length + edge.step_x, tile / max_length + edge.step_y)
   if not (0 <= column * @tile_side < @width and 0 <= row * @tile_side < @height) { return none }
   tile_key(column, row)

@@ -2,7 +2,7 @@ import random
 import system { FakeDisk }
 import ./audit
 import ./edits { Paint }
-import ./grid { Cell, Grid, TileSide }
+import ./grid { Cell, Grid, TileSide, max_length }
 import ./model { Model }
 
 with Fs, Disk, FileInfo, FileControl = FakeDisk.new()
@@ -74,6 +74,29 @@ test "the largest piece keeps the identity, and a tie goes to the first" {
   expect trial.draw("#.#######").ends_with("split 1 -> 1 2\narea 1 9 -> 7\narea 2 0 -> 1\n")
   expect trial.draw("#.###.###").ends_with("split 1 -> 1 3\narea 1 7 -> 3\narea 3 0 -> 3\n")
   expect trial.model.ids == [2, 0, 1, 1, 1, 0, 3, 3, 3]
+}
+
+// Applies lines of edits with no model, for a map that's too large for one.
+fn report_of(lines: Str) -> Text {
+  map = Store.open("map", :writing)
+  changes = edits.parse(map.grid(), lines)
+  apply(map, changes)?.report.lines() else ""
+}
+
+fn id_at(x: Int, y: Int) -> PatchId? { Store.open("map", :reading).patch_at(Cell { x, y }) }
+
+test "on a wide map, a tie goes to the higher piece and not to the one further left" {
+  store.create("map", Grid { width: max_length, height: 3, tile_side: 64 })
+  _ = report_of("grow 0 1 70000 1\ngrow 70000 0 1 2")
+  expect report_of("clear 1 1 70000 1").contains("split 1 -> 1 2\n")
+  expect id_at(70_000, 0) == 1 and id_at(0, 1) == 2
+}
+
+test "new patches are numbered in reading order, from one side of the widest map to the other" {
+  last = max_length - 1
+  store.create("map", Grid { width: max_length, height: max_length, tile_side: each(1, 3, 64) })
+  _ = report_of("grow {last} {last}\ngrow 0 {last}\ngrow 0 1\ngrow {last} 0")
+  expect [id_at(last, 0), id_at(0, 1), id_at(0, last), id_at(last, last)] == [1, 2, 3, 4]
 }
 
 test "a ring only splits at its second cut" {
