@@ -1,5 +1,5 @@
 // The changes that an update asks for, and how they fall on tiles.
-import ./grid { Grid, Rect, TileKey, tile_key }
+import ./grid { Grid, Rect, TileKey, column_of, row_of, tile_key }
 import ./picture { Picture }
 
 // A picture is as large as its edit's rectangle.
@@ -52,30 +52,49 @@ pub fn Edit.is_too_large(self, grid: Grid, memory: Int) -> Bool {
   @paint is not :clear and grid.tiles_under(@rect).area() > memory / least_bytes_per_tile
 }
 
+spec fn is_confined(grid: Grid, edits: [Edit], plan: Map<TileKey, List<Size>>) -> Bool {
+  every key, indexes in plan {
+    not indexes.is_empty()
+      and every index in indexes { index < edits.size and grid.touches(edits[index].rect, key) }
+  }
+}
+
 // Lists each tile's edits, by their indexes. `stored_in` finds the tiles that have forest.
 pub fn by_tile<E>(
   grid: Grid,
   edits: [Edit],
   stored_in: fn(Rect) -> List<TileKey> fails E,
 ) -> Map<TileKey, List<Size>> {
+  // A tile is only listed for the edits that touch it.
+  claim if succeeds { is_confined(grid, edits, result) }
+
   var plan = Map<TileKey, List<Size>>()
   for index, change in edits {
+    invariant is_confined(grid, edits, plan)
+
     span = grid.tiles_under(change.rect)
 
     // A clearing only matters where there's forest, or where an earlier edit may put some.
     keys = if change.paint is :clear {
-      Set.of(stored_in(span) + planned_in(plan, span)).keys()
+      Set.of(stored_in(span).filter(key => span.has_tile(key)) + planned_in(plan, span)).keys()
     } else {
       every_tile(span)
     }
 
-    for key in keys { plan.get_or_insert(key, []).push(index) }
+    prove every key in keys { grid.touches(change.rect, key) }
+    for key in keys {
+      invariant is_confined(grid, edits, plan)
+
+      plan.get_or_insert(key, []).push(index)
+    }
   }
 
   plan
 }
 
 fn planned_in(plan: Map<TileKey, List<Size>>, span: Rect) -> List<TileKey> {
+  claim every key: TileKey { result.has(key) == (span.has_tile(key) and plan.has(key)) }
+
   if span.area() > plan.size {
     plan.keys().filter(key => span.has_tile(key))
   } else {
@@ -84,9 +103,19 @@ fn planned_in(plan: Map<TileKey, List<Size>>, span: Rect) -> List<TileKey> {
 }
 
 fn every_tile(span: Rect) -> List<TileKey> {
+  claim every key: TileKey { result.has(key) == span.has_tile(key) }
+
   var keys = List<TileKey>()
   for row in span.top..span.bottom {
-    for column in span.left..span.right { keys.push(tile_key(column, row)) }
+    invariant every key: TileKey { keys.has(key) == (span.has_tile(key) and row_of(key) < row) }
+
+    for column in span.left..span.right {
+      invariant every key: TileKey {
+        keys.has(key) == (span.has_tile(key) and (row_of(key), column_of(key)) < (row, column))
+      }
+
+      keys.push(tile_key(column, row))
+    }
   }
 
   keys

@@ -125,8 +125,19 @@ pub fn Grid.rect(self, x: Int, y: Int, width: Int, height: Int) -> Rect? {
   Rect { left: x, top: y, right: x + width, bottom: y + height }
 }
 
+// Whether a rectangle of cells has any of the tile's.
+pub spec fn Grid.touches(self, rect: Rect, tile: TileKey) -> Bool {
+  (left, top) = (column_of(tile) * @tile_side, row_of(tile) * @tile_side)
+  left < rect.right
+    and rect.left < left + @tile_side
+    and top < rect.bottom
+    and rect.top < top + @tile_side
+}
+
 // The columns and rows of the tiles that a rectangle reaches.
 pub fn Grid.tiles_under(self, rect: Rect) -> Rect {
+  claim every tile: TileKey { result.has_tile(tile) == @touches(rect, tile) }
+
   Rect {
     left: rect.left / @tile_side,
     top: rect.top / @tile_side,

@@ -46,7 +46,7 @@ pub fn Store.totals(self) -> Totals { @root.totals }
 
 pub fn Store.tile_count(self) -> Int { @root.tile_count }
 
-fn Store.tile_page(self, key: TileKey) -> page.Number? {
+pub fn Store.tile_page(self, key: TileKey) -> page.Number? {
   pager.number_in(try @root.tiles.get(@pages, key))
 }
 

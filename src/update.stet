@@ -3,20 +3,34 @@ import ./edits { Edit }
 import ./grid { TileKey }
 import ./identity { PatchId, Piece }
 import ./page { Damaged }
-import ./pager
+import ./pager { Pager }
 import ./report { Report }
 import ./revision { Revision }
 import ./search { Search }
 import ./store { Patch, Store }
 import ./tile { Tile }
+import ./tree { Tree }
 
 pub data Committed { report: Report, outcome: pager.Outcome }
 
 // Makes the edits in order, as one update. If no cell ends up changed, it commits nothing and
 // returns none, so it's safe to repeat an update that may have been made already.
 pub fn apply(take map: Store, changes: [Edit]) -> Committed? {
-  // The only cells that are read are those of the tiles that the edits were found to touch.
+  // The only cells that are read are those of the tiles that the edits' rectangles touch.
   claim before Store.read_tile(_, key) { last edits.by_tile returned touched and touched.has(key) }
+  claim before Store.read_tile(_, key) {
+    any change in changes { (old map).grid().touches(change.rect, key) }
+  }
+
+  // Every other page is read for a tree or the free list, which refuse a tile's page.
+  claim never uses files except [
+    Store.read_tile,
+    Tree.get,
+    Tree.scan,
+    Tree.apply,
+    Pager.add,
+    Pager.commit,
+  ]
 
   plan = edits.by_tile(map.grid(), changes, span => map.tiles_in(span))
   revisions = relabel(edit map, changes, plan)

@@ -2,7 +2,7 @@ import random
 import system { FakeDisk }
 import ./audit
 import ./edits { Paint }
-import ./grid { Cell, Grid, TileSide, max_length }
+import ./grid { Cell, Grid, Rect, TileSide, max_length }
 import ./model { Model }
 
 with Fs, Disk, FileInfo, FileControl = FakeDisk.new()
@@ -20,6 +20,25 @@ fn Trial.painted(self, paint: Paint, x: Int, y: Int, width: Int = 1, height: Int
   Edit { rect: @grid.rect(x, y, width, height) else panic("it's inside"), paint }
 }
 
+// Finds the pages of the tiles that hold none of the edits' cells.
+fn Trial.untouched_pages(self, changes: [Edit]) -> List<page.Number> {
+  var touched = Set<TileKey>()
+  for change in changes {
+    for y in change.rect.top..change.rect.bottom {
+      for x in change.rect.left..change.rect.right { touched.add(@grid.tile_of(Cell { x, y })) }
+    }
+  }
+
+  map = Store.open("map", :reading)
+  everywhere = Rect { left: 0, top: 0, right: @grid.width, bottom: @grid.height }
+  map.tiles_in(everywhere).filter(key => not touched.has(key)).filter_map(key => map.tile_page(key))
+}
+
+// Doing it again undoes it.
+fn garble(numbers: [page.Number]) {
+  for number in numbers { Fs.files["map/pages"][number * page.size] ^= 1 }
+}
+
 // Makes an update in both, and compares their reports and patches. Returns the report.
 fn Trial.update(edit self, changes: [Edit]) -> Text {
   var forest = @model.ids.map(id => id != 0)
@@ -31,7 +50,11 @@ fn Trial.update(edit self, changes: [Edit]) -> Text {
     }
   }
 
+  // While the update runs, the pages of the tiles that it doesn't touch fail their checksums.
+  untouched = @untouched_pages(changes)
+  garble(untouched)
   printed = apply(Store.open("map", :writing), changes)?.report.lines()
+  garble(untouched)
   expect printed == @model.update(forest)
 
   map = Store.open("map", :reading)
@@ -161,6 +184,14 @@ test "an update works without the pages of the tiles that it doesn't touch" {
   expect Store.open("map", :reading).patch_at(Cell { x: 11, y: 0 }) fails Damaged { .. }
   expect trial.update([trial.painted(:clear, 4, 0)]).contains("split 1 -> 1 2\n")
   expect trial.update([trial.painted(:grow, 4, 0)]).contains("merged 1 2 -> 1\n")
+}
+
+test "an edit that fills a tile to its edges works without the pages of the eight around it" {
+  var trial = Trial.new(6, 6, 2)
+  _ = trial.update([trial.painted(:grow, 0, 0, 6, 6)])
+  expect trial.untouched_pages([trial.painted(:clear, 2, 2, 2, 2)]).size == 8
+  expect trial.update([trial.painted(:clear, 2, 2, 2, 2)]).ends_with("area 1 36 -> 32\n")
+  expect trial.update([trial.painted(:grow, 2, 2, 2, 2)]).ends_with("area 1 32 -> 36\n")
 }
 
 test "an update isn't committed if its areas don't add up" {
