@@ -59,6 +59,24 @@ spec fn is_confined(grid: Grid, edits: [Edit], plan: Map<TileKey, List<Size>>) -
   }
 }
 
+spec fn is_listed(plan: Map<TileKey, List<Size>>, key: TileKey, index: Int) -> Bool {
+  plan.get(key) is some(indexes) and any listed in indexes { listed == index }
+}
+
+spec fn is_listed_before(plan: Map<TileKey, List<Size>>, key: TileKey, index: Int) -> Bool {
+  plan.get(key) is some(indexes) and not indexes.is_empty() and indexes[0] < index
+}
+
+// Whether one edit is listed for all the tiles that it has to be.
+spec fn is_spread(grid: Grid, edits: [Edit], plan: Map<TileKey, List<Size>>, index: Int) -> Bool {
+  0 <= index < edits.size and every key: TileKey {
+    if grid.touches(edits[index].rect, key)
+        and (edits[index].paint is not :clear or is_listed_before(plan, key, index)) {
+      is_listed(plan, key, index)
+    }
+  }
+}
+
 // Lists each tile's edits, by their indexes. `stored_in` finds the tiles that have forest.
 pub fn by_tile<E>(
   grid: Grid,
@@ -68,9 +86,15 @@ pub fn by_tile<E>(
   // A tile is only listed for the edits that touch it.
   claim if succeeds { is_confined(grid, edits, result) }
 
+  // Only a clearing may skip a tile, and not one that's listed for an earlier edit.
+  claim if succeeds {
+    every index in 0..edits.size { is_spread(grid, edits, result, index) }
+  }
+
   var plan = Map<TileKey, List<Size>>()
   for index, change in edits {
     invariant is_confined(grid, edits, plan)
+    invariant every done in 0..index { is_spread(grid, edits, plan, done) }
 
     span = grid.tiles_under(change.rect)
 
@@ -82,8 +106,15 @@ pub fn by_tile<E>(
     }
 
     prove every key in keys { grid.touches(change.rect, key) }
-    for key in keys {
+    for at, key in keys {
       invariant is_confined(grid, edits, plan)
+      invariant every done in 0..index { is_spread(grid, edits, plan, done) }
+      invariant every done in keys[..at] { is_listed(plan, done, index) }
+      invariant every other: TileKey {
+        if grid.touches(change.rect, other) and is_listed_before(plan, other, index) {
+          keys.has(other)
+        }
+      }
 
       plan.get_or_insert(key, []).push(index)
     }
@@ -121,11 +152,42 @@ fn every_tile(span: Rect) -> List<TileKey> {
   keys
 }
 
+// Whether the tile's cell with this index is in the edit's rectangle.
+spec fn Edit.covers(self, grid: Grid, key: TileKey, at: Int) -> Bool {
+  x = column_of(key) * grid.tile_side + at % grid.tile_side
+  y = row_of(key) * grid.tile_side + at / grid.tile_side
+  @rect.left <= x < @rect.right and @rect.top <= y < @rect.bottom
+}
+
 // Makes the part of the edit that's in one tile. `forest` has that tile's cells.
 pub fn Edit.apply(self, grid: Grid, key: TileKey, edit forest: [Bool]) {
+  require forest.size == grid.tile_side * grid.tile_side
+
+  claim every at in 0..forest.size {
+    if not @covers(grid, key, at) { forest[at] == (old forest)[at] }
+  }
+
+  claim every at in 0..forest.size {
+    if @covers(grid, key, at) and @paint is not :picture(_) { forest[at] == (@paint is :grow) }
+  }
+
   (corner, side) = (grid.cell_at(key, 0), grid.tile_side)
   for y in max(@rect.top, corner.y)..min(@rect.bottom, corner.y + side) {
+    invariant every at in 0..forest.size {
+      if @covers(grid, key, at) and @paint is not :picture(_) and corner.y + at / side < y {
+        forest[at] == (@paint is :grow)
+      }
+    }
+
     for x in max(@rect.left, corner.x)..min(@rect.right, corner.x + side) {
+      invariant every at in 0..forest.size {
+        if @covers(grid, key, at)
+            and @paint is not :picture(_)
+            and (corner.y + at / side, corner.x + at % side) < (y, x) {
+          forest[at] == (@paint is :grow)
+        }
+      }
+
       forest[(y - corner.y) * side + x - corner.x] = match @paint {
         :clear => false
         :grow => true
