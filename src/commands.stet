@@ -5,8 +5,10 @@ import ./audit
 import ./edits { BadLine, Edit }
 import ./grid { Cell, Coordinate, Grid, Length, Rect }
 import ./identity { PatchId }
+import ./journal
 import ./pager
 import ./picture
+import ./report { Report }
 import ./store { Patch, Store }
 import ./update
 
@@ -48,6 +50,9 @@ pub fn load_picture(folder: Path, input: [u8], corner: Cell, print: fn([u8]) fai
 }
 
 fn commit_and_report(take map: Store, changes: [Edit], print: fn([u8]) fails io.Error) {
+  // An update is only reported once it can't be lost.
+  claim before Report.lines(_) { journal.is_durable() }
+
   // One mistyped width could otherwise take all of the machine's memory.
   if runtime.read(:memory_limit) is some(memory)
       and changes.any(change => change.is_too_large(map.grid(), memory)) {

@@ -12,9 +12,13 @@ Journal is Bytes { is_saved = true }
 
 fn path(folder: Path) -> Path { "{folder}/journal" }
 
+pub spec fn is_durable() -> Bool {
+  any io.save(_, _, durable) returned _ { durable }
+}
+
 // This is the commit point: the file appears whole or not at all.
 pub fn Journal.save(self, folder: Path) {
-  claim if succeeds { io.save returned _ }
+  claim if succeeds { is_durable() }
 
   var stored = bytes.encode(self)
   stored.put_le32(crc.crc32c(0, stored))
@@ -38,6 +42,12 @@ pub fn Journal.apply(self, folder: Path, file: io.File) {
   // The journal is only removed once the pages are durable.
   claim before io.remove(_, _) { io.File.sync returned _ }
   claim before io.File.write_at(_, _, _) { io.File.sync never called }
+  claim before io.File.sync(_) { io.File.write_at.calls.size == @pages.size }
+
+  // The file is cut back before any page is written.
+  claim before io.File.write_at(_, _, _) {
+    last io.File.resize(_, size) returned _ and size == @pages_before * page.size
+  }
 
   // Space that the file gained before a failed sync can stay lost until it's cut off.
   file.resize(@pages_before * page.size)

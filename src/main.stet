@@ -6,6 +6,10 @@ import ./commands { Refused }
 import ./grid { Cell, Coordinate, Grid, Length, TileSide }
 import ./identity { PatchId }
 import ./page { Damaged }
+import ./pager { Pager }
+
+// No command changes a map but by a commit, or by finishing one.
+claim never uses files except [files.read, pager.create, Pager.open, Pager.commit]
 
 // Keeps a tiled forest map in the folder MAP, and tracks its connected patches.
 data Options { command: Command }

@@ -39,6 +39,15 @@ fn Header.page(self) -> Page { Page { kind: :header, payload: bytes.encode(self)
 // Readers share the folder, and a writer has it alone, until the Pager is dropped. A reader looks
 // through an unfinished commit's journal, and a writer finishes that commit.
 pub fn Pager.open(folder: Path, access: Access) -> Pager {
+  // A commit that's found is made durable before it's finished, as a new one would be.
+  claim before io.File.resize(_, _) { access is :writing and journal.is_durable() }
+  claim before io.File.write_at(_, _, _) { access is :writing and journal.is_durable() }
+
+  // A writer never builds on a commit that's unfinished.
+  claim if succeeds and access is :writing {
+    journal.load returned none or Journal.apply returned _
+  }
+
   lock = io.lock("{folder}/", shared: access is :reading)
   file = match access {
     :reading => io.open(path(folder))
@@ -129,8 +138,8 @@ pub fn number_in(stored: [u8]) -> page.Number {
 // Makes all the changes durable together, with a new root.
 pub fn Pager.commit(take self, root: [u8]) -> Outcome {
   // No page is overwritten, and nothing counts as committed, until the journal has been saved.
-  claim before io.File.write_at(_, _, _) { io.save returned _ }
-  claim if succeeds { io.save returned _ }
+  claim before io.File.write_at(_, _, _) { journal.is_durable() }
+  claim if succeeds { journal.is_durable() }
 
   @header.root = root
   @pending.pages[0] = @header.page()

@@ -68,6 +68,36 @@ test "a power cut at any point leaves all of a commit or none, and keeps one tha
   expect not Fs.files.has("store/journal")
 }
 
+// Fails one of the commit's writes or syncs, and returns whether it was committed all the same.
+fn change_with_fault(changes_before: Int) -> Bool {
+  Fs.failing_changes = [changes_before]
+  _ = change_sample() catch _ { return false }
+  expect Fs.failing_changes.is_empty()
+  true
+}
+
+const changes_in_a_commit = 10
+
+// A writer that fails to sync the folder leaves a journal that can be read, but isn't durable.
+test "a power cut while a failed commit is being finished leaves all of it or none" {
+  create_sample()
+  is_committed = change_with_fault(each(0..changes_in_a_commit))
+  Disk.power_loss_after = each(0..changes_in_a_commit)
+  _ = Pager.open("store", :writing) catch _ {}
+  Disk.restart(each(0..6))
+  expect is_changed(:reading) or not is_committed
+}
+
+// A failed sync loses the page that was added, and writing it again in place doesn't save it.
+test "once a failed commit has been finished, it doesn't need its journal" {
+  create_sample()
+  _ = change_with_fault(each(0..changes_in_a_commit))
+  seen_by_writer = is_changed(:writing)
+  io.sync("store")
+  Disk.restart(0)
+  expect not Fs.files.has("store/journal") and is_changed(:reading) == seen_by_writer
+}
+
 test "a commit stands if its pages can't be put in place" {
   create_sample()
   Disk.resize.answer_next(:failed(:full))
@@ -96,4 +126,12 @@ test "a store isn't created over another" {
   create_sample()
   expect create("store", "") fails io.Error { reason: :exists, .. }
   expect not is_changed(:reading)
+}
+
+test "a store isn't created under a journal that another left" {
+  create_sample()
+  Disk.resize.answer_next(:failed(:full))
+  _ = change_sample()
+  io.remove("store/pages")
+  expect create("store", "") fails io.Error { reason: :exists, .. }
 }
