@@ -31,6 +31,9 @@ pub fn load(folder: Path) -> Journal? {
   journal
 }
 
+// For a journal that was found, since its writer may have stopped before its name was durable.
+pub fn sync(folder: Path) { io.sync_parent(path(folder)) }
+
 fn decode(stored: [u8]) -> Journal? {
   body = try stored.slice(0, stored.size - 4)
   if stored.le32(body.size) != crc.crc32c(0, body) { return none }

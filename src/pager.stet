@@ -48,6 +48,11 @@ pub fn Pager.open(folder: Path, access: Access) -> Pager {
     journal.load returned none or Journal.apply returned _
   }
 
+  // Nobody is shown a commit that could still be lost.
+  claim if succeeds {
+    journal.load returned none or journal.is_durable() or io.sync_parent returned _
+  }
+
   lock = io.lock("{folder}/", shared: access is :reading)
   file = match access {
     :reading => io.open(path(folder))
@@ -59,6 +64,9 @@ pub fn Pager.open(folder: Path, access: Access) -> Pager {
     commit.save(folder)  // Its writer may have stopped before the journal was durable.
     commit.apply(folder, file)
   }
+
+  // What a reader prints mustn't be undone by a power cut.
+  if unfinished is not none { journal.sync(folder) }
 
   pages = unfinished?.pages else Map()
   header = bytes.try_decode<Header>(read_page(file, pages, 0, :header))

@@ -98,6 +98,14 @@ test "once a failed commit has been finished, it doesn't need its journal" {
   expect not Fs.files.has("store/journal") and is_changed(:reading) == seen_by_writer
 }
 
+test "a commit that a reader has seen survives a power cut" {
+  create_sample()
+  _ = change_with_fault(each(0..changes_in_a_commit))
+  seen_by_reader = is_changed(:reading)
+  Disk.restart(each(0..6))
+  expect is_changed(:reading) or not seen_by_reader
+}
+
 test "a commit stands if its pages can't be put in place" {
   create_sample()
   Disk.resize.answer_next(:failed(:full))

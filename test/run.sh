@@ -27,6 +27,17 @@ expect_text out 'split 1 -> 1 2'
 expect_exit 0 "$PROGRAM" patches map
 printf 'patch 1 area 12000 at 0 0\npatch 2 area 7900 at 121 0\n' | diff - out
 
+# A limit on the size of files has room for this journal, but stops its pages from being written.
+echo 'clear 0 0' > corner
+expect_exit 0 sh -c 'trap "" XFSZ; ulimit -f 24; exec "$0" update map corner' "$PROGRAM"
+expect_text err 'safe in the journal'
+expect_exit 0 "$PROGRAM" check map
+expect_text out 'ok: 2 patches, 19899 forested'
+test -e map/journal
+expect_exit 0 "$PROGRAM" update map corner
+expect_text out 'no change'
+test ! -e map/journal
+
 expect_exit 2 "$PROGRAM" update map missing
 expect_text err 'no such file or folder'
 
