@@ -95,6 +95,11 @@ fn Audit.add_tile(edit self, map: Store, key: TileKey, outline: Outline) {
 }
 
 fn Audit.check_patches(self, totals: store.Totals) {
+  // A map only passes if its patches' areas add up to its count of forested cells.
+  claim if succeeds {
+    @tallies.values().sum(tally => tally.recorded.area) == totals.forested
+  }
+
   var forested = 0
   for id, tally in @tallies {
     if tally.area != tally.recorded.area or not tally.has_marker or id >= totals.next_id {

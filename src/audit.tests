@@ -3,6 +3,7 @@ import ./edits
 import ./grid { Cell, Grid, tile_key }
 import ./patch_graph { FragmentId, Graph }
 import ./report { Report }
+import ./store { Totals }
 import ./update
 
 with Fs, Disk, FileInfo, FileControl = FakeDisk.new()
@@ -17,17 +18,19 @@ fn sample() -> Store {
 
 fn open_and_check() { check(Store.open("map", :reading)) }
 
-// Commits what a faulty update might, and returns what the audit finds.
-fn fault_after(take map: Store, take graph: Graph, patches: [(PatchId, Patch?)] = []) -> Text {
-  totals = store.Totals { ..map.totals(), updates: 2 }
-  _ = map.commit(graph, patches, totals, Report {
-    number: 2,
-    cleared: 0,
-    grown: 0,
-    forested: 5,
-    events: [],
-  })
+// These are right for a second update that changes nothing.
+const sound_totals = Totals { updates: 2, forested: 5, patches: 2, next_id: 3 }
+const sound_report = Report { number: 2, cleared: 0, grown: 0, forested: 5, events: [] }
 
+// Commits what a faulty update might, and returns what the audit finds.
+fn fault_after(
+  take map: Store,
+  take graph: Graph,
+  patches: [(PatchId, Patch?)] = [],
+  totals: Totals = sound_totals,
+  summary: Report = sound_report,
+) -> Text {
+  _ = map.commit(graph, patches, totals, summary)
   open_and_check() catch Damaged(damage) { return damage.detail }
   "nothing"
 }
@@ -37,6 +40,14 @@ fn moved(map: Store, column: Int, patch: PatchId) -> Graph {
   graph.load(map.pages, tile_key(column, 0))
   graph.assign(FragmentId { tile: tile_key(column, 0), number: 0 }, patch)
   graph
+}
+
+fn fault_in_outline(column: Int, change: fn(edit Outline)) -> Text {
+  map = sample()
+  var graph = map.graph(), outline = map.read_outline(tile_key(column, 0))
+  change(edit outline)
+  patch_graph.overwrite(edit graph, tile_key(column, 0), outline)
+  fault_after(map, graph)
 }
 
 fn first_patch(area: Int, x: Int) -> (PatchId, Patch?) {
@@ -69,6 +80,113 @@ test "cells that changed without their outline are found" {
   var map = sample()
   map.write_tile(tile_key(1, 0), Tile.label(2, [true, false, false, false]))
   expect fault_after(map, map.graph()) == "the tile at 2 0 doesn't match its outline"
+}
+
+test "cells that are numbered wrongly are found" {
+  var map = sample()
+  (one_run, two_runs) =
+    (Tile.label(2, [true, true, false, false]), Tile.label(2, [true, false, false, true]))
+  expect map.read_tile(0) == one_run
+
+  // The second row's run is given the first row's number, though they only meet at a corner.
+  var stored = two_runs.encode()
+  stored[3] = 0
+  cells = Tile.decode(2, stored) else panic("it's long enough")
+  expect cells.labels == [0, -1, -1, 0]
+  map.write_tile(0, cells)
+  expect fault_after(map, map.graph()) == "the tile at 0 0 is numbered wrongly"
+}
+
+test "an outline with a wrong area, first cell or rim is found" {
+  part = each(0..3)
+  expect fault_in_outline(2, (edit outline) => match part {
+    0 => outline.fragments[0].area += 1
+    1 => outline.fragments[0].first = 0
+    else => outline.rims[Int(Edge.bottom)][0] = 0
+  }) == "the tile at 4 0 doesn't match its outline"
+}
+
+// The rest of the audit only follows links to the left and upward.
+test "a link that's missing in one direction is found" {
+  expect fault_in_outline(0, (edit outline) => outline.links.clear())
+    == "the tile at 0 0 has the wrong links"
+}
+
+test "a link where no forest touches is found" {
+  link = Link { from: 0, edge: each(Edge.right, :bottom), to: 0 }
+  expect fault_in_outline(1, (edit outline) => outline.links.push(link))
+    == "the tile at 2 0 has the wrong links"
+}
+
+test "a fragment with no patch, or with one that isn't stored, is found" {
+  (patch, fault) =
+    each((PatchId.of(0), "a fragment has no patch"), (PatchId.of(7), "patch 7 is missing"))
+  expect fault_in_outline(2, (edit outline) => outline.fragments[0].patch = patch) == fault
+}
+
+test "a patch with no cells is found" {
+  map = sample()
+  ghost = Patch { area: 0, marker: Cell { x: 4, y: 0 } }
+  expect fault_after(map, map.graph(), [(3, ghost)], Totals {
+    ..sound_totals,
+    patches: 3,
+    next_id: 4,
+  }) == "patch 3 doesn't match its cells"
+}
+
+test "a tile with no outline is found" {
+  expect fault_in_outline(2, (edit outline) => outline.fragments.clear())
+    == "its tiles and outlines differ"
+}
+
+test "an identity that would be given out again is found" {
+  map = sample()
+  expect fault_after(map, map.graph(), totals: Totals { ..sound_totals, next_id: 2 })
+    == "patch 2 doesn't match its cells"
+}
+
+test "a count of forested cells that the areas don't add up to is found, though the history has it" {
+  map = sample()
+  expect fault_after(
+    map,
+    map.graph(),
+    totals: Totals { ..sound_totals, forested: 6 },
+    summary: Report { ..sound_report, grown: 1, forested: 6 },
+  ) == "its totals are wrong"
+}
+
+test "a wrong count of patches is found" {
+  map = sample()
+  expect fault_after(map, map.graph(), totals: Totals { ..sound_totals, patches: 3 })
+    == "its totals are wrong"
+}
+
+test "a report that's out of turn or doesn't add up is found" {
+  map = sample()
+  summary = each(Report { ..sound_report, number: 3 }, Report { ..sound_report, forested: 4 })
+  expect fault_after(map, map.graph(), summary: summary) == "the report of update 2 is wrong"
+}
+
+test "a report that's missing is found" {
+  map = sample()
+  expect fault_after(map, map.graph(), totals: Totals { ..sound_totals, updates: 3 })
+    == "its history is incomplete"
+}
+
+test "a history that ends with another count of forested cells is found" {
+  map = sample()
+  expect fault_after(map, map.graph(), summary: Report { ..sound_report, grown: 1, forested: 6 })
+    == "its history is incomplete"
+}
+
+test "damage to a free page is found" {
+  _ = update.apply(
+    sample(),
+    edits.parse(Grid { width: 6, height: 1, tile_side: 2 }, "clear 0 0 6 1"),
+  )
+  number = each(0..8)
+  Fs.files["map/pages"][number * page.size + 100] ^= 1
+  expect open_and_check() fails Damaged { .. }
 }
 
 test "damage to any page is found" {

@@ -45,3 +45,9 @@ test "links are made in both directions, and repaired when a tile changes" {
 test "fragments that only meet at a corner aren't linked" {
   expect drawn("..# ... ...").contacts(:right, drawn("... #.. ...")).is_empty()
 }
+
+// Stores an outline as it is, with no repairs, as a faulty update might.
+pub fn overwrite(edit graph: Graph, key: TileKey, take outline: Outline) {
+  graph.loaded[key] = outline
+  graph.changed.add(key)
+}
