@@ -14,40 +14,287 @@ pub data Report { number: Int, cleared: Int, grown: Int, forested: Int, events: 
 
 pub Report is Bytes { is_saved = true }
 
-// `before` and `after` have the areas of the patches that an update involves. `descents` has a pair
-// for each old patch and each new one that has some of its cells.
+// An old patch, and a new one that has some of its cells.
+pub type Descent = (PatchId, PatchId)
+
+spec fn has_split(descents: [Descent], id: PatchId) -> Bool {
+  any a in descents {
+    any b in descents { a.0 == id and b.0 == id and a.1 != b.1 }
+  }
+}
+
+spec fn has_merged(descents: [Descent], id: PatchId) -> Bool {
+  any a in descents {
+    any b in descents { a.1 == id and b.1 == id and a.0 != b.0 }
+  }
+}
+
+spec fn has_happened(
+  before: Map<PatchId, Int>,
+  after: Map<PatchId, Int>,
+  descents: [Descent],
+  event: Event,
+) -> Bool {
+  match event {
+    :split(from, into) => has_split(descents, from)
+      and every id: PatchId { into.has(id) == descents.has((from, id)) }
+    :merged(from, into) => has_merged(descents, into)
+      and every id: PatchId { from.has(id) == descents.has((id, into)) }
+    :appeared(id) => after.has(id) and every descent in descents { descent.1 != id }
+    :vanished(id) => before.has(id) and every descent in descents { descent.0 != id }
+    :area(id, was, now) =>
+      was != now and was == (before.get(id) else 0) and now == (after.get(id) else 0)
+  }
+}
+
+// `before` and `after` have the areas of the patches that an update involves.
 pub fn events(
   before: Map<PatchId, Int>,
   after: Map<PatchId, Int>,
-  descents: [(PatchId, PatchId)],
+  descents: [Descent],
 ) -> List<Event> {
-  var heirs = Map<PatchId, List<PatchId>>(), sources = Map<PatchId, List<PatchId>>()
-  for (source, heir) in descents.sorted() {
-    heirs.get_or_insert(source, []).push(heir)
-    sources.get_or_insert(heir, []).push(source)
+  // Nothing is reported that didn't happen.
+  claim every event in result { has_happened(before, after, descents, event) }
+
+  // Every split and merger is reported.
+  claim every id, _ in before {
+    if has_split(descents, id) {
+      any event in result { event is :split(from, _) and from == id }
+    }
   }
 
-  var ids = (before.keys() + after.keys()).sorted(), found = List<Event>()
+  claim every id, _ in after {
+    if has_merged(descents, id) {
+      any event in result { event is :merged(_, into) and into == id }
+    }
+  }
+
+  // So is every patch that appears, vanishes or changes its area.
+  claim every id: PatchId {
+    if has_happened(before, after, descents, :appeared(id)) { result.has(:appeared(id)) }
+  }
+
+  claim every id: PatchId {
+    if has_happened(before, after, descents, :vanished(id)) { result.has(:vanished(id)) }
+  }
+
+  claim every id: PatchId {
+    (was, now) = (before.get(id) else 0, after.get(id) else 0)
+    if was != now { result.has(:area(id, was, now)) }
+  }
+
+  (heirs, sources) = (heirs_by_source(descents), sources_by_heir(descents))
+  var ids = (before.keys() + after.keys()).sorted()
   ids.dedup()
+  prove every id: PatchId { ids.has(id) == (before.has(id) or after.has(id)) }
+
+  found = splits(ids, heirs)
+    + mergers(ids, sources)
+    + beginnings_and_ends(ids, before, after, heirs, sources)
+    + area_changes(ids, before, after)
+  prove every id, _ in before {
+    if has_split(descents, id) { heirs.get(id) is some(into) and into.size > 1 }
+  }
+
+  prove every id, _ in before {
+    if has_split(descents, id) { heirs.get(id) is some(into) and found.has(:split(id, into)) }
+  }
+
+  prove every id, _ in after {
+    if has_merged(descents, id) { sources.get(id) is some(from) and from.size > 1 }
+  }
+
+  prove every id, _ in after {
+    if has_merged(descents, id) {
+      sources.get(id) is some(from) and found.has(:merged(from, id))
+    }
+  }
+
+  found
+}
+
+type Families = Map<PatchId, List<PatchId>>
+
+fn splits(ids: [PatchId], heirs: Families) -> List<Event> {
+  claim every event in result {
+    event is :split(id, into) and heirs.get(id) == into and into.size > 1
+  }
+
+  claim every id in ids {
+    if heirs.get(id) is some(into) and into.size > 1 { result.has(:split(id, into)) }
+  }
+
+  var found = List<Event>()
   for id in ids {
     if heirs.get(id) is some(into) and into.size > 1 { found.push(:split(id, into)) }
   }
 
+  found
+}
+
+fn mergers(ids: [PatchId], sources: Families) -> List<Event> {
+  claim every event in result {
+    event is :merged(from, id) and sources.get(id) == from and from.size > 1
+  }
+
+  claim every id in ids {
+    if sources.get(id) is some(from) and from.size > 1 { result.has(:merged(from, id)) }
+  }
+
+  var found = List<Event>()
   for id in ids {
     if sources.get(id) is some(from) and from.size > 1 { found.push(:merged(from, id)) }
   }
 
+  found
+}
+
+fn beginnings_and_ends(
+  ids: [PatchId],
+  before: Map<PatchId, Int>,
+  after: Map<PatchId, Int>,
+  heirs: Families,
+  sources: Families,
+) -> List<Event> {
+  claim every event in result {
+    match event {
+      :vanished(id) => before.has(id) and not heirs.has(id)
+      :appeared(id) => after.has(id) and not sources.has(id)
+      else => false
+    }
+  }
+
+  claim every id in ids {
+    if before.has(id) and not heirs.has(id) { result.has(:vanished(id)) }
+  }
+
+  claim every id in ids {
+    if after.has(id) and not sources.has(id) { result.has(:appeared(id)) }
+  }
+
+  var found = List<Event>()
   for id in ids {
     if before.has(id) and not heirs.has(id) { found.push(:vanished(id)) }
     if after.has(id) and not sources.has(id) { found.push(:appeared(id)) }
   }
 
+  found
+}
+
+fn area_changes(
+  ids: [PatchId],
+  before: Map<PatchId, Int>,
+  after: Map<PatchId, Int>,
+) -> List<Event> {
+  claim every event in result {
+    event is :area(id, was, now)
+      and was != now
+      and was == (before.get(id) else 0)
+      and now == (after.get(id) else 0)
+  }
+
+  claim every id in ids {
+    (was, now) = (before.get(id) else 0, after.get(id) else 0)
+    if was != now { result.has(:area(id, was, now)) }
+  }
+
+  var found = List<Event>()
   for id in ids {
     (old_area, new_area) = (before.get(id) else 0, after.get(id) else 0)
     if old_area != new_area { found.push(:area(id, old_area, new_area)) }
   }
 
   found
+}
+
+fn heirs_by_source(descents: [Descent]) -> Families {
+  claim every id, into in result {
+    every heir: PatchId { into.has(heir) == descents.has((id, heir)) }
+  }
+
+  claim every id: PatchId {
+    result.has(id) == any descent in descents { descent.0 == id }
+  }
+
+  claim every id, into in result {
+    if into.size > 1 { has_split(descents, id) }
+  }
+
+  claim every id, into in result {
+    if has_split(descents, id) { into.size > 1 }
+  }
+
+  heirs = grouped(descents)
+  prove every id, into in heirs { descents.has((id, into[0])) }
+  prove every id, into in heirs {
+    if into.size > 1 { descents.has((id, into[1])) and into[0] < into[1] }
+  }
+
+  prove every descent in descents { heirs.get(descent.0) is some(into) and into.has(descent.1) }
+  heirs
+}
+
+fn sources_by_heir(descents: [Descent]) -> Families {
+  claim every id, from in result {
+    every source: PatchId { from.has(source) == descents.has((source, id)) }
+  }
+
+  claim every id: PatchId {
+    result.has(id) == any descent in descents { descent.1 == id }
+  }
+
+  claim every id, from in result {
+    if from.size > 1 { has_merged(descents, id) }
+  }
+
+  claim every id, from in result {
+    if has_merged(descents, id) { from.size > 1 }
+  }
+
+  reversed = descents.map(((source, heir)) => (heir, source))
+  prove every a: PatchId {
+    every b: PatchId { reversed.has((b, a)) == descents.has((a, b)) }
+  }
+
+  sources = grouped(reversed)
+  prove every id, from in sources { descents.has((from[0], id)) }
+  prove every id, from in sources {
+    if from.size > 1 { descents.has((from[1], id)) and from[0] < from[1] }
+  }
+
+  prove every descent in descents { sources.get(descent.1) is some(from) and from.has(descent.0) }
+  sources
+}
+
+// For the first of each pair, lists the seconds in order, and each once.
+fn grouped(pairs: [(PatchId, PatchId)]) -> Families {
+  claim every a: PatchId {
+    every b: PatchId {
+      pairs.has((a, b)) == (result.get(a) is some(ids) and ids.has(b))
+    }
+  }
+
+  claim every _, ids in result {
+    ids.size > 0 and every i in 1..ids.size { ids[i - 1] < ids[i] }
+  }
+
+  var ordered = pairs.sorted(), groups = Map<PatchId, List<PatchId>>()
+  ordered.dedup()
+  for at, (key, id) in ordered {
+    invariant every a: PatchId {
+      every b: PatchId {
+        ordered[..at].has((a, b)) == (groups.get(a) is some(ids) and ids.has(b))
+      }
+    }
+
+    invariant every _, ids in groups {
+      ids.size > 0 and every i in 1..ids.size { ids[i - 1] < ids[i] }
+    }
+
+    groups.get_or_insert(key, []).push(id)
+  }
+
+  groups
 }
 
 pub fn Report.lines(self) -> Text {
