@@ -16,6 +16,19 @@ pub data Committed { report: Report, outcome: pager.Outcome }
 // Makes the edits in order, as one update. If no cell ends up changed, it commits nothing and
 // returns none, so it's safe to repeat an update that may have been made already.
 pub fn apply(take map: Store, changes: [Edit]) -> Committed? {
+  // An identity that isn't passed on is past the count that was saved, and the new count is past
+  // it.
+  claim before Store.commit(_, _, _, saved, _) {
+    saved.next_id >= (old map).totals().next_id
+      and last name_patches returned ids
+      and every _, id in ids {
+        (old map).totals().next_id <= id < saved.next_id
+          or any Search.pieces returned pieces {
+            any piece in pieces { piece.source == id }
+          }
+      }
+  }
+
   // The only cells that are read are those of the tiles that the edits' rectangles touch.
   claim before Store.read_tile(_, key) { last edits.by_tile returned touched and touched.has(key) }
   claim before Store.read_tile(_, key) {
@@ -90,10 +103,50 @@ fn name_patches(
   targets: Map<Int, Patch>,
   edit next_id: PatchId,
 ) -> Map<Int, PatchId> {
-  var ids = Map.of(identity.keepers(pieces), piece => (piece.target, piece.source))
+  // Every new patch gets an identity, and the count never goes back.
+  claim every target, _ in targets { result.has(target) }
+  claim next_id >= old next_id
+
+  // An identity is either kept by the rule, or has never been given out and never will be again.
+  claim every keeper in identity.keepers(pieces) { result.get(keeper.target) == keeper.source }
+  claim every target, id in result {
+    old next_id <= id < next_id
+      or any keeper in identity.keepers(pieces) { keeper.target == target and keeper.source == id }
+  }
+
+  // No two patches get the same one, if the old patches' were all given out before.
+  claim if every piece in pieces { piece.source < old next_id } {
+    every a, id in result {
+      every b, other in result {
+        if id == other { a == b }
+      }
+    }
+  }
+
+  keepers = identity.keepers(pieces)
+  var ids = Map.of(keepers, piece => (piece.target, piece.source))
   var unnamed = targets.keys().filter(target => not ids.has(target))
   unnamed.sort_by_int(target => targets[target].marker.position())
-  for target in unnamed {
+  prove every keeper in keepers { ids.get(keeper.target) == keeper.source }
+  prove every target in unnamed { not ids.has(target) }
+  prove every target, _ in targets { ids.has(target) or unnamed.has(target) }
+  for at, target in unnamed {
+    invariant next_id >= old next_id
+    invariant every done in unnamed[..at] { ids.has(done) }
+    invariant every keeper in keepers { ids.get(keeper.target) == keeper.source }
+    invariant every named, id in ids {
+      old next_id <= id < next_id
+        or any keeper in keepers { keeper.target == named and keeper.source == id }
+    }
+
+    invariant if every piece in pieces { piece.source < old next_id } {
+      every a, id in ids {
+        id < next_id and every b, other in ids {
+          if id == other { a == b }
+        }
+      }
+    }
+
     ids[target] = next_id
     next_id += 1
   }
@@ -111,6 +164,12 @@ fn patch_changes(
   before: Map<PatchId, Patch>,
   after: Map<PatchId, Patch>,
 ) -> List<(PatchId, Patch?)> {
+  // The stored patches end up as `after` has them, and no other is touched.
+  claim every (id, patch) in result { after.get(id) == patch and before.get(id) != patch }
+  claim every id: PatchId {
+    if before.get(id) != after.get(id) { result.has((id, after.get(id))) }
+  }
+
   var changes = List<(PatchId, Patch?)>()
   for id, _ in before {
     if not after.has(id) { changes.push((id, none)) }

@@ -249,3 +249,11 @@ test "random updates agree with the model" (seed: u64, tile_side: SmallSide, gro
 
   trial.compare_cells()
 }
+
+test "an identity isn't used again, even once the map is bare" {
+  var trial = Trial.new(3, 1, each(1, 3))
+  _ = trial.draw("#.#")
+  _ = trial.draw("###")
+  _ = trial.draw("...")
+  expect trial.draw("#.#").contains("appeared 3\nappeared 4\n")
+}
