@@ -112,6 +112,36 @@ pub fn Grid.neighbor(self, tile: TileKey, edge: Edge) -> TileKey? {
   tile_key(column, row)
 }
 
+// The index of a cell along one edge of a tile, counting from the left or from the top.
+pub spec fn rim_index(side: Int, edge: Edge, at: Int) -> Int {
+  match edge {
+    :top => at
+    :left => at * side
+    :right => at * side + side - 1
+    :bottom => (side - 1) * side + at
+  }
+}
+
+// Whether `b` is the cell across one edge of the cell `a`.
+spec fn is_beside(a: Cell, edge: Edge, b: Cell) -> Bool {
+  b.x == a.x + edge.step_x and b.y == a.y + edge.step_y
+}
+
+// Where a cell is along an edge of its tile.
+spec fn Grid.along(self, cell: Cell, edge: Edge) -> Int {
+  if edge is :top | :bottom { cell.x % @tile_side } else { cell.y % @tile_side }
+}
+
+// Cells of two tiles share an edge exactly when they're at the same place on rims that face.
+pub proof fn rims_face_each_other(grid: Grid, a: Cell, edge: Edge, b: Cell) {
+  claim (is_beside(a, edge, b) and grid.tile_of(a) != grid.tile_of(b))
+      == (is_across(grid.tile_of(a), edge, grid.tile_of(b))
+        and grid.index_of(a) == rim_index(grid.tile_side, edge, grid.along(a, edge))
+        and grid.index_of(b) == rim_index(grid.tile_side, opposite(edge), grid.along(a, edge))) by {
+    cases edge
+  }
+}
+
 // A rectangle of cells. `right` and `bottom` are just past it.
 pub data Rect { left: Coordinate, top: Coordinate, right: Length, bottom: Length }
   where left < right and top < bottom

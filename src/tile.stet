@@ -5,7 +5,7 @@
 import cursor
 import graph { UnionFind }
 import cursor/bits
-import ./grid { Edge, TileSide }
+import ./grid { Edge, TileSide, rim_index }
 
 // A checkerboard has the most fragments, with one for every second cell.
 const number_bits = 11
@@ -152,6 +152,9 @@ pub fn Tile.extents(self) -> List<Extent> {
 
 // Returns the labels along one edge, from the left or from the top.
 pub fn Tile.rim(self, edge: Edge) -> List<Label> {
+  claim result.size == @side
+  claim every at, label in result { @labels.get(rim_index(@side, edge, at)) == label }
+
   (start, step) = match edge {
     :top => (0, 1)
     :left => (0, @side)
