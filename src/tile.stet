@@ -4,8 +4,10 @@
 // Fragments are numbered from 0, in the reading order of their first cells.
 import cursor
 import graph { UnionFind }
-import cursor/bits
-import ./grid { Edge, TileSide, rim_index }
+import cursor/bits { number_at }
+import ./bit_page { agree_before, is_blank_from, put, same_bits_make_the_same_number }
+import ./grid { Edge, TileSide, max_tile_side, rim_index }
+import ./page
 
 // A checkerboard has the most fragments, with one for every second cell.
 const number_bits = 11
@@ -16,6 +18,18 @@ pub const cleared: Label = -1
 
 // `labels` has the cells in reading order.
 pub type Tile { pub readonly side: TileSide, pub readonly labels: List<Label> }
+  claim @labels.size == @side * @side and is_numbered(@side, @labels)
+
+// Whether each number fits in its bits, and is the same all along a run of forest in a row.
+spec fn is_numbered(side: Int, labels: [Label]) -> Bool {
+  0 < side and every at, label in labels {
+    cleared <= label < 1 << number_bits
+      and (at % side == 0
+        or label == cleared
+        or labels[at - 1] == cleared
+        or labels[at - 1] == label)
+  }
+}
 
 // `first` is the index of the fragment's first cell in its tile.
 pub data Extent { first: Size, area: Size }
@@ -66,6 +80,10 @@ pub fn Tile.label(side: TileSide, forest: [Bool]) -> Tile {
   var labels = List<Label>(), count = 0
   for at, first in firsts {
     invariant labels.size == at and count >= 0
+
+    // Each fragment starts a run, and a row has at most one run for every two cells.
+    invariant 2 * count
+      <= max_tile_side * (at / side) + at % side + Int(at % side != 0 and forest[at - 1])
     invariant every k in 0..at {
       if forest[k] {
         0 <= labels[k] < count and labels[k] == labels[firsts[k]]
@@ -168,26 +186,75 @@ pub fn Tile.rim(self, edge: Edge) -> List<Label> {
 // A page has one bit for each cell. A cell that starts a run of forest in its row is followed by
 // the run's fragment number.
 pub fn Tile.encode(self) -> List<u8> {
-  var out = bits.Writer.new()
-  for row in @labels.chunks(@side) {
-    var left = cleared
-    for label in row {
-      out.put(Int(label != cleared), 1)
-      if label != cleared and left == cleared { out.put(label, number_bits) }
-      left = label
+  claim spells(result, self)
+  claim result.size <= page.capacity
+  claim never panics
+
+  var stored = List.filled(page.capacity, u8(0)), position = 0, column = 0
+  for at, label in @labels {
+    invariant column == at % @side and position == offset(@side, @labels, at)
+    invariant stored.size == page.capacity and is_blank_from(stored, position)
+    invariant every done in 0..at { has_cell(stored, @side, @labels, done) }
+
+    proof cells_fit(@side, @labels, at + 1)
+    spec before = stored
+    if label != cleared {
+      put(edit stored, position, 1, 1)
+      if column == 0 or @labels[at - 1] == cleared {
+        spec flagged = stored
+        put(edit stored, position + 1, label, number_bits)
+        proof same_bits_make_the_same_number(flagged, stored, position, 1)
+        position += number_bits
+      }
     }
+
+    position += 1
+    column = if column + 1 == @side { 0 } else { column + 1 }
+    proof cells_stay(before, stored, @side, @labels, at)
+    prove has_cell(stored, @side, @labels, at)
   }
 
-  out.finish()
+  // An update holds every page that it writes, so the spare room isn't kept.
+  used = stored[..position.ceil_div(8)]
+  proof cells_stay(stored, used, @side, @labels, @labels.size)
+  copy used
 }
 
 // Returns none if the page ends too soon.
-pub fn Tile.decode(side: TileSide, page: [u8]) -> Tile? {
-  var input = bits.reader(page), labels = List<Label>()
+pub fn Tile.decode(side: TileSide, stored: [u8]) -> Tile? {
+  claim every cells: Tile {
+    if cells.side == side and spells(stored, cells) { result == cells }
+  }
+
+  var input = bits.reader(stored), labels = List<Label>()
   {
-    for _ in 0..side {
+    for row in 0..side {
+      invariant labels.size == row * side and is_numbered(side, labels)
+      invariant every cells: Tile {
+        if cells.side == side and spells(stored, cells) {
+          labels.is_prefix_of(cells.labels)
+            and input.position == offset(side, cells.labels, labels.size)
+        }
+      }
+
       var label = cleared
-      for _ in 0..side {
+      for column in 0..side {
+        invariant labels.size == row * side + column and is_numbered(side, labels)
+        invariant label == if column == 0 { cleared } else { labels[labels.size - 1] }
+        invariant every cells: Tile {
+          if cells.side == side and spells(stored, cells) {
+            labels.is_prefix_of(cells.labels)
+              and input.position == offset(side, cells.labels, labels.size)
+          }
+        }
+
+        prove labels.size % side == column and labels.size < side * side
+        prove every cells: Tile {
+          if cells.side == side and spells(stored, cells) {
+            has_cell(stored, side, cells.labels, labels.size)
+          }
+        }
+
         if input.unsigned(1) == 0 {
           label = cleared
         } else if label == cleared {
@@ -202,4 +269,81 @@ pub fn Tile.decode(side: TileSide, page: [u8]) -> Tile? {
   }
 
   Tile { side, labels }
+}
+
+// Every tile fits in a page, and reads back from it.
+pub proof fn tiles_read_back(cells: Tile) { claim Tile.decode(cells.side, cells.encode()) == cells }
+
+spec fn starts_run(side: Int, labels: [Label], at: Int) -> Bool {
+  0 < side
+    and 0 <= at < labels.size
+    and labels[at] != cleared
+    and (at % side == 0 or labels[at - 1] == cleared)
+}
+
+spec fn runs_before(side: Int, labels: [Label], end: Int) -> Int {
+  claim result >= 0
+
+  if end <= 0 {
+    0
+  } else {
+    runs_before(side, labels, end - 1) + Int(starts_run(side, labels, end - 1))
+  }
+}
+
+// Where a cell's bit is in the page.
+spec fn offset(side: Int, labels: [Label], at: Int) -> Int {
+  at + number_bits * runs_before(side, labels, at)
+}
+
+spec fn has_cell(stored: [u8], side: Int, labels: [Label], at: Int) -> Bool {
+  0 <= at < labels.size
+    and offset(side, labels, at + 1) <= 8 * stored.size
+    and number_at(stored, offset(side, labels, at), 1) == Int(labels[at] != cleared)
+    and if starts_run(side, labels, at) {
+      number_at(stored, offset(side, labels, at) + 1, number_bits) == labels[at]
+    }
+}
+
+spec fn spells(stored: [u8], cells: Tile) -> Bool {
+  every at in 0..cells.labels.size { has_cell(stored, cells.side, cells.labels, at) }
+}
+
+// A row has at most one run for every two cells, and one more if it ends in forest.
+proof fn runs_are_few(side: TileSide, labels: [Label], end: Int) {
+  require 0 <= end <= labels.size
+  claim 2 * runs_before(side, labels, end)
+    <= max_tile_side * (end / side)
+      + end % side
+      + Int(end % side != 0 and labels[end - 1] != cleared)
+
+  if end > 0 { runs_are_few(side, labels, end - 1) }
+}
+
+proof fn cells_fit(side: TileSide, labels: [Label], end: Int) {
+  require 0 <= end <= labels.size, labels.size == side * side
+  claim offset(side, labels, end) <= 8 * page.capacity
+
+  runs_are_few(side, labels, labels.size)
+  offsets_rise(side, labels, end, labels.size)
+}
+
+proof fn offsets_rise(side: Int, labels: [Label], a: Int, b: Int) {
+  require 0 <= a <= b
+  claim offset(side, labels, a) <= offset(side, labels, b)
+}
+
+// The cells that have been written don't depend on what comes after them.
+proof fn cells_stay(was: [u8], now: [u8], side: Int, labels: [Label], end: Int) {
+  require end >= 0,
+    offset(side, labels, end) <= 8 * now.size,
+    agree_before(was, now, offset(side, labels, end))
+  require every at in 0..end { has_cell(was, side, labels, at) }
+  claim every at in 0..end { has_cell(now, side, labels, at) } by {
+    offsets_rise(side, labels, at + 1, end)
+    same_bits_make_the_same_number(was, now, offset(side, labels, at), 1)
+    if starts_run(side, labels, at) {
+      same_bits_make_the_same_number(was, now, offset(side, labels, at) + 1, number_bits)
+    }
+  }
 }

@@ -1,5 +1,3 @@
-import ./grid { max_tile_side }
-
 // `picture` has the tile's rows, with spaces between them.
 fn drawn(picture: Str) -> Tile {
   rows = picture.words().list()
@@ -32,6 +30,10 @@ test "the largest checkerboard reads back from its page" {
   expect tile.extents().size == 2048
   expect tile.encode().size == 3328
   expect Tile.decode(side, tile.encode()) == tile
+}
+
+test "a tile's page has a bit for each cell, and a number for each run" {
+  expect drawn("#. .#").encode() == [0b1000_0000, 0b0000_0010, 0b0000_0000, 0b0100_0000]
 }
 
 test "a page that's cut short is refused" { expect Tile.decode(8, [0]) is none }
