@@ -3,7 +3,7 @@ import graph { UnionFind }
 import ./grid { Grid, TileKey }
 import ./identity { PatchId }
 import ./patch_graph { FragmentId, Outline }
-import ./tile { Tile }
+import ./tile { Label, Tile }
 
 // The cells of the old patch `source` that are in the new fragment `number`. `first` is an index.
 pub data Overlap { number: Size, source: PatchId, first: Size, area: Size }
@@ -19,13 +19,37 @@ pub data Revision {
   grown: Int,
 }
 
+// How many of the first `size` cells are forested in `was` and not in `now`.
+spec fn count_lost(was: [Label], now: [Label], size: Int) -> Int {
+  range_list(0, size).count(at => was.get(at) != tile.cleared and now.get(at) == tile.cleared)
+}
+
 // `before` is the outline of `old_cells`.
 pub fn Revision.of(take before: Outline, old_cells: Tile, new_cells: Tile) -> Revision {
   require old_cells.labels.size == new_cells.labels.size
 
+  claim result.cleared == count_lost(old_cells.labels, new_cells.labels, old_cells.labels.size)
+  claim result.grown == count_lost(new_cells.labels, old_cells.labels, old_cells.labels.size)
+
+  // A fragment that has lost a cell is never taken to be intact, so the search starts from it.
+  claim every at, label in old_cells.labels {
+    if label != tile.cleared and new_cells.labels[at] == tile.cleared {
+      result.renumbered.get(label) is some(none)
+    }
+  }
+
   var after = Outline.of(new_cells), cleared = 0, grown = 0
   var has_lost_cells = List.filled(before.fragments.size, false)
   for at, old_label in old_cells.labels {
+    invariant cleared == count_lost(old_cells.labels, new_cells.labels, at)
+    invariant grown == count_lost(new_cells.labels, old_cells.labels, at)
+    invariant has_lost_cells.size == before.fragments.size
+    invariant every done, label in old_cells.labels[..at] {
+      if label != tile.cleared and new_cells.labels[done] == tile.cleared {
+        has_lost_cells.get(label) == true
+      }
+    }
+
     match (old_label != tile.cleared, new_cells.labels[at] != tile.cleared) {
       (true, false) => {
         has_lost_cells[old_label] = true
@@ -40,6 +64,11 @@ pub fn Revision.of(take before: Outline, old_cells: Tile, new_cells: Tile) -> Re
   // it.
   var renumbered = List<Size?>()
   for number, fragment in before.fragments {
+    invariant renumbered.size == number
+    invariant every done in 0..number {
+      if has_lost_cells[done] { renumbered[done] is none }
+    }
+
     successor = new_cells.labels[fragment.first]
     if not has_lost_cells[number] and after.fragments[successor].area == fragment.area {
       after.fragments[successor].patch = fragment.patch

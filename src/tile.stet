@@ -154,12 +154,29 @@ fn first_cells(side: TileSide, forest: [Bool]) -> List<Size> {
 
 pub fn Tile.forest(self) -> List<Bool> { @labels.map(label => label != cleared) }
 
+spec fn starts_at(labels: [Label], number: Int, first: Int) -> Bool {
+  0 <= first < labels.size
+    and labels[first] == number
+    and every at in 0..first { labels[at] != number }
+}
+
 // Returns where each fragment starts and how large it is, by its number.
 pub fn Tile.extents(self) -> List<Extent> {
   claim result.sum(extent => extent.area) == @labels.count(label => label != cleared)
+  claim every label in @labels { label < result.size }
+  claim every number, extent in result {
+    extent.area == @labels.count(label => label == number)
+      and starts_at(@labels, number, extent.first)
+  }
 
   var extents = List<Extent>()
   for at, label in @labels {
+    invariant every done in @labels[..at] { done < extents.size }
+    invariant every number, extent in extents {
+      extent.area == @labels[..at].count(done => done == number)
+        and starts_at(@labels, number, extent.first)
+    }
+
     if label == cleared { continue }
     if label == extents.size { extents.push(Extent { first: at, area: 0 }) }
     extents[label].area += 1
