@@ -145,11 +145,32 @@ pub fn Graph.load(edit self, pages: Pager, key: TileKey) {
   if not @loaded.has(key) { @loaded[key] = read_outline(pages, @grid, @outlines, key) }
 }
 
-pub fn Graph.outline(self, key: TileKey) -> read Outline { @loaded[key] }
+pub spec fn Graph.has_loaded(self, key: TileKey) -> Bool { @loaded.has(key) }
+
+// Whether a loaded fragment is linked to another. Links that are out of order don't count.
+pub spec fn Graph.has_link(self, id: FragmentId, other: FragmentId) -> Bool {
+  @loaded.get(id.tile) is some(outline)
+    and is_in_order(outline.links)
+    and any link in outline.links {
+      link.from == id.number
+        and link.to == other.number
+        and @grid.neighbor(id.tile, link.edge) == other.tile
+    }
+}
+
+pub spec fn Graph.patch_of(self, id: FragmentId) -> PatchId? {
+  try (try @loaded.get(id.tile)).fragments.get(id.number)?.patch
+}
 
 pub fn Graph.fragment(self, id: FragmentId) -> Fragment { @loaded[id.tile].fragments[id.number] }
 
 pub fn Graph.neighbors(self, id: FragmentId) -> List<FragmentId> {
+  claim every other: FragmentId {
+    if @has_link(id, other) { result.has(other) }
+  }
+
+  claim @has_loaded(id.tile)
+
   @loaded[id.tile].neighbors(@grid, id)
 }
 
@@ -280,6 +301,10 @@ fn Graph.relink(edit self, key: TileKey, edge: Edge, other: TileKey) {
 }
 
 pub fn Graph.assign(edit self, id: FragmentId, patch: PatchId) {
+  claim every other: FragmentId {
+    @patch_of(other) == if other == id { patch } else { (old self).patch_of(other) }
+  }
+
   edit fragment = @loaded[id.tile].fragments[id.number]
   if fragment.patch == patch { return }
   fragment.patch = patch

@@ -4,6 +4,8 @@
 // it follows the arms that may have come apart, all at the same pace, until just one is left that
 // has neither ended nor met the others. That's usually the patch's bulk. It stays unseen, and its
 // area is found by subtraction. It's only followed to its end if it may lose its identity.
+part search_terms
+
 import graph { UnionFind }
 import ./grid { Cell, TileKey, earlier }
 import ./identity { PatchId, Piece, keepers }
@@ -44,30 +46,66 @@ pub type Search {
   // followed.
   zones: UnionFind = UnionFind.new(),
 }
+  // No fragment has two nodes, so none is counted twice.
+  claim every id, node in @node_of { node < @nodes.size and @nodes[node].id == id }
+  claim every index, node in @nodes { @node_of.get(node.id) == index }
 
 // Repairs the graph, and finds the new patches.
 pub fn Search.run(map: Store, revisions: Map<TileKey, Revision>) -> Search {
+  // The links of every fresh fragment are followed, and those of any other that's reached are too,
+  // unless it's left on its patch's frontier.
+  claim if succeeds {
+    every key, revision in revisions { result.has_started(key, revision) }
+  }
+
+  claim if succeeds {
+    every node in 0..result.nodes.size { result.is_tracked(node) }
+  }
+
   var search = Search { graph: map.graph() }
   search.graph.replace(
     map.pages,
     Map.of_pairs(revisions.map((key, revision) => (key, revision.after))),
   )
-  for key, revision in revisions { search.start_from_fresh(map, key, revision) }
+  spec start = search
+  for key, revision in revisions {
+    invariant keeps_track(start, search)
+    invariant every done, each in revisions { _rest.has(done) or search.has_started(done, each) }
+
+    search.start_from_fresh(map, key, revision)
+  }
+
+  spec started = search
   search.start_from_wounds(map, revisions)
-  for id in search.sources.keys() { search.separate(map, id) }
+  for id in search.sources.keys() {
+    invariant keeps_track(started, search)
+
+    search.separate(map, id)
+  }
+
   search.exhaust_losers(map)
   search
 }
 
 fn Search.start_from_fresh(edit self, map: Store, key: TileKey, revision: Revision) {
+  claim if succeeds { keeps_track(old self, self) and @has_started(key, revision) }
+
   for number, fragment in revision.after.fragments {
+    invariant keeps_track(old self, self)
+    invariant every done in 0..number {
+      revision.after.fragments[done].patch is not none
+        or @has_followed(FragmentId { tile: key, number: done })
+    }
+
     if fragment.patch is not none { continue }
     id = FragmentId { tile: key, number }
     node = @reach(map, id)
-    for neighbor in @graph.neighbors(id) { _ = @joined.union(node, @reach(map, neighbor)) }
+    @follow_links(map, node)
   }
 
   for overlap in revision.overlaps {
+    invariant keeps_track(old self, self) and @has_started(key, revision)
+
     node = @node_of[FragmentId { tile: key, number: overlap.number }]
     first = @graph.grid.cell_at(key, overlap.first)
     @shares.push(Share { source: overlap.source, node, first, area: overlap.area })
@@ -77,20 +115,35 @@ fn Search.start_from_fresh(edit self, map: Store, key: TileKey, revision: Revisi
 // Whatever is left of an old patch can be reached from the fragments that were linked to its
 // wounds.
 fn Search.start_from_wounds(edit self, map: Store, revisions: Map<TileKey, Revision>) {
+  claim if succeeds { keeps_track(old self, self) }
+
   for key, revision in revisions {
+    invariant keeps_track(old self, self)
+
     for number, fragment in revision.before.fragments {
+      invariant keeps_track(old self, self)
+
       if revision.renumbered[number] is none { @account_for(map, key, fragment) }
     }
   }
 
   for border in wound_borders(@graph.grid, revisions) {
-    nodes = border.map(id => @reach(map, id))
-    for node in nodes { _ = @zones.union(nodes[0], node) }
+    invariant keeps_track(old self, self)
+
+    for id in border {
+      invariant keeps_track(old self, self)
+
+      (first, node) = (@reach(map, border[0]), @reach(map, id))
+      _ = @zones.union(first, node)
+    }
   }
 }
 
 // Returns the fragment's node. A new one joins its old patch's frontier.
 fn Search.reach(edit self, map: Store, id: FragmentId) -> Size {
+  claim if succeeds { keeps_track(old self, self) and @node_of.get(id) == result }
+  claim identical(@joined, old @joined)
+
   if @node_of.get(id) is some(known) { return known }
   @graph.load(map.pages, id.tile)
   (node, fragment) = (@nodes.size, @graph.fragment(id))
@@ -108,6 +161,11 @@ fn Search.reach(edit self, map: Store, id: FragmentId) -> Size {
 
 // Takes an old fragment out of the unseen part of its patch.
 fn Search.account_for(edit self, map: Store, key: TileKey, fragment: Fragment) {
+  claim identical(self, Search { ..old self, sources: @sources })
+  claim every id, was in old @sources {
+    @sources.get(id) is some(now) and now.frontier == was.frontier
+  }
+
   id = fragment.stored_patch()
   if not @sources.has(id) {
     patch = map.existing_patch(id)
@@ -122,10 +180,24 @@ fn Search.account_for(edit self, map: Store, key: TileKey, fragment: Fragment) {
 }
 
 fn Search.follow_links(edit self, map: Store, node: Size) {
-  for id in @graph.neighbors(@nodes[node].id) {
+  claim if succeeds { keeps_track(old self, self) and @is_followed(node) }
+
+  linked = @graph.neighbors(@nodes[node].id)
+  for at, id in linked {
+    invariant keeps_track(old self, self)
+    invariant every other: FragmentId {
+      @graph.has_link((old @nodes)[node].id, other)
+        == (old @graph).has_link((old @nodes)[node].id, other)
+    }
+
+    invariant @graph.has_loaded((old @nodes)[node].id.tile)
+    invariant every done in linked[..at] { @is_with(node, done) }
+
     neighbor = @reach(map, id)
     _ = @joined.union(node, neighbor)
-    if @nodes[neighbor].source is not none { _ = @zones.union(node, neighbor) }
+    if @nodes[node].source is not none and @nodes[neighbor].source is not none {
+      _ = @zones.union(node, neighbor)
+    }
   }
 }
 
@@ -134,8 +206,12 @@ fn Search.follow_links(edit self, map: Store, node: Size) {
 // each zone by the same arm, and the rest of it is intact. So wounds that are far apart needn't
 // find each other.
 fn Search.separate(edit self, map: Store, id: PatchId) {
+  claim if succeeds { keeps_track(old self, self) }
+
   var arms = replace(edit @sources[id].frontier, []).map(node => Deque.of([node]))
   loop {
+    invariant keeps_track_with(old self, self, arms)
+
     arms = @regroup(arms)
     zones = arms.map(arm => @zones.find(arm[0]))
     var arms_in = Map<Size, Int>()
@@ -146,13 +222,23 @@ fn Search.separate(edit self, map: Store, id: PatchId) {
     // A round takes enough steps to be worth the cost of regrouping every arm.
     steps = arms.size / rival_count
     for index, zone in zones {
+      invariant keeps_track_with(old self, self, arms)
+
       if arms_in[zone] > 1 { @advance(map, id, edit arms[index], steps) }
     }
   }
 
-  for arm in arms {
+  for at, arm in arms {
+    invariant keeps_track_with(old self, self, arms[at..])
+
     _ = @joined.union(arms[0][0], arm[0])
-    for node in arm { @sources[id].frontier.push(node) }
+    spec before = self
+    for index, node in arm {
+      invariant keeps_track(before, self)
+      invariant every done in arm.items()[..index] { @is_waiting(done) }
+
+      @sources[id].frontier.push(node)
+    }
   }
 
   @check_area(id)
@@ -160,14 +246,31 @@ fn Search.separate(edit self, map: Store, id: PatchId) {
 
 // Drops the arms that have ended, and combines those that have met.
 fn Search.regroup(edit self, take arms: List<Arm>) -> List<Arm> {
+  claim keeps_track(old self, self)
+  claim every node: Size {
+    if holds(old arms, node) { holds(result, node) }
+  }
+
   var combined = List<Arm>(), index_of = Map<(Size, Size), Size>()
   while arms.pop() is some(popped) {
+    invariant keeps_track(old self, self)
+    invariant every node: Size {
+      if holds(old arms, node) { holds(arms, node) or holds(combined, node) }
+    }
+
     var arm = popped
     node = arm.first() else continue
     index = index_of.get_or_insert((@zones.find(node), @joined.find(node)), combined.size)
     if index == combined.size { combined.push(Arm()) }
     if arm.size > combined[index].size { swap(edit arm, edit combined[index]) }
-    for each in arm { combined[index].push_back(each) }
+    spec before = combined
+    for at, each in arm {
+      invariant combined.size == before.size
+      invariant every k in 0..before.size { before[k].items().is_prefix_of(combined[k].items()) }
+      invariant every done in arm.items()[..at] { is_in(combined[index], done) }
+
+      combined[index].push_back(each)
+    }
   }
 
   combined
@@ -175,7 +278,11 @@ fn Search.regroup(edit self, take arms: List<Arm>) -> List<Arm> {
 
 // Goes breadth first, since arms usually meet close to their wound.
 fn Search.advance(edit self, map: Store, id: PatchId, edit arm: Arm, steps: Int) {
+  claim if succeeds { advances(old self, old arm, self, arm) }
+
   for _ in 0..steps {
+    invariant advances(old self, old arm, self, arm)
+
     @follow_links(map, arm.pop_front() else return)
     while @sources[id].frontier.pop() is some(node) { arm.push_back(node) }
   }
@@ -184,7 +291,11 @@ fn Search.advance(edit self, map: Store, id: PatchId, edit arm: Arm, steps: Int)
 // A piece that loses its identity has to be given another in all of its fragments. One that wins
 // even with an unknown position would win with any.
 fn Search.exhaust_losers(edit self, map: Store) {
+  claim if succeeds { keeps_track(old self, self) }
+
   loop {
+    invariant keeps_track(old self, self)
+
     pieces = @pieces()
     winners = Set.of(keepers(pieces).map(piece => (piece.source, piece.target)))
     losers = pieces.filter(
@@ -192,7 +303,14 @@ fn Search.exhaust_losers(edit self, map: Store) {
     )
     if losers.is_empty() { return }
     for piece in losers {
-      while @sources[piece.source].frontier.pop() is some(node) { @follow_links(map, node) }
+      invariant keeps_track(old self, self)
+
+      while @sources[piece.source].frontier.pop() is some(node) {
+        invariant keeps_track(old self, self)
+
+        @follow_links(map, node)
+      }
+
       @check_area(piece.source)
     }
   }
@@ -210,6 +328,8 @@ pub fn Search.old_patches(self) -> Map<PatchId, Patch> {
 }
 
 pub fn Search.pieces(edit self) -> List<Piece> {
+  claim keeps_track(old self, self)
+
   var pieces = Map<(PatchId, Int), Piece>()
   for share in @shares {
     (source, target, position) = (share.source, @joined.find(share.node), share.first.position())
