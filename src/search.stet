@@ -45,6 +45,8 @@ pub type Search {
   // The nodes that were connected before the update, through wounds or by links that have been
   // followed.
   zones: UnionFind = UnionFind.new(),
+  // What became of the old patches, once the search has ended.
+  pub readonly pieces: List<Piece> = [],
 }
   // No fragment has two nodes, so none is counted twice.
   claim every id, node in @node_of { node < @nodes.size and @nodes[node].id == id }
@@ -60,6 +62,10 @@ pub fn Search.run(map: Store, revisions: Map<TileKey, Revision>) -> Search {
 
   claim if succeeds {
     every node in 0..result.nodes.size { result.is_tracked(node) }
+  }
+
+  claim if succeeds {
+    result.is_described_by(result.pieces) and result.may_stop(result.pieces)
   }
 
   var search = Search { graph: map.graph() }
@@ -83,7 +89,8 @@ pub fn Search.run(map: Store, revisions: Map<TileKey, Revision>) -> Search {
     search.separate(map, id)
   }
 
-  search.exhaust_losers(map)
+  pieces = search.exhaust_losers(map)
+  search.pieces = pieces
   search
 }
 
@@ -290,18 +297,19 @@ fn Search.advance(edit self, map: Store, id: PatchId, edit arm: Arm, steps: Int)
 
 // A piece that loses its identity has to be given another in all of its fragments. One that wins
 // even with an unknown position would win with any.
-fn Search.exhaust_losers(edit self, map: Store) {
+fn Search.exhaust_losers(edit self, map: Store) -> List<Piece> {
+  claim if succeeds { @is_described_by(result) and @may_stop(result) }
   claim if succeeds { keeps_track(old self, self) }
 
   loop {
     invariant keeps_track(old self, self)
 
-    pieces = @pieces()
+    pieces = @find_pieces()
     winners = Set.of(keepers(pieces).map(piece => (piece.source, piece.target)))
     losers = pieces.filter(
       piece => piece.position == unknown_position and not winners.has((piece.source, piece.target))
     )
-    if losers.is_empty() { return }
+    if losers.is_empty() { return pieces }
     for piece in losers {
       invariant keeps_track(old self, self)
 
@@ -327,18 +335,61 @@ pub fn Search.old_patches(self) -> Map<PatchId, Patch> {
   Map.of_pairs(@sources.map((id, source) => (id, source.patch)))
 }
 
-pub fn Search.pieces(edit self) -> List<Piece> {
+fn Search.find_pieces(edit self) -> List<Piece> {
+  claim @is_described_by(result)
   claim keeps_track(old self, self)
 
   var pieces = Map<(PatchId, Int), Piece>()
-  for share in @shares {
+  for at, share in @shares {
+    invariant has_same_sets(old self, self)
+    invariant every key, piece in pieces { key == (piece.source, piece.target) }
+    invariant every source: PatchId {
+      every target: Int {
+        (pieces.get((source, target))?.area else 0)
+          == (old self).shared_area(@shares[..at], source, target)
+      }
+    }
+
+    invariant every done in @shares[..at] {
+      pieces.get((done.source, (old self).target_of(done.node))) is some(piece)
+        and piece.position <= done.first.position()
+    }
+
+    invariant every _, piece in pieces {
+      any done in @shares {
+        (old self).is_in_piece(done, piece) and done.first.position() == piece.position
+      }
+    }
+
     (source, target, position) = (share.source, @joined.find(share.node), share.first.position())
     edit piece = pieces.get_or_insert((source, target), Piece { source, target, area: 0, position })
     piece.area += share.area
     piece.position = min(piece.position, position)
   }
 
+  spec seen = pieces
   for id, source in @sources {
+    invariant has_same_sets(old self, self)
+    invariant every key, _ in seen { pieces.has(key) }
+    invariant every key, piece in pieces {
+      seen.get(key) is some(was)
+        and piece
+          == if not _rest.has(was.source) and (old self).has_unseen(was.source, was.target) {
+            Piece { ..was, area: piece.area, position: unknown_position }
+          } else {
+            was
+          }
+        and piece.area
+          == was.area
+            + if _rest.has(was.source) { 0 } else { (old self).unseen_area(was.source, was.target) }
+    }
+
+    invariant every done, each in @sources {
+      _rest.has(done)
+        or each.unseen_area == 0
+        or (each.frontier.first() is some(node) and seen.has((done, (old self).target_of(node))))
+    }
+
     if source.unseen_area == 0 { continue }
     edit piece = pieces[(id, @joined.find(source.frontier[0]))]
     piece.area += source.unseen_area
@@ -350,14 +401,45 @@ pub fn Search.pieces(edit self) -> List<Piece> {
 
 // Returns the new patches, by their target numbers.
 pub fn Search.new_patches(edit self) -> Map<Int, Patch> {
+  // Every cell that was reached or left unseen is in one new patch.
+  claim result.values().sum(patch => patch.area)
+    == @nodes.sum(node => node.area) + @sources.values().sum(source => source.unseen_area)
+  claim every index in 0..@nodes.size { result.has((old self).target_of(index)) }
+  claim every target, patch in result {
+    patch.area
+      == (old self).reached_area(target, @nodes.size)
+        + @sources.values().sum(source => (old self).unseen_in(source, target))
+  }
+
+  claim has_same_sets(old self, self)
+
   var patches = Map<Int, Patch>()
   for index, node in @nodes {
+    invariant has_same_sets(old self, self)
+    invariant every done in 0..index { patches.has((old self).target_of(done)) }
+    invariant patches.values().sum(patch => patch.area) == @nodes[..index].sum(done => done.area)
+    invariant every target: Int {
+      (patches.get(target)?.area else 0) == (old self).reached_area(target, index)
+    }
+
     edit patch = patches.get_or_insert(@joined.find(index), Patch { area: 0, marker: node.first })
     patch.area += node.area
     patch.marker = earlier(patch.marker, node.first)
   }
 
   for _, source in @sources {
+    invariant has_same_sets(old self, self)
+    invariant every done in 0..@nodes.size { patches.has((old self).target_of(done)) }
+    invariant patches.values().sum(patch => patch.area)
+        + _rest.entry_list().sum(each => each.value.unseen_area)
+      == @nodes.sum(node => node.area) + @sources.values().sum(each => each.unseen_area)
+    invariant every target: Int {
+      (patches.get(target)?.area else 0)
+          + _rest.entry_list().sum(each => (old self).unseen_in(each.value, target))
+        == (old self).reached_area(target, @nodes.size)
+          + @sources.values().sum(each => (old self).unseen_in(each, target))
+    }
+
     if source.unseen_area == 0 { continue }
     edit patch = patches[@joined.find(source.frontier[0])]
     patch.area += source.unseen_area
@@ -369,6 +451,26 @@ pub fn Search.new_patches(edit self) -> Map<Int, Patch> {
 
 // Puts each fragment that was reached in its new patch. `ids` has the identity of each target.
 pub fn Search.into_graph(take self, ids: Map<Int, PatchId>) -> Graph {
-  for index, node in @nodes { @graph.assign(node.id, ids[@joined.find(index)]) }
+  claim every index, node in old @nodes {
+    result.patch_of(node.id) == ids.get((old self).target_of(index))
+  }
+
+  claim every id: FragmentId {
+    (old @node_of).has(id) or result.patch_of(id) == (old @graph).patch_of(id)
+  }
+
+  for index, node in @nodes {
+    invariant every k: Int { @target_of(k) == (old self).target_of(k) }
+    invariant every k in 0..index {
+      @graph.patch_of(@nodes[k].id) == ids.get((old self).target_of(k))
+    }
+
+    invariant every id: FragmentId {
+      @node_of.has(id) or @graph.patch_of(id) == (old @graph).patch_of(id)
+    }
+
+    @graph.assign(node.id, ids[@joined.find(index)])
+  }
+
   take @graph
 }

@@ -72,3 +72,87 @@ spec fn advances(was: Search, old_arm: Arm, now: Search, arm: Arm) -> Bool {
     }
   }
 }
+
+spec fn Search.target_of(self, node: Int) -> Int { @joined.smallest_in_set(node) }
+
+spec fn has_same_sets(was: Search, now: Search) -> Bool {
+  identical(now, Search { ..was, joined: now.joined })
+    and every node: Int { now.target_of(node) == was.target_of(node) }
+}
+
+spec fn Search.is_in_piece(self, share: Share, piece: Piece) -> Bool {
+  share.source == piece.source and @target_of(share.node) == piece.target
+}
+
+spec fn Search.shared_area(self, shares: [Share], source: PatchId, target: Int) -> Int {
+  shares.sum(share => if share.source == source and @target_of(share.node) == target {
+    share.area
+  } else {
+    0
+  })
+}
+
+// The area of a new patch's nodes, among the first `count`.
+spec fn Search.reached_area(self, target: Int, count: Int) -> Int {
+  range_list(0, count)
+    .sum(index => if @nodes.get(index) is some(node) and @target_of(index) == target {
+      node.area
+    } else {
+      0
+    })
+}
+
+// The unseen part of an old patch goes with its frontier.
+spec fn Search.unseen_in(self, source: Source, target: Int) -> Int {
+  if source.frontier.first() is some(node) and @target_of(node) == target {
+    source.unseen_area
+  } else {
+    0
+  }
+}
+
+spec fn Search.unseen_area(self, id: PatchId, target: Int) -> Int {
+  if @sources.get(id) is some(source) { @unseen_in(source, target) } else { 0 }
+}
+
+spec fn Search.has_unseen(self, id: PatchId, target: Int) -> Bool { @unseen_area(id, target) != 0 }
+
+// Whether each share is in a piece, and each piece has its shares' area and starts at the first of
+// them.
+spec fn Search.is_described_by(self, pieces: [Piece]) -> Bool {
+  (every share in @shares {
+    any piece in pieces { @is_in_piece(share, piece) }
+  })
+    and (every id, source in @sources {
+      source.unseen_area == 0
+        or any piece in pieces { piece.source == id and @has_unseen(id, piece.target) }
+    })
+    and every piece in pieces { @is_measured(piece) }
+}
+
+spec fn Search.is_measured(self, piece: Piece) -> Bool {
+  piece.area
+      == @shared_area(@shares, piece.source, piece.target)
+        + @unseen_area(piece.source, piece.target)
+    and if @has_unseen(piece.source, piece.target) {
+      piece.position == unknown_position
+    } else {
+      (any share in @shares {
+        @is_in_piece(share, piece) and share.first.position() == piece.position
+      })
+        and every share in @shares {
+          if @is_in_piece(share, piece) { piece.position <= share.first.position() }
+        }
+    }
+}
+
+// Unseen fragments stay in their old patch, so their piece has to keep its identity.
+spec fn Search.may_stop(self, pieces: [Piece]) -> Bool {
+  every piece in pieces {
+    if @has_unseen(piece.source, piece.target) {
+      any keeper in keepers(pieces) {
+        keeper.source == piece.source and keeper.target == piece.target
+      }
+    }
+  }
+}

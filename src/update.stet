@@ -23,8 +23,8 @@ pub fn apply(take map: Store, changes: [Edit]) -> Committed? {
       and last name_patches returned ids
       and every _, id in ids {
         (old map).totals().next_id <= id < saved.next_id
-          or any Search.pieces returned pieces {
-            any piece in pieces { piece.source == id }
+          or any Search.run returned search {
+            any piece in search.pieces { piece.source == id }
           }
       }
   }
@@ -50,7 +50,7 @@ pub fn apply(take map: Store, changes: [Edit]) -> Committed? {
   if revisions.is_empty() { return none }
 
   var search = Search.run(map, revisions), totals = map.totals()
-  (pieces, targets, before) = (search.pieces(), search.new_patches(), search.old_patches())
+  (pieces, targets, before) = (copy search.pieces, search.new_patches(), search.old_patches())
   ids = name_patches(pieces, targets, edit totals.next_id)
   after = Map.of_pairs(targets.map((target, patch) => (ids[target], patch)))
 
