@@ -29,6 +29,25 @@ pub fn apply(take map: Store, changes: [Edit]) -> Committed? {
       }
   }
 
+  // Those are the only identities that patches are saved under.
+  claim before Store.commit(_, _, patches, _, _) {
+    last name_patches returned ids and every (id, patch) in patches {
+      patch is none or any _, named in ids { named == id }
+    }
+  }
+
+  // The saved areas change by just as much as the count of forested cells, which is what's
+  // reported.
+  claim before Store.commit(_, _, patches, saved, summary) {
+    (was, change) = ((old map).totals(), summary.grown - summary.cleared)
+    saved.forested == was.forested + change
+      and summary.forested == saved.forested
+      and last patch_changes(before, after) returned made
+      and made == patches
+      and after.values().sum(patch => patch.area)
+        == before.values().sum(patch => patch.area) + change
+  }
+
   // The only cells that are read are those of the tiles that the edits' rectangles touch.
   claim before Store.read_tile(_, key) { last edits.by_tile returned touched and touched.has(key) }
   claim before Store.read_tile(_, key) {
