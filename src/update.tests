@@ -257,3 +257,65 @@ test "an identity isn't used again, even once the map is bare" {
   _ = trial.draw("...")
   expect trial.draw("#.#").contains("appeared 3\nappeared 4\n")
 }
+
+fn picture_of(width: Size, height: Size, is_forest: fn(Int, Int) -> Bool) -> Text {
+  rows = List.filled_by(
+    height,
+    y => List.filled_by(width, x => if is_forest(x, y) { "#" } else { "." }).join(""),
+  )
+  rows.join(" ")
+}
+
+// The search takes each wound's arms on their own, so the one that splits mustn't hide among them.
+test "one cut is found among many holes that split nothing" {
+  var trial = Trial.new(41, 3, each(1, 2))
+  _ = trial.update([trial.painted(:grow, 0, 0, 41, 3)])
+  cut = each(4, 20, 36)
+  printed = trial.draw(picture_of(41, 3, (x, y) => x != cut and (y != 1 or x % 4 != 2)))
+  expect printed.contains("split 1 -> 1 2\n")
+}
+
+test "every way to cut up a square and grow the rest back agrees with the model" {
+  (pattern, tile_side) = (each(0..512), each(1, 2))
+  var trial = Trial.new(3, 3, tile_side)
+  _ = trial.draw("### ### ###")
+  _ = trial.draw(picture_of(3, 3, (x, y) => ((pattern >> (y * 3 + x)) & 1) == 1))
+  _ = trial.draw("### ### ###")
+}
+
+// Streets that cross leave many loops, which only come apart when several far wounds combine.
+test "many wounds at once in a lattice agree with the model" (seed: u64, tile_side: SmallSide) {
+  var rng = random.new(seed), trial = Trial.new(21, 21, tile_side)
+  spacing = 2 + rng.below(4)
+  _ = trial.draw(picture_of(21, 21, (x, y) => x % spacing == 0 or y % spacing == 0))
+  for _ in 0..3 {
+    var changes = List<Edit>()
+    for _ in 0..10 + rng.below(50) {
+      paint: Paint = if rng.below(5) == 0 { :grow } else { :clear }
+      changes.push(trial.painted(paint, rng.below(21), rng.below(21)))
+    }
+
+    _ = trial.update(changes)
+  }
+
+  trial.compare_cells()
+}
+
+test "an update isn't committed if a patch that it follows to its end has another area" {
+  var trial = Trial.new(3, 1, 1)
+  _ = trial.draw("###")
+  map = Store.open("map", :writing)
+  (graph, totals) = (map.graph(), map.totals())
+  wrong = Patch { area: each(2, 4), marker: Cell { x: 0, y: 0 } }
+  _ = map.commit(graph, [(1, wrong)], totals, Report {
+    number: 1,
+    cleared: 0,
+    grown: 3,
+    forested: 3,
+    events: [],
+  })
+
+  expect report_of("clear 0 0 3 1") fails Damaged {
+    detail: "the fragments of patch 1 don't add up to its area",
+  }
+}
