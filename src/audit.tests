@@ -139,6 +139,12 @@ test "a tile with no outline is found" {
     == "its tiles and outlines differ"
 }
 
+test "a wrong count of tiles is found" {
+  var map = sample()
+  store.miscount(edit map)
+  expect fault_after(map, map.graph()) == "its tiles and outlines differ"
+}
+
 test "an identity that would be given out again is found" {
   map = sample()
   expect fault_after(map, map.graph(), totals: Totals { ..sound_totals, next_id: 2 })

@@ -26,6 +26,9 @@ pub fn Journal.save(self, folder: Path) {
 }
 
 pub fn load(folder: Path) -> Journal? {
+  // Only a journal that isn't there is passed over.
+  claim if succeeds and result is none { io.read failed io.Error { reason: :missing, .. } }
+
   stored = io.read(path(folder)) catch io.Error { reason: :missing, .. } { return none }
   journal = decode(stored) else fail Damaged { detail: "its journal can't be read" }
   journal

@@ -121,6 +121,14 @@ test "a damaged journal is refused, and not dropped" {
   expect Pager.open("store", each(Access.all)) fails Damaged { .. }
 }
 
+test "a journal that can't be read isn't taken to be missing" {
+  create_sample()
+  Disk.resize.answer_next(:failed(:full))
+  _ = change_sample()
+  Fs.denied = ["store/journal"]
+  expect Pager.open("store", each(Access.all)) fails io.Error { reason: :denied, .. }
+}
+
 test "a page that's damaged, missing or of another kind is refused" {
   create_sample()
   Fs.files["store/pages"][page.size + 9] ^= 1

@@ -43,3 +43,6 @@ test "patches are stored by identity until they end" {
   map.each_patch((id, _) => ids.push(id))
   expect ids == [4, 9] and map.patch(4) == patch and map.patch(6) is none
 }
+
+// Loses count of the tiles, as a faulty update might.
+pub fn miscount(edit map: Store) { map.root.tile_count += 1 }

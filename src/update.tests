@@ -319,3 +319,15 @@ test "an update isn't committed if a patch that it follows to its end has anothe
     detail: "the fragments of patch 1 don't add up to its area",
   }
 }
+
+test "forest that comes and goes doesn't use up pages" {
+  store.create("map", Grid { width: 8, height: 8, tile_side: 2 })
+  var sizes = Set<Int>()
+  for _ in 0..4 {
+    _ = report_of("grow 0 0 8 8")
+    _ = report_of("clear 0 0 8 8")
+    sizes.add(Fs.files["map/pages"].size)
+  }
+
+  expect sizes.size == 1
+}
