@@ -149,3 +149,19 @@ test "two commands at once act as if one ran after the other" (
 ) with scenarios {
   with_map(() => check_concurrent(first.arguments, second.arguments, reads: state_commands))
 }
+
+// The first version of the program wrote this map, and left its third update in the journal. Don't
+// write it again, since it stands for the maps that users already have.
+const first_pages: [u8] = embed "first_map/pages"
+const first_journal: [u8] = embed "first_map/journal"
+
+test "a map that the first version wrote is still read, recovered and updated" with scenarios {
+  files: List<(Str, [u8])> = [("map/pages", first_pages), ("map/journal", first_journal)]
+  scenarios.run(main, autostart: false, files: files, () => {
+    expect output_of("check map") == "ok: 2 patches, 27 forested\n"
+    expect output_of("show map 0 1 12 1") == "1 1 1 1 1 . 3 3 3 3 . .\n"
+    expect output_of("history map --from 2").contains("vanished 2\n")
+    expect output_of("update map", "grow 5 1\ngrow 0 5").contains("merged 1 3 -> 1\nappeared 4\n")
+    expect output_of("check map") == "ok: 2 patches, 29 forested\n"
+  })
+}
