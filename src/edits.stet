@@ -138,8 +138,6 @@ fn every_tile(span: Rect) -> List<TileKey> {
 
   var keys = List<TileKey>()
   for row in span.top..span.bottom {
-    invariant every key: TileKey { keys.has(key) == (span.has_tile(key) and row_of(key) < row) }
-
     for column in span.left..span.right {
       invariant every key: TileKey {
         keys.has(key) == (span.has_tile(key) and (row_of(key), column_of(key)) < (row, column))

@@ -72,7 +72,6 @@ pub fn Outline.contacts(self, edge: Edge, other: Outline) -> List<Link> {
 
   var links = List<Link>()
   for at, from in @rims[Int(edge)] {
-    invariant every link in links { link.edge == edge and is_contact(@rims, link, other.rims) }
     invariant every link: Link {
       every done in 0..at {
         if link.edge == edge

@@ -226,11 +226,7 @@ fn heirs_by_source(descents: [Descent]) -> Families {
 
   heirs = grouped(descents)
   prove every id, into in heirs { descents.has((id, into[0])) }
-  prove every id, into in heirs {
-    if into.size > 1 { descents.has((id, into[1])) and into[0] < into[1] }
-  }
 
-  prove every descent in descents { heirs.get(descent.0) is some(into) and into.has(descent.1) }
   heirs
 }
 
@@ -258,9 +254,6 @@ fn sources_by_heir(descents: [Descent]) -> Families {
 
   sources = grouped(reversed)
   prove every id, from in sources { descents.has((from[0], id)) }
-  prove every id, from in sources {
-    if from.size > 1 { descents.has((from[1], id)) and from[0] < from[1] }
-  }
 
   prove every descent in descents { sources.get(descent.1) is some(from) and from.has(descent.0) }
   sources

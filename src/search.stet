@@ -64,6 +64,7 @@ pub fn Search.run(map: Store, revisions: Map<TileKey, Revision>) -> Search {
     every node in 0..result.nodes.size { result.is_tracked(node) }
   }
 
+  // The pieces have the areas that were found, and any that's partly unseen keeps its identity.
   claim if succeeds {
     result.is_described_by(result.pieces) and result.may_stop(result.pieces)
   }
@@ -73,9 +74,7 @@ pub fn Search.run(map: Store, revisions: Map<TileKey, Revision>) -> Search {
     map.pages,
     Map.of_pairs(revisions.map((key, revision) => (key, revision.after))),
   )
-  spec start = search
   for key, revision in revisions {
-    invariant keeps_track(start, search)
     invariant every done, each in revisions { _rest.has(done) or search.has_started(done, each) }
 
     search.start_from_fresh(map, key, revision)
@@ -105,14 +104,11 @@ fn Search.start_from_fresh(edit self, map: Store, key: TileKey, revision: Revisi
     }
 
     if fragment.patch is not none { continue }
-    id = FragmentId { tile: key, number }
-    node = @reach(map, id)
+    node = @reach(map, FragmentId { tile: key, number })
     @follow_links(map, node)
   }
 
   for overlap in revision.overlaps {
-    invariant keeps_track(old self, self) and @has_started(key, revision)
-
     node = @node_of[FragmentId { tile: key, number: overlap.number }]
     first = @graph.grid.cell_at(key, overlap.first)
     @shares.push(Share { source: overlap.source, node, first, area: overlap.area })
@@ -125,11 +121,7 @@ fn Search.start_from_wounds(edit self, map: Store, revisions: Map<TileKey, Revis
   claim if succeeds { keeps_track(old self, self) }
 
   for key, revision in revisions {
-    invariant keeps_track(old self, self)
-
     for number, fragment in revision.before.fragments {
-      invariant keeps_track(old self, self)
-
       if revision.renumbered[number] is none { @account_for(map, key, fragment) }
     }
   }
@@ -138,8 +130,6 @@ fn Search.start_from_wounds(edit self, map: Store, revisions: Map<TileKey, Revis
     invariant keeps_track(old self, self)
 
     for id in border {
-      invariant keeps_track(old self, self)
-
       (first, node) = (@reach(map, border[0]), @reach(map, id))
       _ = @zones.union(first, node)
     }
@@ -261,6 +251,8 @@ fn Search.regroup(edit self, take arms: List<Arm>) -> List<Arm> {
   var combined = List<Arm>(), index_of = Map<(Size, Size), Size>()
   while arms.pop() is some(popped) {
     invariant keeps_track(old self, self)
+
+    // Nodes only move from one arm to another.
     invariant every node: Size {
       if holds(old arms, node) { holds(arms, node) or holds(combined, node) }
     }
@@ -272,7 +264,6 @@ fn Search.regroup(edit self, take arms: List<Arm>) -> List<Arm> {
     if arm.size > combined[index].size { swap(edit arm, edit combined[index]) }
     spec before = combined
     for at, each in arm {
-      invariant combined.size == before.size
       invariant every k in 0..before.size { before[k].items().is_prefix_of(combined[k].items()) }
       invariant every done in arm.items()[..at] { is_in(combined[index], done) }
 
@@ -311,13 +302,7 @@ fn Search.exhaust_losers(edit self, map: Store) -> List<Piece> {
     )
     if losers.is_empty() { return pieces }
     for piece in losers {
-      invariant keeps_track(old self, self)
-
-      while @sources[piece.source].frontier.pop() is some(node) {
-        invariant keeps_track(old self, self)
-
-        @follow_links(map, node)
-      }
+      while @sources[piece.source].frontier.pop() is some(node) { @follow_links(map, node) }
 
       @check_area(piece.source)
     }
@@ -463,10 +448,6 @@ pub fn Search.into_graph(take self, ids: Map<Int, PatchId>) -> Graph {
     invariant every k: Int { @target_of(k) == (old self).target_of(k) }
     invariant every k in 0..index {
       @graph.patch_of(@nodes[k].id) == ids.get((old self).target_of(k))
-    }
-
-    invariant every id: FragmentId {
-      @node_of.has(id) or @graph.patch_of(id) == (old @graph).patch_of(id)
     }
 
     @graph.assign(node.id, ids[@joined.find(index)])

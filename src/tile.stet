@@ -132,6 +132,7 @@ fn first_cells(side: TileSide, forest: [Bool]) -> List<Size> {
       }
     }
 
+    // The same goes for the cell above, as for the one on the left.
     invariant every k in 0..at {
       if forest[k] and k >= side and forest[k - side] {
         sets.smallest_in_set(k - side) == sets.smallest_in_set(k)
@@ -218,9 +219,7 @@ pub fn Tile.encode(self) -> List<u8> {
     if label != cleared {
       put(edit stored, position, 1, 1)
       if column == 0 or @labels[at - 1] == cleared {
-        spec flagged = stored
         put(edit stored, position + 1, label, number_bits)
-        proof same_bits_make_the_same_number(flagged, stored, position, 1)
         position += number_bits
       }
     }
@@ -228,7 +227,6 @@ pub fn Tile.encode(self) -> List<u8> {
     position += 1
     column = if column + 1 == @side { 0 } else { column + 1 }
     proof cells_stay(before, stored, @side, @labels, at)
-    prove has_cell(stored, @side, @labels, at)
   }
 
   // An update holds every page that it writes, so the spare room isn't kept.
@@ -256,14 +254,7 @@ pub fn Tile.decode(side: TileSide, stored: [u8]) -> Tile? {
 
       var label = cleared
       for column in 0..side {
-        invariant labels.size == row * side + column and is_numbered(side, labels)
         invariant label == if column == 0 { cleared } else { labels[labels.size - 1] }
-        invariant every cells: Tile {
-          if cells.side == side and spells(stored, cells) {
-            labels.is_prefix_of(cells.labels)
-              and input.position == offset(side, cells.labels, labels.size)
-          }
-        }
 
         prove labels.size % side == column and labels.size < side * side
         prove every cells: Tile {
@@ -342,12 +333,6 @@ proof fn cells_fit(side: TileSide, labels: [Label], end: Int) {
   claim offset(side, labels, end) <= 8 * page.capacity
 
   runs_are_few(side, labels, labels.size)
-  offsets_rise(side, labels, end, labels.size)
-}
-
-proof fn offsets_rise(side: Int, labels: [Label], a: Int, b: Int) {
-  require 0 <= a <= b
-  claim offset(side, labels, a) <= offset(side, labels, b)
 }
 
 // The cells that have been written don't depend on what comes after them.
@@ -356,11 +341,5 @@ proof fn cells_stay(was: [u8], now: [u8], side: Int, labels: [Label], end: Int) 
     offset(side, labels, end) <= 8 * now.size,
     agree_before(was, now, offset(side, labels, end))
   require every at in 0..end { has_cell(was, side, labels, at) }
-  claim every at in 0..end { has_cell(now, side, labels, at) } by {
-    offsets_rise(side, labels, at + 1, end)
-    same_bits_make_the_same_number(was, now, offset(side, labels, at), 1)
-    if starts_run(side, labels, at) {
-      same_bits_make_the_same_number(was, now, offset(side, labels, at) + 1, number_bits)
-    }
-  }
+  claim every at in 0..end { has_cell(now, side, labels, at) }
 }

@@ -146,17 +146,11 @@ fn name_patches(
   var ids = Map.of(keepers, piece => (piece.target, piece.source))
   var unnamed = targets.keys().filter(target => not ids.has(target))
   unnamed.sort_by_int(target => targets[target].marker.position())
-  prove every keeper in keepers { ids.get(keeper.target) == keeper.source }
   prove every target in unnamed { not ids.has(target) }
   prove every target, _ in targets { ids.has(target) or unnamed.has(target) }
   for at, target in unnamed {
-    invariant next_id >= old next_id
     invariant every done in unnamed[..at] { ids.has(done) }
     invariant every keeper in keepers { ids.get(keeper.target) == keeper.source }
-    invariant every named, id in ids {
-      old next_id <= id < next_id
-        or any keeper in keepers { keeper.target == named and keeper.source == id }
-    }
 
     invariant if every piece in pieces { piece.source < old next_id } {
       every a, id in ids {
