@@ -31,7 +31,8 @@
 - If a commit reaches the journal but its pages can't be written, the command warns and succeeds.
   Readers see the update, and the next writer finishes it. So copy a map with its journal, and never
   delete that.
-- An update may have been committed though its command failed or was killed. `history` tells.
+- An update may have been committed though its command failed or was killed. `history` tells, and
+  what it shows can't be lost: a reader that finds a journal syncs it first, and fails if the disk does.
 - Commands wait for an update that's in progress, and an update waits for the readers.
 - An update is refused if one rectangle of growth or one picture covers more tiles than there are
   kilobytes of memory. One that runs out of memory before its commit leaves the map as it was.

@@ -66,24 +66,56 @@ one small clearing under 10 ms, and 100 scattered edits 20 ms. An update is held
 commits, so load a larger map as several pictures.
 
 ## What's proved, and what isn't
+The steps of an update are proved one by one. That they add up to the right patches on the whole map
+is only tested.
+
 **Proved**
-- Within a tile, two cells get the same local number exactly when forest connects them edge to edge,
-  and the local areas add up to the tile's forested cells.
-- Given the pieces that an update leaves, only a patch's largest piece keeps its identity, with ties
-  settled by position. No identity goes to two patches, and one with any cells left only ends when its
-  largest piece merges with a piece that's at least as large. Finding the pieces is only tested.
-- An update only loads the cells of the tiles that it has listed as touched. Making that list is only
-  tested.
-- A commit overwrites no page, and doesn't succeed, until its journal has been saved. The journal is
-  only removed after the pages have been synced.
+- *Edits.* Growth is listed for every tile under it, and a clearing for every one that an earlier
+  edit is listed for. In a tile, an edit changes only its own cells, and a `clear` or `grow` sets them
+  all. Finding the stored tiles under a clearing, the order of edits and pictures are only tested.
+- *A tile.* Two cells get the same local number exactly when forest connects them edge to edge within
+  the tile, and each local patch's area and first cell are exact. Every tile fits in a page, and reads
+  back from its bytes as it was.
+- *Links.* Cells of two tiles share an edge exactly when they face each other on the tiles' rims. Once
+  a changed tile is relinked, its links to each neighbor, and theirs back, are just the pairs of local
+  patches that face each other there. An outline that changes is marked, and every marked one is
+  passed to its tree. This takes a neighbor's stored rim to match its cells, which `check` audits.
+- *The search.* A local patch that has lost a cell is never taken to be unchanged. Each new one is
+  joined to all that it's linked to, and so is every other that's reached, unless it's left waiting
+  where the search stopped. Those that are joined get one identity, and those that weren't reached
+  keep theirs. The areas of pieces and new patches are the exact sums of what was reached and what was
+  left unseen, and a piece with an unseen part keeps its identity. This takes stored links to be
+  sorted, which `check` audits. It's only tested that the search starts from the right places, that it
+  never joins what's apart, and that all it leaves waiting or unseen of a patch is still connected.
+- *Splits and ties.* Given the pieces that an update leaves, only a patch's largest piece keeps its
+  identity, with ties settled by position, and positions are in reading order on a map of any width.
+  An identity with any cells left only ends when its largest piece merges with one at least as large.
+- *New identities.* A patch is saved under an identity that a piece passes on, or else under one from
+  the saved count, which moves past it and never goes back. No two patches of an update get the same
+  one, if the stored identities are below that count, which `check` audits. That new ones go in
+  reading order is only tested.
+- *Reports.* Given the areas, and which old patches have cells in which new ones, a report has every
+  split, merger, appearance, vanishing and change of area, and none that didn't happen. Each split and
+  merger names just its own patches. The order and the wording are only tested.
+- *Untouched tiles.* An update only loads the cells of tiles that its edits' rectangles touch. All
+  else that it reads is for a tree or the list of free pages.
+- *The journal's order.* No page is overwritten until a journal has been durably saved, in a commit or
+  in recovery, and no update succeeds or prints its report before that. The file is cut back before
+  the pages are written, and synced before the journal is removed. A writer finishes a journal that it
+  finds, and a reader syncs its name. That this order survives a crash is only tested.
 
 **Checked as it runs**
-- Every page and journal that's read has to match its checksum.
-- An update is refused unless the areas change by just as much as the number of forested cells.
+- Every page and journal that's read has to match its checksum, and a page has to be of the right kind.
+- An update is refused unless the areas change by just as much as the number of forested cells. It's
+  proved that no update's commit gets past that check.
 
 **Only tested**
 - Patches, identities, areas and reports across tiles, against a model that floods the whole map, with
-  tiles of several sizes. Maps of up to 67 million forested cells go through the built program.
-- Recovery from a kill, a power cut or a failing disk, and commands that run at the same time.
-- That small updates to a vast patch read few pages, and work with other tiles' pages destroyed.
-- The B+ tree, the page and picture formats, the commands, and `check` itself.
+  tiles of several sizes, and with the pages of all untouched tiles garbled during each update. Maps
+  of up to 67 million forested cells go through the built program.
+- Recovery from a kill, a power cut or a failing disk, a power cut during recovery, and commands that
+  run at the same time.
+- That small updates to a vast patch read few pages, and that freed pages are used again.
+- That a small map from the first version, with a journal, can still be read and updated.
+- The B+ tree, the page and picture formats, and the commands.
+- `check`, with a forged map for each fault that it names. Only its adding up of the areas is proved.
