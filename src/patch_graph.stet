@@ -25,6 +25,12 @@ Outline is Bytes { is_saved = true }
 
 // The outline has no links yet, and its fragments no patches.
 pub fn Outline.of(cells: Tile) -> Outline {
+  claim every label in cells.labels { label < result.fragments.size }
+  claim every number, fragment in result.fragments {
+    fragment.area == cells.labels.count(label => label == number)
+      and tile.starts_at(cells.labels, number, fragment.first)
+  }
+
   claim every edge: Edge {
     result.rims.get(Int(edge)) is some(rim)
       and rim.size == cells.side
@@ -221,6 +227,10 @@ pub fn Graph.replace(edit self, pages: Pager, take outlines: Map<TileKey, Outlin
     every key, given in old outlines {
       @loaded.get(key) is some(now) and has_same_cells(given, now)
     }
+  }
+
+  claim if succeeds {
+    every key, _ in old outlines { @changed.has(key) }
   }
 
   keys = outlines.keys()

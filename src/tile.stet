@@ -155,7 +155,7 @@ fn first_cells(side: TileSide, forest: [Bool]) -> List<Size> {
 
 pub fn Tile.forest(self) -> List<Bool> { @labels.map(label => label != cleared) }
 
-spec fn starts_at(labels: [Label], number: Int, first: Int) -> Bool {
+pub spec fn starts_at(labels: [Label], number: Int, first: Int) -> Bool {
   0 <= first < labels.size
     and labels[first] == number
     and every at in 0..first { labels[at] != number }

@@ -16,6 +16,11 @@ pub data Committed { report: Report, outcome: pager.Outcome }
 // Makes the edits in order, as one update. If no cell ends up changed, it commits nothing and
 // returns none, so it's safe to repeat an update that may have been made already.
 pub fn apply(take map: Store, changes: [Edit]) -> Committed? {
+  // Identities are passed on by the pieces that the search ended with.
+  claim before name_patches(pieces, _, _) {
+    last Search.run returned search and search.pieces == pieces
+  }
+
   // An identity that isn't passed on is past the count that was saved, and the new count is past
   // it.
   claim before Store.commit(_, _, _, saved, _) {
