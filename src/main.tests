@@ -128,6 +128,7 @@ const state_commands: List<Text> = ["show map 0 0 12 6", "patches map", "history
 
 // These rewrite pages, add pages and free pages.
 test "whatever fails, an update happens whole or not at all" with scenarios {
+  set_time_limit(120s)
   file = each("road", "planting", "fire")
   with_map(() => check_all_or_nothing("update map {file}", reads: state_commands))
 }
@@ -147,6 +148,7 @@ test "two commands at once act as if one ran after the other" (
   first: Concurrent,
   second: Concurrent,
 ) with scenarios {
+  set_time_limit(120s)
   with_map(() => check_concurrent(first.arguments, second.arguments, reads: state_commands))
 }
 

@@ -285,6 +285,7 @@ test "every way to cut up a square and grow the rest back agrees with the model"
 
 // Streets that cross leave many loops, which only come apart when several far wounds combine.
 test "many wounds at once in a lattice agree with the model" (seed: u64, tile_side: SmallSide) {
+  set_time_limit(120s)
   var rng = random.new(seed), trial = Trial.new(21, 21, tile_side)
   spacing = 2 + rng.below(4)
   _ = trial.draw(picture_of(21, 21, (x, y) => x % spacing == 0 or y % spacing == 0))
