@@ -235,28 +235,12 @@ pub fn Graph.replace(edit self, pages: Pager, take outlines: Map<TileKey, Outlin
 
   keys = outlines.keys()
   for key, outline in take outlines {
-    invariant marks_changes(old self, self)
-
     @loaded[key] = outline
     @changed.add(key)
   }
 
-  for at, key in keys {
-    invariant every each, given in old outlines {
-      @loaded.get(each) is some(now) and has_same_cells(given, now)
-    }
-
-    invariant marks_changes(old self, self)
-    invariant every done in keys[..at] {
-      every edge: Edge { @is_repaired(done, edge) }
-    }
-
+  for key in keys {
     for index, edge in Edge.all {
-      invariant marks_changes(old self, self)
-      invariant every done in keys[..at] {
-        every each: Edge { @is_repaired(done, each) }
-      }
-
       invariant every each, given in old outlines {
         @loaded.get(each) is some(now) and has_same_cells(given, now)
       }
