@@ -151,3 +151,14 @@ test "a store isn't created under a journal that another left" {
   io.remove("store/pages")
   expect create("store", "") fails io.Error { reason: :exists, .. }
 }
+
+// Copying a store over an earlier copy of itself leaves that one's journal behind.
+test "a journal that's left over from an earlier commit doesn't undo a later one" {
+  create_sample()
+  Disk.resize.answer_next(:failed(:full))
+  _ = change_sample()
+  left_over = copy Fs.files["store/journal"]
+  _ = Pager.open("store", :writing).commit("fourth")
+  Fs.files["store/journal"] = left_over
+  expect Pager.open("store", each(Access.all)) fails Damaged { .. }
+}
