@@ -162,3 +162,46 @@ test "a journal that's left over from an earlier commit doesn't undo a later one
   Fs.files["store/journal"] = left_over
   expect Pager.open("store", each(Access.all)) fails Damaged { .. }
 }
+
+// A store's files at the moment that a commit has saved its journal.
+data Snapshot { pages: List<u8>, journal: List<u8> }
+
+// Each commit adds a page. The roots are the folder's name and the number of commits so far.
+fn snapshots(name: Str, count: Size) -> List<Snapshot> {
+  folder: Path = "./{name}"
+  create(folder, "{name} 0")
+  var taken = List<Snapshot>()
+  for number in 1..=count {
+    var pages = Pager.open(folder, :writing)
+    _ = pages.add(:tile, [])
+    Disk.resize.answer_next(:failed(:full))
+    expect pages.commit("{name} {number}") is :journaled(_)
+    taken.push(Snapshot { pages: Fs.files["{name}/pages"], journal: Fs.files["{name}/journal"] })
+  }
+
+  taken
+}
+
+test "a journal is only used with the pages from just before or after its own commit" {
+  (ours, theirs) = (snapshots("store", 5), snapshots("other", 5))
+  (stored, journaled, is_ours) = (each(0..5), each(1..=5), each(true, false))
+  mixed = Snapshot {
+    pages: ours[stored].pages,
+    journal: if is_ours { ours[journaled - 1].journal } else { theirs[journaled - 1].journal },
+  }
+
+  Fs.files["store/pages"] = mixed.pages
+  Fs.files["store/journal"] = mixed.journal
+  if is_ours and journaled - 1 <= stored <= journaled {
+    expect Pager.open("store", each(Access.all)).root() == "store {journaled}".bytes
+  } else {
+    expect Pager.open("store", each(Access.all)) fails Damaged { .. }
+    expect Fs.files["store/pages"] == mixed.pages and Fs.files["store/journal"] == mixed.journal
+  }
+}
+
+test "a journal mends a header that was torn as it was written" {
+  _ = snapshots("store", 1)
+  Fs.files["store/pages"][20] ^= 1
+  expect Pager.open("store", each(Access.all)).root() == "store 1".bytes
+}
