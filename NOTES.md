@@ -29,8 +29,11 @@
 - The cell that's printed for a patch is its first when it gets a new identity. Later updates may
   move it to any cell of the patch.
 - If a commit reaches the journal but its pages can't be written, the command warns and succeeds.
-  Readers see the update, and the next writer finishes it. So copy a map with its journal, and never
-  delete that.
+  Readers see the update, and the next writer finishes it. So copy a map with its journal, into an
+  empty folder.
+- A journal that's left from another update or another map is refused as "written for other pages",
+  and neither file is changed. Move it away and run `check`, but never delete any other journal. It's
+  known by the map's header (its size, totals and roots), and one from the first version is trusted.
 - An update may have been committed though its command failed or was killed. `history` tells, and
   what it shows can't be lost: a reader that finds a journal syncs it first, and fails if the disk does.
 - Commands wait for an update that's in progress, and an update waits for the readers.

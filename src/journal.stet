@@ -5,8 +5,12 @@ import io
 import ./page { Damaged, Page }
 
 // `pages` has every page that the commit changes or adds, and `pages_before` is how many there
-// were.
-pub data Journal { pages_before: page.Number, pages: Map<page.Number, Page> = Map() }
+// were. `header_before` is the page 0 that it replaces, which the first version didn't save.
+pub data Journal {
+  pages_before: page.Number,
+  header_before: Page? = none,
+  pages: Map<page.Number, Page> = Map(),
+}
 
 Journal is Bytes { is_saved = true }
 
@@ -41,6 +45,11 @@ fn decode(stored: [u8]) -> Journal? {
   body = try stored.slice(0, stored.size - 4)
   if stored.le32(body.size) != crc.crc32c(0, body) { return none }
   bytes.try_decode<Journal>(body)
+}
+
+// Whether a file with this page 0 is from just before or after the commit.
+pub fn Journal.belongs_with(self, header: Page) -> Bool {
+  @header_before is none or @header_before == header or @pages.get(0) == header
 }
 
 // Writes the pages to their places, and then removes the journal. It's safe to repeat.

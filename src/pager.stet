@@ -60,6 +60,7 @@ pub fn Pager.open(folder: Path, access: Access) -> Pager {
   }
 
   var unfinished = journal.load(folder)
+  if unfinished is some(found) { check_journal(found, file) }
   if access is :writing and unfinished.take() is some(commit) {
     commit.save(folder)  // Its writer may have stopped before the journal was durable.
     commit.apply(folder, file)
@@ -69,9 +70,19 @@ pub fn Pager.open(folder: Path, access: Access) -> Pager {
   if unfinished is not none { journal.sync(folder) }
 
   pages = unfinished?.pages else Map()
-  header = bytes.try_decode<Header>(read_page(file, pages, 0, :header))
+  stored = Page { kind: :header, payload: read_page(file, pages, 0, :header) }
+  header = bytes.try_decode<Header>(stored.payload)
     else fail Damaged { detail: "its header can't be read" }
-  Pager { folder, file, lock, header, pending: Journal { pages_before: header.page_count, pages } }
+  pending = Journal { pages_before: header.page_count, header_before: stored, pages }
+  Pager { folder, file, lock, header, pending }
+}
+
+// Copying one map over another can leave a journal that would undo or garble its commits.
+fn check_journal(found: Journal, file: io.File) {
+  header = read_stored(file, 0) catch Damaged(_) { return }  // The journal mends a torn header.
+  if not found.belongs_with(header) {
+    fail Damaged { detail: "its journal was written for other pages" }
+  }
 }
 
 fn read_page(
