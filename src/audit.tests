@@ -5,6 +5,7 @@ import ./patch_graph { FragmentId, Graph }
 import ./report { Report }
 import ./store { Totals }
 import ./update
+import ./pager
 
 with Fs, Disk, FileInfo, FileControl = FakeDisk.new()
 
@@ -199,5 +200,36 @@ test "damage to any page is found" {
   _ = sample()
   number = each(0..8)
   Fs.files["map/pages"][number * page.size + 100] ^= 1
+  expect open_and_check() fails Damaged { .. }
+}
+
+// Makes an update, and returns the file of pages as it is then.
+fn pages_after(lines: Str) -> List<u8> {
+  map = Store.open("map", :writing)
+  changes = edits.parse(map.grid(), lines)
+  _ = update.apply(map, changes)
+  copy Fs.files["map/pages"]
+}
+
+// What `cp` makes of the pages if an update commits once it has read `count` of them.
+fn copy_during(lines: Str, count: Size) {
+  start = copy Fs.files["map/pages"][..count * page.size]
+  Fs.files["map/pages"] = concat([start, pages_after(lines)[start.size..]])
+}
+
+test "a copy that has a tile from before an update and its outline from after is called damaged" {
+  _ = sample()
+  copy_during("clear 5 0", 4)
+  expect Store.open("map", :reading).patch_at(Cell { x: 5, y: 0 }) fails Damaged { .. }
+  expect pages_after("clear 5 0") fails Damaged { .. }
+}
+
+test "a page that's in use and on the list of free pages is found" {
+  _ = sample()
+  var pages = pager.Pager.open("map", :writing)
+  (root, cells) = (copy pages.root(), pages.read(1, :tile))
+  pages.free(1)
+  pages.write(1, :tile, cells)
+  _ = pages.commit(root)
   expect open_and_check() fails Damaged { .. }
 }
