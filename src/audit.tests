@@ -1,3 +1,4 @@
+import random
 import system { FakeDisk }
 import ./edits
 import ./grid { Cell, Grid, tile_key }
@@ -232,4 +233,52 @@ test "a page that's in use and on the list of free pages is found" {
   pages.write(1, :tile, cells)
   _ = pages.commit(root)
   expect open_and_check() fails Damaged { .. }
+}
+
+fn scattered_edits(edit rng: random.Rng, side: Size, count: Size) -> Text {
+  List
+    .filled_by(count, _ => {
+      paint = if rng.below(2) == 0 { "grow" } else { "clear" }
+      "{paint} {rng.below(side - 3)} {rng.below(side - 3)} {1 + rng.below(3)} {1 + rng.below(3)}"
+    })
+    .join("\n")
+}
+
+fn listed_patches() -> List<(PatchId, Patch)> {
+  var listed = List<(PatchId, Patch)>()
+  Store.open("map", :reading).each_patch((id, patch) => listed.push((id, patch)))
+  listed
+}
+
+fn shown_cells() -> List<List<PatchId?>> {
+  map = Store.open("map", :reading)
+  everywhere = Rect { left: 0, top: 0, right: map.grid().width, bottom: map.grid().height }
+  map.tiles_in(everywhere).map(key => map.cell_patches(key))
+}
+
+test "pages from two versions cause no panic, and only pass if the map can be used" (seed: u64) {
+  set_time_limit(120s)
+  var rng = random.new(seed)
+  store.create("map", Grid { width: 20, height: 20, tile_side: 1 + rng.below(5) })
+  _ = pages_after(scattered_edits(edit rng, 20, 80))
+  var versions = List.filled_by(2, _ => pages_after(scattered_edits(edit rng, 20, 6)))
+  for _ in 0..8 {
+    rng.shuffle(edit versions)
+    count = min(versions[0].size, versions[1].size) / page.size
+    last = rng.below(count)
+    (from, to) = (rng.below(2) * last * page.size, (last + 1) * page.size)
+    Fs.files["map/pages"] = concat([versions[0][..from], versions[1][from..to], versions[0][to..]])
+
+    has_passed = {
+      open_and_check()
+      true
+    } catch Damaged(_) {
+      false
+    }
+
+    _ = listed_patches() catch Damaged(_) { expect not has_passed }
+    _ = shown_cells() catch Damaged(_) { expect not has_passed }
+    _ = pages_after(scattered_edits(edit rng, 20, 20)) catch Damaged(_) { expect not has_passed }
+    if has_passed { open_and_check() }
+  }
 }
