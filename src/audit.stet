@@ -26,6 +26,7 @@ fn insist(holds: Bool, detail: Str) {
 // Fails with the first fault that it finds.
 pub fn check(map: Store) {
   map.pages.read_every_page()
+  check_page_uses(map)
   var audit = Audit {}
   map.each_patch((id, recorded) => audit.tallies[id] = Tally { recorded })
   map.each_outline((key, outline) => {
@@ -42,6 +43,20 @@ pub fn check(map: Store) {
   )
   audit.check_patches(map.totals())
   check_history(map)
+}
+
+// A page with two uses would be overwritten by an update.
+fn check_page_uses(map: Store) {
+  var is_used = List.filled_by(map.pages.page_count(), number => number == 0)
+  map.each_used_page(number => mark_used(edit is_used, number))
+  map.pages.each_free_page(number => mark_used(edit is_used, number))
+  if is_used.find(false) is some(number) { fail Damaged { detail: "page {number} has no use" } }
+}
+
+fn mark_used(edit is_used: [Bool], number: page.Number) {
+  if number >= is_used.size { fail Damaged { detail: "page {number} is missing" } }
+  if is_used[number] { fail Damaged { detail: "page {number} has two uses" } }
+  is_used[number] = true
 }
 
 fn check_outline(map: Store, key: TileKey, outline: Outline) {

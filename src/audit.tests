@@ -232,7 +232,16 @@ test "a page that's in use and on the list of free pages is found" {
   pages.free(1)
   pages.write(1, :tile, cells)
   _ = pages.commit(root)
-  expect open_and_check() fails Damaged { .. }
+  expect open_and_check() fails Damaged { detail: "page 1 has two uses" }
+}
+
+test "a page that's neither in use nor free is found" {
+  _ = sample()
+  var pages = pager.Pager.open("map", :writing)
+  root = copy pages.root()
+  _ = pages.add(:tile, [])
+  _ = pages.commit(root)
+  expect open_and_check() fails Damaged { detail: "page 8 has no use" }
 }
 
 fn scattered_edits(edit rng: random.Rng, side: Size, count: Size) -> Text {

@@ -107,6 +107,8 @@ fn read_stored(file: io.File, number: page.Number) -> Page {
 
 pub fn Pager.root(self) -> [u8] { @header.root }
 
+pub fn Pager.page_count(self) -> page.Number { @header.page_count }
+
 pub fn Pager.read(self, number: page.Number, kind: page.Kind) -> Payload {
   read_page(@file, @pending.pages, number, kind)
 }
@@ -141,6 +143,14 @@ pub fn Pager.add(edit self, kind: page.Kind, take payload: Payload) -> page.Numb
 pub fn Pager.free(edit self, number: page.Number) {
   @write(number, :free, reference_to(@header.first_free else 0))
   @header.first_free = number
+}
+
+pub fn Pager.each_free_page<E>(self, visit: fn(page.Number) fails E) {
+  var next = @header.first_free else 0
+  while next != 0 {
+    visit(next)
+    next = number_in(@read(next, :free))
+  }
 }
 
 // The bytes by which one page refers to another. No page refers to the header, so 0 means none.

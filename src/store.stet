@@ -46,6 +46,15 @@ pub fn Store.totals(self) -> Totals { @root.totals }
 
 pub fn Store.tile_count(self) -> Int { @root.tile_count }
 
+// Visits the page of each tile, and all those of the trees.
+pub fn Store.each_used_page<E>(self, visit: fn(page.Number) fails E) {
+  for each_tree in [@root.tiles, @root.outlines, @root.patches, @root.history] {
+    each_tree.each_page(@pages, visit)
+  }
+
+  @root.tiles.scan(@pages, visit: (_, stored) => visit(pager.number_in(stored)))
+}
+
 pub fn Store.tile_page(self, key: TileKey) -> page.Number? {
   pager.number_in(try @root.tiles.get(@pages, key))
 }

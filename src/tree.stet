@@ -4,7 +4,7 @@
 // An entry of a branch has its child's least key and its page. An entry of a leaf begins with the
 // tag `inline_tag` and the value, or with `overflow_tag` and the first of a chain of pages.
 import ./node { Entry, Key, Node }
-import ./page
+import ./page { Damaged }
 import ./pager { Pager }
 
 const inline_tag: u8 = 0
@@ -53,6 +53,28 @@ pub fn Tree.scan<E>(
       }
     } else {
       for index in reverse first..last + 1 { to_visit.push(pager.number_in(current.value(index))) }
+    }
+  }
+}
+
+// Visits the pages of every node and value, and fails if a key isn't where `get` would look for it.
+pub fn Tree.each_page<E>(self, pages: Pager, visit: fn(page.Number) fails E) {
+  // Each node is listed with the least and the greatest key that it may have.
+  var to_visit: List<(page.Number, Int, Int)> = [(@root else return, 0, Int.max_value())]
+  while to_visit.pop() is some((number, low, high)) {
+    visit(number)
+    current = read_node(pages, number)
+    for index, entry in current.entries() {
+      limit = if index + 1 < current.size() { current.key(index + 1) - 1 } else { high }
+      if not (low <= entry.key <= limit) {
+        fail Damaged { detail: "page {number} is out of order" }
+      }
+
+      if current.is_leaf() {
+        each_overflow_page(pages, entry.value, (part, _) => visit(part))
+      } else {
+        to_visit.push((pager.number_in(entry.value), entry.key, limit))
+      }
     }
   }
 }
@@ -163,14 +185,20 @@ fn store_value(edit pages: Pager, value: [u8]) -> List<u8> {
 
 fn load_value(pages: Pager, stored: [u8]) -> List<u8> {
   if stored[0] == inline_tag { return copy stored[1..] }
-  var value = List<u8>(), next = pager.number_in(stored[1..])
-  while next != 0 {
-    payload = pages.read(next, :overflow)
-    next = pager.number_in(payload)
-    value.extend(payload[pager.reference_size..])
-  }
-
+  var value = List<u8>()
+  each_overflow_page(pages, stored, (_, part) => value.extend(part))
   value
+}
+
+// Visits each page of a value's chain, with its part of the value.
+fn each_overflow_page<E>(pages: Pager, stored: [u8], visit: fn(page.Number, [u8]) fails E) {
+  if stored[0] == inline_tag { return }
+  var next = pager.number_in(stored[1..])
+  while next != 0 {
+    (number, payload) = (next, pages.read(next, :overflow))
+    next = pager.number_in(payload)
+    visit(number, payload[pager.reference_size..])
+  }
 }
 
 fn free_value(edit pages: Pager, stored: [u8]) {

@@ -85,3 +85,18 @@ test "leaves that thin out one at a time are joined" {
   expect tree.listed(pages, 0, 1000).map(entry => entry.0) == multiples(20, 50)
   expect used_pages(edit pages) <= 7
 }
+
+test "each of a tree's pages is visited once" {
+  var pages = empty_store(), tree = Tree {}, visited = List<Int>()
+  tree.apply(edit pages, fill(multiples(1, 500), value_of_size(each(1, 1000, 5000))))
+  tree.each_page(pages, number => visited.push(number))
+  expect visited.sorted() == List.filled_by(pages.page_count() - 1, index => index + 1)
+}
+
+test "a leaf with a key that belongs in another is found" {
+  var pages = empty_store(), tree = Tree {}
+  tree.apply(edit pages, fill(multiples(1, 12), value_of_size(1000)))
+  expect read_node(pages, 2).entries().map(entry => entry.key) == [4, 5, 6, 7]
+  pages.write(2, :node, Node.of(true, [Entry { key: each(3, 8), value: [inline_tag] }]).stored)
+  expect tree.each_page(pages, _ => {}) fails Damaged { detail: "page 2 is out of order" }
+}
