@@ -34,6 +34,8 @@
 - A journal that's left from another update or another map is refused as "written for other pages",
   and neither file is changed. Move it away and run `check`, but never delete any other journal. It's
   known by the map's header (its size, totals and roots), and one from the first version is trusted.
+- A copy that's made during an update can mix two versions' pages. `check` finds that, but other
+  commands only notice it in what they read, and not always. `flock -s MAP cp -r MAP COPY` is safe.
 - An update may have been committed though its command failed or was killed. `history` tells, and
   what it shows can't be lost: a reader that finds a journal syncs it first, and fails if the disk does.
 - Commands wait for an update that's in progress, and an update waits for the readers.

@@ -64,19 +64,12 @@ fn check_outline(map: Store, key: TileKey, outline: Outline) {
   corner = map.grid().cell_at(key, 0)
   name = "the tile at {corner.x} {corner.y}"
   insist(Tile.label(cells.side, cells.forest()) == cells, "{name} is numbered wrongly")
-
-  expected = Outline.of(cells)
-  extents =
-    outline.fragments.map(fragment => tile.Extent { first: fragment.first, area: fragment.area })
-  insist(
-    extents == cells.extents() and outline.rims == expected.rims,
-    "{name} doesn't match its outline",
-  )
+  outline.check_against(cells, corner)
 
   var links = List<Link>()
   for edge in Edge.all {
     if map.grid().neighbor(key, edge) is some(other) {
-      links.append(expected.contacts(edge, map.read_outline(other)))
+      links.append(outline.contacts(edge, map.read_outline(other)))
     }
   }
 

@@ -120,6 +120,14 @@ test "a link where no forest touches is found" {
     == "the tile at 2 0 has the wrong links"
 }
 
+test "an update that follows a link to no fragment calls the map damaged" {
+  expect fault_in_outline(0, (edit outline) => outline.links[0].to = 1)
+    == "the tile at 0 0 has the wrong links"
+  expect pages_after(each("clear 0 0", "clear 0 0\nclear 3 0")) fails Damaged {
+    detail: "a link leads to no fragment",
+  }
+}
+
 test "a fragment with no patch, or with one that isn't stored, is found" {
   (patch, fault) =
     each((PatchId.of(0), "a fragment has no patch"), (PatchId.of(7), "patch 7 is missing"))
@@ -220,9 +228,11 @@ fn copy_during(lines: Str, count: Size) {
 
 test "a copy that has a tile from before an update and its outline from after is called damaged" {
   _ = sample()
-  copy_during("clear 5 0", 4)
-  expect Store.open("map", :reading).patch_at(Cell { x: 5, y: 0 }) fails Damaged { .. }
-  expect pages_after("clear 5 0") fails Damaged { .. }
+  copy_during("clear 0 0", 4)
+  expect Store.open("map", :reading).patch_at(Cell { x: 0, y: 0 }) fails Damaged { .. }
+  expect pages_after("clear 1 0") fails Damaged {
+    detail: "the tile at 0 0 doesn't match its outline",
+  }
 }
 
 test "a page that's in use and on the list of free pages is found" {

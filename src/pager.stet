@@ -110,6 +110,7 @@ pub fn Pager.root(self) -> [u8] { @header.root }
 pub fn Pager.page_count(self) -> page.Number { @header.page_count }
 
 pub fn Pager.read(self, number: page.Number, kind: page.Kind) -> Payload {
+  if number >= @header.page_count { fail Damaged { detail: "page {number} is missing" } }
   read_page(@file, @pending.pages, number, kind)
 }
 

@@ -47,6 +47,17 @@ pub fn Outline.of(cells: Tile) -> Outline {
   }
 }
 
+// Fails unless this is the outline of these cells, as it may not be in a copy that was made during
+// an update.
+pub fn Outline.check_against(self, cells: Tile, corner: Cell) {
+  extents = @fragments.map(fragment => tile.Extent { first: fragment.first, area: fragment.area })
+  if extents != cells.extents() or @rims != Edge.all.map(edge => cells.rim(edge)) {
+    fail Damaged { detail: "the tile at {corner.x} {corner.y} doesn't match its outline" }
+  }
+}
+
+pub fn dangling_link() -> Damaged { Damaged { detail: "a link leads to no fragment" } }
+
 pub fn Outline.decode(stored: [u8]) -> Outline {
   bytes.try_decode<Outline>(stored) else fail Damaged { detail: "a tile's outline can't be read" }
 }
@@ -167,7 +178,9 @@ pub spec fn Graph.patch_of(self, id: FragmentId) -> PatchId? {
   try (try @loaded.get(id.tile)).fragments.get(id.number)?.patch
 }
 
-pub fn Graph.fragment(self, id: FragmentId) -> Fragment { @loaded[id.tile].fragments[id.number] }
+pub fn Graph.fragment(self, id: FragmentId) -> Fragment {
+  @loaded[id.tile].fragments.get(id.number) else fail dangling_link()
+}
 
 pub fn Graph.neighbors(self, id: FragmentId) -> List<FragmentId> {
   claim every other: FragmentId {

@@ -125,5 +125,6 @@ pub fn wound_borders(grid: Grid, revisions: Map<TileKey, Revision>) -> List<List
 // Returns the id that an old fragment has after the update, or none if it's wounded.
 fn successor(revisions: Map<TileKey, Revision>, id: FragmentId) -> FragmentId? {
   revision = revisions.get(id.tile) else return id
-  FragmentId { tile: id.tile, number: try revision.renumbered[id.number] }
+  number = revision.renumbered.get(id.number) else fail patch_graph.dangling_link()
+  FragmentId { tile: id.tile, number: try number }
 }

@@ -114,6 +114,13 @@ pub fn Store.read_outline(self, key: TileKey) -> Outline {
   patch_graph.read_outline(@pages, @root.grid, @root.outlines, key)
 }
 
+// For the outline of a tile whose cells have been read.
+pub fn Store.read_outline_of(self, key: TileKey, cells: Tile) -> Outline {
+  outline = @read_outline(key)
+  outline.check_against(cells, @root.grid.cell_at(key, 0))
+  outline
+}
+
 pub fn Store.each_outline<E>(self, visit: fn(TileKey, Outline) fails E) {
   @root.outlines.scan(@pages, visit: (key, stored) => visit(key, Outline.decode(stored)))
 }
@@ -129,7 +136,10 @@ pub fn Store.existing_patch(self, id: PatchId) -> Patch {
 }
 
 pub fn Store.each_patch<E>(self, visit: fn(PatchId, Patch) fails E) {
-  @root.patches.scan(@pages, visit: (id, stored) => visit(id, decode_patch(stored)))
+  @root.patches.scan(@pages, visit: (key, stored) => {
+    id = PatchId.of(key) else fail Damaged { detail: "a patch has no identity" }
+    visit(id, decode_patch(stored))
+  })
 }
 
 fn decode_patch(stored: [u8]) -> Patch {
@@ -146,9 +156,9 @@ pub fn Store.each_report<E>(self, from: Size, visit: fn(Report) fails E) {
 
 // Returns the patch of each of a tile's cells, or none where it's cleared.
 pub fn Store.cell_patches(self, key: TileKey) -> List<PatchId?> {
-  fragments = @read_outline(key).fragments
-  @read_tile(key).labels
-    .map(label => if label == tile.cleared { none } else { fragments[label].patch })
+  cells = @read_tile(key)
+  fragments = @read_outline_of(key, cells).fragments
+  cells.labels.map(label => if label == tile.cleared { none } else { fragments[label].patch })
 }
 
 pub fn Store.patch_at(self, cell: Cell) -> PatchId? {

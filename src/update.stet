@@ -114,7 +114,7 @@ fn relabel(
     for index in indexes { changes[index].apply(grid, key, edit forest) }
     new_cells = Tile.label(grid.tile_side, forest)
     if new_cells == old_cells { continue }
-    revisions[key] = Revision.of(map.read_outline(key), old_cells, new_cells)
+    revisions[key] = Revision.of(map.read_outline_of(key, old_cells), old_cells, new_cells)
     map.write_tile(key, new_cells)
   }
 

@@ -4,6 +4,7 @@ import ./audit
 import ./edits { Paint }
 import ./grid { Cell, Grid, Rect, TileSide, max_length }
 import ./model { Model }
+import ./patch_graph
 
 with Fs, Disk, FileInfo, FileControl = FakeDisk.new()
 
@@ -195,6 +196,27 @@ test "an edit that fills a tile to its edges works without the pages of the eigh
 }
 
 test "an update isn't committed if its areas don't add up" {
+  var trial = Trial.new(2, 1, 1)
+  _ = trial.draw("#.")
+
+  // A fragment that's in no patch would be counted as growth.
+  map = Store.open("map", :writing)
+  var graph = map.graph(), outline = map.read_outline(0)
+  outline.fragments[0].patch = none
+  patch_graph.overwrite(edit graph, 0, outline)
+  totals = map.totals()
+  summary = Report { number: 1, cleared: 0, grown: 1, forested: 1, events: [] }
+  _ = map.commit(graph, [], totals, summary)
+
+  pages = copy Fs.files["map/pages"]
+  expect report_of("grow 1 0") fails Damaged {
+    detail: "the patches' areas wouldn't add up to the forested cells",
+  }
+
+  expect Fs.files["map/pages"] == pages
+}
+
+test "an update isn't committed if a tile doesn't match its outline" {
   var trial = Trial.new(3, 1, 3)
   _ = trial.draw("###")
 
