@@ -23,8 +23,23 @@ def a_loop_over_the_patches_updates_the_map():
         assert first + listing.stdout.read() == expected
 
 
+def no_command_holds_the_map_while_it_waits_to_print():
+    with open("fire", "w") as edits:
+        edits.write("clear 0 0 512 512\n")
+    commands = [
+        "update board fire", "load board checkers", "history board", "show board 0 0 512 512", "patches board"]
+    for x, command in enumerate(commands):
+        with start(command) as stalled:
+            stalled.stdout.read(1)
+            assert b" 1 grown" in run("update board", f"grow {x} 999".encode())
+            assert stalled.poll() is None, f"{command} didn't fill the pipe"
+            stalled.stdout.read()
+        assert stalled.returncode == 0
+
+
 with open("checkers", "wb") as picture:
     picture.write(b"P4 512 512\n" + (b"\xaa" * 64 + b"\x55" * 64) * 256)
 run("create board 1000 1000")
 run("load board checkers")
 a_loop_over_the_patches_updates_the_map()
+no_command_holds_the_map_while_it_waits_to_print()
