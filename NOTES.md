@@ -39,5 +39,7 @@
 - An update may have been committed though its command failed or was killed. `history` tells, and
   what it shows can't be lost: a reader that finds a journal syncs it first, and fails if the disk does.
 - Commands wait for an update that's in progress, and an update waits for the readers.
+- A command lets go of the map before it prints, so a loop over its output can update the map. Only a
+  listing of over 128 MB is printed sooner, and holds updates up until it's read.
 - An update is refused if one rectangle of growth or one picture covers more tiles than there are
   kilobytes of memory. One that runs out of memory before its commit leaves the map as it was.

@@ -5,6 +5,7 @@ import system
 import ./commands { Refused }
 import ./grid { Cell, Coordinate, Grid, Length, TileSide }
 import ./identity { PatchId }
+import ./output
 import ./page { Damaged }
 import ./pager { Pager }
 
@@ -73,13 +74,20 @@ fn run(command: Command, print: fn([u8]) fails io.Error) {
 // All the input is read before the map is locked, so that a slow sender holds nobody up.
 fn read_input(file: cli.FileOrDash?) -> List<u8> { io.reader_or_stdin(file?.path()).read_all() }
 
+// That's the listing of some three million patches.
+const max_held_output = 128 << 20
+
+fn run_and_print(command: Command) {
+  io.with_stdout(print => output.hold_back(max_held_output, print, hold => run(command, hold)))
+}
+
 fn report_error(exit_code: u8, message: Str) -> u8 {
   io.report(exit_code, "forest: {system.unquoted_line(message)}")
 }
 
 fn main() -> u8 {
   options = cli.read<Options>("forest") catch e { return cli.report(e) }
-  io.with_stdout(print => run(options.command, print)) catch e {
+  run_and_print(options.command) catch e {
     return match e {
       Refused(refused) => report_error(1, refused.reason)
       io.Error(failure) => report_error(2, "{failure}")
