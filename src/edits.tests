@@ -50,3 +50,7 @@ test "only growth can be too large for memory by its size alone" {
   expect painted(:grow, 0, 0, 7, 6).is_too_large(largest_grid, 4096)
   expect not painted(:clear, 0, 0, max_length, max_length).is_too_large(largest_grid, 4096)
 }
+
+test "a comment doesn't hide the edits on later lines that end in CR" {
+  expect parse(largest_grid, "# survey\rgrow 1 2\r") == [painted(:grow, 1, 2, 1, 1)]
+}
