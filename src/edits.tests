@@ -54,3 +54,27 @@ test "only growth can be too large for memory by its size alone" {
 test "a comment doesn't hide the edits on later lines that end in CR" {
   expect parse(largest_grid, "# survey\rgrow 1 2\r") == [painted(:grow, 1, 2, 1, 1)]
 }
+
+table LineEnd | characters: Str {
+  lf          | "\n"
+  cr_lf       | "\r\n"
+  cr          | "\r"
+}
+
+data Line { has_edit: Bool, has_comment: Bool, end: LineEnd }
+
+test "every line is read and counted, however it ends" (lines: List<Line>) {
+  var text = "", expected = List<Edit>()
+  for x, line in lines {
+    if line.has_edit {
+      text.add("grow {x} 0")
+      expected.push(painted(:grow, x, 0, 1, 1))
+    }
+
+    text.add(if line.has_comment { " # clear 0 0" } else { " " })
+    text.add(line.end.characters)
+  }
+
+  expect parse(largest_grid, text) == expected
+  expect parse(largest_grid, text + "cut") fails BadLine { number, .. } and number == lines.size + 1
+}
