@@ -25,6 +25,7 @@
 - A patch that's wholly cleared has vanished, even if the same update grows forest beside it.
 - Edits that leave every cell as it was print `no change`, and aren't counted as an update. So an
   update that was interrupted can be run again.
+- A line of edits ends in LF, CR LF or CR.
 - One bad line, or one cell outside the map, refuses the whole update.
 - The cell that's printed for a patch is its first when it gets a new identity. Later updates may
   move it to any cell of the patch.

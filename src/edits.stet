@@ -15,14 +15,16 @@ pub table Problem | message: Str {
 
 pub data BadLine { number: Int, problem: Problem }
 
-// Reads one edit from each line. A # begins a comment.
+// Reads one edit from each line, which may end in LF, CR LF or CR. A # begins a comment.
 pub fn parse(grid: Grid, input: [u8]) -> List<Edit> {
   var changes = List<Edit>(), number = 0
-  for line in input.split('\n') {
-    number += 1
-    words = line.cut('#').0.words().list()
-    if words.is_empty() { continue }
-    changes.push(parse_words(grid, words) catch problem { fail BadLine { number, problem } })
+  for part in input.split('\n') {
+    for line in (part.strip_suffix("\r") else part).split('\r') {
+      number += 1
+      words = line.cut('#').0.words().list()
+      if words.is_empty() { continue }
+      changes.push(parse_words(grid, words) catch problem { fail BadLine { number, problem } })
+    }
   }
 
   changes
