@@ -205,3 +205,11 @@ test "a journal mends a header that was torn as it was written" {
   Fs.files["store/pages"][20] ^= 1
   expect Pager.open("store", each(Access.all)).root() == "store 1".bytes
 }
+
+test "a page past the header's count is refused, though the file has it" {
+  create_sample()
+  header = copy Fs.files["store/pages"][..page.size]
+  _ = change_sample()
+  Fs.files["store/pages"] = concat([header, Fs.files["store/pages"][page.size..]])
+  expect Pager.open("store", :reading).read(2, :tile) fails Damaged { detail: "page 2 is missing" }
+}
