@@ -47,7 +47,8 @@ MAP is a folder. X counts from 0 at the left, and Y from 0 at the top.
 A report has lines for `split`, `merged`, `appeared` and `vanished`, and an `area` line for each patch
 whose area changed, where 0 means that there's no such patch. After a split the largest piece keeps
 the identity, and so does the largest patch in a merger. A tie goes to the one whose first cell is
-higher up, or else further left. [NOTES.md](NOTES.md) has the finer points.
+higher up, or else further left. Growth in the same update doesn't count toward a size.
+[NOTES.md](NOTES.md) has the finer points, and says how to copy a map safely.
 
 The exit code is 1 for a request that's refused, 2 for bad arguments or a failed read or write, and
 3 for a damaged map.
@@ -66,8 +67,8 @@ one small clearing under 10 ms, and 100 scattered edits 20 ms. An update is held
 commits, so load a larger map as several pictures.
 
 ## What's proved, and what isn't
-The steps of an update are proved one by one. That they add up to the right patches on the whole map
-is only tested.
+The steps of an update are proved one by one. It's only tested that each is given the right input,
+that their results are what's stored, and that they add up to the right patches on the whole map.
 
 **Proved**
 - *Edits.* Growth is listed for every tile under it, and a clearing for every one that an earlier
@@ -91,21 +92,24 @@ is only tested.
   identity, with ties settled by position, and positions are in reading order on a map of any width.
   An identity with any cells left only ends when its largest piece merges with one at least as large.
 - *New identities.* A patch is saved under an identity that a piece passes on, or else under one from
-  the saved count, which moves past it and never goes back. No two patches of an update get the same
-  one, if the stored identities are below that count, which `check` audits. That new ones go in
-  reading order is only tested.
+  the map's count, which the update moves past it. No two patches of an update get the same one, if
+  the stored identities are below that count, which `check` audits. It's only tested that the count
+  reaches the next update, so that no identity is used again, and that new ones go in reading order.
 - *Reports.* Given the areas, and which old patches have cells in which new ones, a report has every
   split, merger, appearance, vanishing and change of area, and none that didn't happen. Each split and
   merger names just its own patches. The order and the wording are only tested.
-- *Untouched tiles.* An update only loads the cells of tiles that its edits' rectangles touch. All
-  else that it reads is for a tree or the list of free pages.
+- *Untouched tiles.* An update only asks for the cells of tiles that its edits' rectangles touch.
+  That the store reads no other tile's page to answer is only tested.
 - *The journal's order.* No page is overwritten until a journal has been durably saved, in a commit or
   in recovery, and no update succeeds or prints its report before that. The file is cut back before
   the pages are written, and synced before the journal is removed. A writer finishes a journal that it
-  finds, and a reader syncs its name. That this order survives a crash is only tested.
+  finds, and a reader syncs its name. It's only tested that the journal holds the whole update, and
+  that this order survives a crash.
 
 **Checked as it runs**
 - Every page and journal that's read has to match its checksum, and a page has to be of the right kind.
+- A journal has to belong with the pages beside it, and a tile that's shown or changed has to agree
+  with the graph.
 - An update is refused unless the areas change by just as much as the number of forested cells. It's
   proved that no update's commit gets past that check.
 
@@ -115,6 +119,8 @@ is only tested.
   of up to 67 million forested cells go through the built program.
 - Recovery from a kill, a power cut or a failing disk, a power cut during recovery, and commands that
   run at the same time.
+- That a copy with pages from two versions causes no panic, and only passes `check` if it can be used.
+- That a command whose output isn't being read holds no update up, to a limit of 128 MB.
 - That small updates to a vast patch read few pages, and that freed pages are used again.
 - That a small map from the first version, with a journal, can still be read and updated.
 - The B+ tree, the page and picture formats, and the commands.
