@@ -8,6 +8,14 @@
   update are compared. A piece is all the cells of one old patch that end up in one new patch, so
   new growth doesn't count toward its size, and a patch that's cut and bridged at once hasn't split.
   If the largest piece merges into something larger, the identity ends, and no other piece gets it.
+  So a piece that regrows at once may end up the larger patch, and still get the new identity.
+- **Should a waiting update go ahead of new readers?** It doesn't, so readers that keep overlapping hold
+  it off for as long as they do. If it did, one long `check` and an update would stall every reader.
+- **Should a whole update have a limit on memory?** Only each rectangle has one, and a loose one (below),
+  so an update can still fill the machine. A tighter limit would refuse some that fit.
+- **Should every command notice a copy that was made during an update?** Others than `check` may answer
+  from its mixed pages, or build on them. To stop that, each page would have to name its update, which
+  is a new file format.
 
 ## Rules that must always hold
 1. Two cells are in the same patch exactly when forest connects them edge to edge, wherever the
@@ -35,8 +43,7 @@
 - A journal that's left from another update or another map is refused as "written for other pages",
   and neither file is changed. Move it away and run `check`, but never delete any other journal. It's
   known by the map's header (its size, totals and roots), and one from the first version is trusted.
-- A copy that's made during an update can mix two versions' pages. `check` finds that, but other
-  commands only notice it in what they read, and not always. `flock -s MAP cp -r MAP COPY` is safe.
+- `flock -s MAP cp -r MAP COPY` keeps updates out while a map is copied. Run `check` on any other copy.
 - An update may have been committed though its command failed or was killed. `history` tells, and
   what it shows can't be lost: a reader that finds a journal syncs it first, and fails if the disk does.
 - Commands wait for an update that's in progress, and an update waits for the readers.
