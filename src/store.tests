@@ -44,5 +44,13 @@ test "patches are stored by identity until they end" {
   expect ids == [4, 9] and map.patch(4) == patch and map.patch(6) is none
 }
 
+test "a patch under a key that's no identity is called damage" {
+  create("map", largest_grid)
+  var map = Store.open("map", :writing)
+  stored = bytes.encode(Patch { area: 1, marker: Cell { x: 0, y: 0 } })
+  map.root.patches.apply(edit map.pages, [Change { key: 0, value: stored }])
+  expect map.each_patch((_, _) => {}) fails Damaged { detail: "a patch has no identity" }
+}
+
 // Loses count of the tiles, as a faulty update might.
 pub fn miscount(edit map: Store) { map.root.tile_count += 1 }
