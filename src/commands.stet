@@ -1,7 +1,9 @@
 // What each command does, and what it prints.
 import io
 import runtime
+import time { Date }
 import ./audit
+import ./dates { OutOfOrder }
 import ./edits { BadLine, Edit }
 import ./grid { Cell, Coordinate, Grid, Length, Rect }
 import ./identity { PatchId }
@@ -28,17 +30,23 @@ fn open(folder: Path, access: pager.Access) -> Store {
   }
 }
 
-pub fn apply_edits(folder: Path, input: [u8], print: fn([u8]) fails io.Error) {
+pub fn apply_edits(folder: Path, input: [u8], date: Date?, print: fn([u8]) fails io.Error) {
   map = open(folder, :writing)
   changes = edits.parse(map.grid(), input) catch BadLine(line) {
     fail Refused { reason: "line {line.number}: {line.problem.message}" }
   }
 
-  commit_and_report(map, changes, print)
+  commit_and_report(map, changes, date, print)
 }
 
 // Makes the cells under a picture match it. `corner` is where its top left pixel goes.
-pub fn load_picture(folder: Path, input: [u8], corner: Cell, print: fn([u8]) fails io.Error) {
+pub fn load_picture(
+  folder: Path,
+  input: [u8],
+  corner: Cell,
+  date: Date?,
+  print: fn([u8]) fails io.Error,
+) {
   pixels = picture.parse(input) catch problem {
     fail Refused { reason: "the picture can't be read: {problem.message}" }
   }
@@ -46,10 +54,15 @@ pub fn load_picture(folder: Path, input: [u8], corner: Cell, print: fn([u8]) fai
   map = open(folder, :writing)
   rect = map.grid().rect(corner.x, corner.y, pixels.width, pixels.height)
     else fail Refused { reason: "the picture isn't all inside the map" }
-  commit_and_report(map, [Edit { rect, paint: :picture(pixels) }], print)
+  commit_and_report(map, [Edit { rect, paint: :picture(pixels) }], date, print)
 }
 
-fn commit_and_report(take map: Store, changes: [Edit], print: fn([u8]) fails io.Error) {
+fn commit_and_report(
+  take map: Store,
+  changes: [Edit],
+  date: Date?,
+  print: fn([u8]) fails io.Error,
+) {
   // An update is only reported once it can't be lost.
   claim before Report.lines(_) { journal.is_durable() }
 
@@ -59,7 +72,11 @@ fn commit_and_report(take map: Store, changes: [Edit], print: fn([u8]) fails io.
     fail Refused { reason: "that update is too large for memory, so make it in parts" }
   }
 
-  committed = update.apply(map, changes) else return print("no change\n")
+  made = update.apply(map, changes, date) catch OutOfOrder(refusal) {
+    fail Refused { reason: "this map's updates need a date of {refusal.latest} or later" }
+  }
+
+  committed = made else return print("no change\n")
   if committed.outcome is :journaled(cause) {
     Log.line("forest: the update is safe in the journal, and the next one will finish it: {cause}")
   }

@@ -2,6 +2,7 @@
 import cli
 import io
 import system
+import time { Date }
 import ./commands { Refused }
 import ./grid { Cell, Coordinate, Grid, Length, TileSide }
 import ./identity { PatchId }
@@ -34,11 +35,13 @@ data Create {
 
 data Update {
   file: cli.FileOrDash?,  // the edits, which otherwise come from standard input
+  date: Date?,            // the day that the forest was observed
 }
 
 data Load {
   left: Coordinate = 0,  // the column for the picture's left edge
   top: Coordinate = 0,   // the row for its top edge
+  date: Date?,           // the day that the forest was observed
 }
 
 data History {
@@ -47,18 +50,23 @@ data History {
 
 Options is cli.Cli { command as "COMMAND" }
 Create is cli.Cli { tile as "--tile SIDE" }
-Update is cli.Cli { file as "FILE" }
-Load is cli.Cli { left as "--left X", top as "--top Y" }
+Update is cli.Cli { file as "FILE", date as "--date YYYY-MM-DD" }
+
+Load is cli.Cli {
+  left as "--left X", top as "--top Y", date as "--date YYYY-MM-DD"
+}
+
 History is cli.Cli { from as "--from NUMBER" }
 
 fn run(command: Command, print: fn([u8]) fails io.Error) {
   match command {
     :create(map, width, height, options) =>
       commands.create(map.path(), Grid { width, height, tile_side: options.tile })
-    :update(map, options) => commands.apply_edits(map.path(), read_input(options.file), print)
+    :update(map, options) =>
+      commands.apply_edits(map.path(), read_input(options.file), options.date, print)
     :load(map, picture, options) => {
       corner = Cell { x: options.left, y: options.top }
-      commands.load_picture(map.path(), read_input(picture), corner, print)
+      commands.load_picture(map.path(), read_input(picture), corner, options.date, print)
     }
     :status(map) => commands.status(map.path(), print)
     :check(map) => commands.check(map.path(), print)

@@ -124,6 +124,55 @@ test "a window shows each cell's patch, across tiles with and without forest" wi
   })
 }
 
+test "a dated update's report has its date, in the history too" with scenarios {
+  with_map(() => {
+    cut = output_of("update map road --date 2020-06-30")
+    loaded = output_of("load map - --date 2020-06-30", "P1 1 1 0")
+    expect cut.starts_with("update 2 on 2020-06-30: 1 cleared, 0 grown, 27 forested\nsplit ")
+    expect loaded == "update 3 on 2020-06-30: 1 cleared, 0 grown, 26 forested\narea 1 17 -> 16\n"
+    expect output_of("history map --from 2") == cut + loaded
+  })
+}
+
+test "after a dated update, an earlier date or none is refused, even for no change" with scenarios {
+  with_map(() => {
+    _ = output_of("update map road --date 2020-06-30")
+    pages = read_file_bytes("map/pages")
+    for command in ["update map road", "update map fire", "load map -"] {
+      for option in ["", " --date 2020-06-29", " --date 2019-12-31"] {
+        expect run_command(command + option, input: "P1 1 1 1")
+          == failure(1, "this map's updates need a date of 2020-06-30 or later")
+      }
+    }
+
+    expect read_file_bytes("map/pages") == pages
+  })
+}
+
+test "edits that change nothing record no date" with scenarios {
+  with_map(() => {
+    expect output_of("update map woods --date 2030-01-01") == "no change\n"
+    expect output_of("update map road").starts_with("update 2: ")
+    expect output_of("update map planting --date 2020-02-29").starts_with("update 3 on ")
+    expect output_of("update map planting --date 9999-12-31") == "no change\n"
+    expect output_of("update map fire --date 2020-03-01").starts_with("update 4 on ")
+  })
+}
+
+const bad_dates: List<Text> = [
+  "2021-02-29", "1900-02-29", "2020-04-31", "2020-13-01", "2020-00-10", "2020-6-30", "2020/06/30",
+  "2020-06-30T00:00:00Z", "+020-06-30", "today",
+]
+
+test "a malformed date, or a day that the calendar lacks, is a bad argument" with scenarios {
+  with_map(() => {
+    for date in bad_dates + ["20200630"] {
+      expect run_command("update map road --date {date}").exit_code == 2
+      expect run_command("load map - --date {date}", input: "P1 1 1 0").exit_code == 2
+    }
+  })
+}
+
 const state_commands: List<Text> = ["show map 0 0 12 6", "patches map", "history map", "check map"]
 
 // These rewrite pages, add pages and free pages.

@@ -1,5 +1,6 @@
 // What an update did to the patches, and how that's printed.
 import bytes { Bytes }
+import time { Date }
 import ./identity { PatchId }
 
 pub type Event =
@@ -10,7 +11,14 @@ pub type Event =
   | area(id: PatchId, before: Int, after: Int)  // It's 0 when there's no such patch.
 
 // `forested` is the number of forested cells after the update.
-pub data Report { number: Int, cleared: Int, grown: Int, forested: Int, events: List<Event> }
+pub data Report {
+  number: Int,
+  cleared: Int,
+  grown: Int,
+  forested: Int,
+  events: List<Event>,
+  date: Date? = none,
+}
 
 pub Report is Bytes { is_saved = true }
 
@@ -291,7 +299,8 @@ fn grouped(pairs: [(PatchId, PatchId)]) -> Families {
 }
 
 pub fn Report.lines(self) -> Text {
-  var text = "update {@number}: {@cleared} cleared, {@grown} grown, {@forested} forested\n"
+  dated = if @date is some(date) { " on {date}" } else { "" }
+  var text = "update {@number}{dated}: {@cleared} cleared, {@grown} grown, {@forested} forested\n"
   for event in @events { text.add("{event.line()}\n") }
   text
 }

@@ -1,6 +1,7 @@
 // A map in its files: the tiles' pages, and the trees that find tiles, outlines, patches and
 // reports.
 import bytes { Bytes }
+import time { Date }
 import ./grid { Cell, Grid, Rect, TileKey, tile_key }
 import ./identity { PatchId }
 import ./page { Damaged }
@@ -16,7 +17,13 @@ pub data Patch { area: Int, marker: Cell }
 
 Patch is Bytes { is_saved = true }
 
-pub data Totals { updates: Int = 0, forested: Int = 0, patches: Int = 0, next_id: PatchId = 1 }
+pub data Totals {
+  updates: Int = 0,
+  forested: Int = 0,
+  patches: Int = 0,
+  next_id: PatchId = 1,
+  date: Date? = none,  // The last update's.
+}
 
 data Root {
   grid: Grid,

@@ -1,4 +1,6 @@
 // One update, from its edits to its commit.
+import time { Date }
+import ./dates
 import ./edits { Edit }
 import ./grid { TileKey }
 import ./identity { PatchId, Piece }
@@ -15,7 +17,15 @@ pub data Committed { report: Report, outcome: pager.Outcome }
 
 // Makes the edits in order, as one update. If no cell ends up changed, it commits nothing and
 // returns none, so it's safe to repeat an update that may have been made already.
-pub fn apply(take map: Store, changes: [Edit]) -> Committed? {
+pub fn apply(take map: Store, changes: [Edit], date: Date? = none) -> Committed? {
+  // Once a map has a date, no update succeeds with an earlier one or with none.
+  claim if succeeds and (old map).totals().date is some(latest) { dates.is_in_order(latest, date) }
+  claim before Store.commit(_, _, _, saved, summary) {
+    saved.date == date
+      and summary.date == date
+      and ((old map).totals().date is none or dates.is_in_order((old map).totals().date, date))
+  }
+
   // Identities are passed on by the pieces that the search ended with.
   claim before name_patches(pieces, _, _) {
     last Search.run returned search and search.pieces == pieces
@@ -69,6 +79,7 @@ pub fn apply(take map: Store, changes: [Edit]) -> Committed? {
     Pager.commit,
   ]
 
+  dates.check_order(map.totals().date, date)
   plan = edits.by_tile(map.grid(), changes, span => map.tiles_in(span))
   revisions = relabel(edit map, changes, plan)
   if revisions.is_empty() { return none }
@@ -88,12 +99,21 @@ pub fn apply(take map: Store, changes: [Edit]) -> Committed? {
   }
 
   totals.updates += 1
+  totals.date = date
   totals.forested += grown - cleared
   totals.patches += after.size - before.size
 
   descents = pieces.map(piece => (piece.source, ids[piece.target]))
   events = report.events(areas(before), areas(after), descents)
-  summary = Report { number: totals.updates, cleared, grown, forested: totals.forested, events }
+  summary = Report {
+    number: totals.updates,
+    cleared,
+    grown,
+    forested: totals.forested,
+    events,
+    date,
+  }
+
   outcome = map.commit(search.into_graph(ids), patch_changes(before, after), totals, summary)
   Committed { report: summary, outcome }
 }
