@@ -34,6 +34,41 @@ pub fn Tree.get(self, pages: Pager, key: Key) -> List<u8>? {
   if current.key(index) == key { load_value(pages, current.value(index)) } else { none }
 }
 
+// Returns each key's value. Keys that are in order share the reads of their nodes.
+pub fn Tree.get_each(self, pages: Pager, keys: [Key]) -> List<List<u8>?> {
+  root = @root else return keys.map(_ => none)
+  var values = List<List<u8>?>()
+  if not keys.is_empty() { gather(pages, root, keys, edit values) }
+  values
+}
+
+fn gather(pages: Pager, number: page.Number, keys: [Key], edit values: List<List<u8>?>) {
+  current = read_node(pages, number)
+  for group in keys.chunks_by(key => current.index_for(key)) {
+    index = current.index_for(group[0])
+    stored = current.value(index)
+    if current.is_leaf() {
+      for key in group {
+        values.push(if current.key(index) == key { load_value(pages, stored) } else { none })
+      }
+    } else {
+      gather(pages, pager.number_in(stored), group, edit values)
+    }
+  }
+}
+
+// Returns the value of the least key that's at least `low`.
+pub fn Tree.first_from(self, pages: Pager, low: Key) -> List<u8>? {
+  var current = read_node(pages, try @root), next: Key? = none
+  loop {
+    index = current.index_for(low)
+    if current.key(index) >= low { return @get(pages, current.key(index)) }
+    if index + 1 < current.size() { next = current.key(index + 1) }
+    if current.is_leaf() { return @get(pages, try next) }
+    current = read_node(pages, pager.number_in(current.value(index)))
+  }
+}
+
 // Visits the entries whose keys are from `low` to `high`, in order.
 pub fn Tree.scan<E>(
   self,

@@ -47,7 +47,16 @@ test "a tree agrees with a plain map" (seed: u64) {
     (low, high) = (rng.below(300), rng.below(500))
     expected = model.keys().sorted().filter(key => low <= key <= high).map(key => (key, model[key]))
     expect tree.listed(pages, low, high) == expected
-    for key in low..low + 20 { expect tree.get(pages, key) == model.get(key) }
+    for key in low..low + 20 {
+      expect tree.get(pages, key) == model.get(key)
+      next = model.keys().filter(other => other >= key).min()
+      expect tree.first_from(pages, key) == next.map(found => model[found])
+    }
+
+    keys: List<Key> = List.filled_by(rng.below(30), _ => rng.below(500))
+    for asked in [keys, keys.sorted()] {
+      expect tree.get_each(pages, asked) == asked.map(key => model.get(key))
+    }
   }
 }
 
@@ -73,6 +82,18 @@ test "a tree of three levels grows, thins out and gives back its pages" {
 
   // A batch only joins leaves that had the same parent, so three are left, under one root.
   expect used_pages(edit pages) == 4
+}
+
+test "in a tree of three levels, the next key is found across the ends of nodes" {
+  var pages = empty_store(), tree = Tree {}
+  keys = multiples(2, 1000).map(key => Key(key))
+  tree.apply(edit pages, keys.map(key => Change { key, value: "{key}".pad_end(1000).into_bytes() }))
+  for key in keys {
+    expect tree.first_from(pages, max(key - 1, 0)) == tree.get(pages, key)
+  }
+
+  expect tree.first_from(pages, 1999) is none
+  expect tree.get_each(pages, keys) == keys.map(key => tree.get(pages, key))
 }
 
 test "leaves that thin out one at a time are joined" {
