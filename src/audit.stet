@@ -43,6 +43,7 @@ pub fn check(map: Store) {
   )
   audit.check_patches(map.totals())
   check_history(map)
+  map.past().check(map.pages, map.totals().updates)
 }
 
 // A page with two uses would be overwritten by an update.

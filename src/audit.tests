@@ -7,6 +7,8 @@ import ./report { Report }
 import ./store { Totals }
 import ./update
 import ./pager
+import ./past { Past }
+import ./tree { Tree }
 
 with Fs, Disk, FileInfo, FileControl = FakeDisk.new()
 
@@ -80,7 +82,11 @@ test "a missed merger is found" {
 
 test "cells that changed without their outline are found" {
   var map = sample()
-  map.write_tile(tile_key(1, 0), Tile.label(2, [true, false, false, false]))
+  map.write_tile(
+    tile_key(1, 0),
+    map.read_tile(tile_key(1, 0)),
+    Tile.label(2, [true, false, false, false]),
+  )
   expect fault_after(map, map.graph()) == "the tile at 2 0 doesn't match its outline"
 }
 
@@ -95,7 +101,7 @@ test "cells that are numbered wrongly are found" {
   stored[3] = 0
   cells = Tile.decode(2, stored) else panic("it's long enough")
   expect cells.labels == [0, -1, -1, 0]
-  map.write_tile(0, cells)
+  map.write_tile(0, one_run, cells)
   expect fault_after(map, map.graph()) == "the tile at 0 0 is numbered wrongly"
 }
 
@@ -200,14 +206,16 @@ test "damage to a free page is found" {
     sample(),
     edits.parse(Grid { width: 6, height: 1, tile_side: 2 }, "clear 0 0 6 1"),
   )
-  number = each(0..8)
+  expect Fs.files["map/pages"].size == 11 * page.size
+  number = each(0..11)
   Fs.files["map/pages"][number * page.size + 100] ^= 1
   expect open_and_check() fails Damaged { .. }
 }
 
 test "damage to any page is found" {
   _ = sample()
-  number = each(0..8)
+  expect Fs.files["map/pages"].size == 11 * page.size
+  number = each(0..11)
   Fs.files["map/pages"][number * page.size + 100] ^= 1
   expect open_and_check() fails Damaged { .. }
 }
@@ -218,6 +226,33 @@ fn pages_after(lines: Str) -> List<u8> {
   changes = edits.parse(map.grid(), lines)
   _ = update.apply(map, changes)
   copy Fs.files["map/pages"]
+}
+
+test "a page of the past that's damaged, or is from before the last update, is found" {
+  _ = sample()
+  (earlier, pages) = (pages_after("clear 0 0"), pages_after("clear 0 0 6 1"))
+  var numbers = List<Int>()
+  map = Store.open("map", :reading)
+  map.past().each_page(map.pages, number => numbers.push(number))
+  expect numbers.size == 4
+
+  (start, is_garbled) = (numbers[each(0..4)] * page.size, each(true, false))
+  Fs.files["map/pages"] =
+    concat([pages[..start], earlier[start..start + page.size], pages[start + page.size..]])
+  if is_garbled { Fs.files["map/pages"][start + 100] ^= 1 }
+  expect open_and_check() fails Damaged { .. }
+}
+
+test "a past that lacks an update's totals is found" {
+  map = sample()
+  (sound, tree) = (map.past(), each(Tree {}, map.past().totals))
+  expect Past { ..sound, totals: tree }.check(map.pages, 2) fails Damaged {
+    detail: "its past doesn't end at its last update",
+  }
+
+  expect Past { ..sound, earliest: 1 }.check(map.pages, 1) fails Damaged {
+    detail: "the totals of update 1 are missing",
+  }
 }
 
 // What `cp` makes of the pages if an update commits once it has read `count` of them.
@@ -251,7 +286,7 @@ test "a page that's neither in use nor free is found" {
   root = copy pages.root()
   _ = pages.add(:tile, [])
   _ = pages.commit(root)
-  expect open_and_check() fails Damaged { detail: "page 8 has no use" }
+  expect open_and_check() fails Damaged { detail: "page 11 has no use" }
 }
 
 fn scattered_edits(edit rng: random.Rng, side: Size, count: Size) -> Text {

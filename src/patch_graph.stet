@@ -317,6 +317,11 @@ pub fn Graph.assign(edit self, id: FragmentId, patch: PatchId) {
   @changed.add(id.tile)
 }
 
+// Lists the tiles whose outlines have changed, in order.
+pub fn Graph.changed_tiles(self) -> List<TileKey> { @changed.keys().sorted() }
+
+pub fn Graph.outline(self, key: TileKey) -> read Outline { @loaded[key] }
+
 // Writes the outlines that changed, and returns the tree that has them all.
 pub fn Graph.store(take self, edit pages: Pager) -> Tree {
   claim if succeeds {

@@ -1,11 +1,13 @@
 // A map in its files: the tiles' pages, and the trees that find tiles, outlines, patches and
-// reports.
+// reports, and keep the past.
 import bytes { Bytes }
 import time { Date }
 import ./grid { Cell, Grid, Rect, TileKey, tile_key }
 import ./identity { PatchId }
+import ./node { Key }
 import ./page { Damaged }
 import ./pager { Pager }
+import ./past { Identities, Past, Replaced }
 import ./patch_graph { Graph, Outline }
 import ./report { Report }
 import ./tile { Tile }
@@ -25,6 +27,8 @@ pub data Totals {
   date: Date? = none,  // The last update's.
 }
 
+pub Totals is Bytes { is_saved = true }
+
 data Root {
   grid: Grid,
   totals: Totals = Totals {},
@@ -33,11 +37,17 @@ data Root {
   outlines: Tree = Tree {},  // The Outline of each of those tiles.
   patches: Tree = Tree {},   // The Patch for each identity.
   history: Tree = Tree {},   // The Report for each update's number.
+  past: Past? = none,        // It's none until a program that keeps the past has made an update.
 }
 
 Root is Bytes { is_saved = true }
 
-pub type Store { pub readonly pages: Pager, root: Root, tile_changes: List<Change> = [] }
+pub type Store {
+  pub readonly pages: Pager,
+  root: Root,
+  tile_changes: List<Change> = [],
+  replaced_cells: List<Change> = [],
+}
 
 pub fn create(folder: Path, grid: Grid) { pager.create(folder, bytes.encode(Root { grid })) }
 
@@ -53,13 +63,16 @@ pub fn Store.totals(self) -> Totals { @root.totals }
 
 pub fn Store.tile_count(self) -> Int { @root.tile_count }
 
-// Visits the page of each tile, and all those of the trees.
+pub fn Store.past(self) -> Past { @root.past else Past { earliest: @root.totals.updates } }
+
+// Visits the page of each tile, and all those of the trees and the past.
 pub fn Store.each_used_page<E>(self, visit: fn(page.Number) fails E) {
   for each_tree in [@root.tiles, @root.outlines, @root.patches, @root.history] {
     each_tree.each_page(@pages, visit)
   }
 
   @root.tiles.scan(@pages, visit: (_, stored) => visit(pager.number_in(stored)))
+  @past().each_page(@pages, visit)
 }
 
 pub fn Store.tile_page(self, key: TileKey) -> page.Number? {
@@ -74,10 +87,13 @@ pub fn Store.read_tile(self, key: TileKey) -> Tile {
     else fail Damaged { detail: "page {number} isn't a tile" }
 }
 
-// A tile is written at most once in a commit, and isn't read again until after it.
-pub fn Store.write_tile(edit self, key: TileKey, cells: Tile) {
+// A tile is written at most once in a commit, and isn't read again until after it. `old_cells` is
+// what it was read as.
+pub fn Store.write_tile(edit self, key: TileKey, old_cells: Tile, cells: Tile) {
   has_forest = cells.labels.any(label => label != tile.cleared)
-  match @tile_page(key) {
+  stored_at = @tile_page(key)
+  @replaced_cells.push(Change { key, value: stored_at.map(_ => old_cells.encode()) })
+  match stored_at {
     some(number) if has_forest => @pages.write(number, :tile, cells.encode())
     some(number) => {
       @pages.free(number)
@@ -180,6 +196,17 @@ pub fn Store.commit(
   totals: Totals,
   summary: Report,
 ) -> pager.Outcome {
+  // The past is kept in the update's own commit.
+  claim before Pager.commit(_, _) { Past.keep returned _ }
+
+  var earlier = @past()
+  replaced = Replaced {
+    totals: @root.totals,
+    cells: replace(edit @replaced_cells, []),
+    identities: @replaced_identities(graph),
+    patches: @replaced_patches(patches),
+  }
+
   @root.totals = totals
   @root.tiles.apply(edit @pages, @tile_changes)
   @root.outlines = graph.store(edit @pages)
@@ -189,5 +216,33 @@ pub fn Store.commit(
   }))
 
   @root.history.apply(edit @pages, [Change { key: summary.number, value: bytes.encode(summary) }])
+  earlier.keep(edit @pages, replaced)
+  @root.past = earlier
   (take @pages).commit(bytes.encode(@root))
+}
+
+// Leaves out the tiles whose outlines only change in other ways, as a neighbor's links often do.
+fn Store.replaced_identities(self, graph: Graph) -> List<Change> {
+  keys = graph.changed_tiles()
+  var replaced = List<Change>()
+  for at, stored in @root.outlines.get_each(@pages, keys.map(key => Key(key))) {
+    was: Identities? = if stored is some(found) {
+      Identities.of(Outline.decode(found))
+    } else {
+      none
+    }
+
+    if was != Identities.of(graph.outline(keys[at])) {
+      replaced.push(Change { key: keys[at], value: was.map(kept => bytes.encode(kept)) })
+    }
+  }
+
+  replaced
+}
+
+// A new identity replaces nothing, and the totals tell when it was given.
+fn Store.replaced_patches(self, patches: [(PatchId, Patch?)]) -> List<Change> {
+  ids = patches.map(((id, _)) => Key(id)).filter(id => id < @root.totals.next_id).sorted()
+  stored = @root.patches.get_each(@pages, ids)
+  List.filled_by(ids.size, at => Change { key: ids[at], value: stored[at] })
 }

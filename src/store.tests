@@ -7,7 +7,7 @@ const largest_grid = Grid { width: max_length, height: max_length, tile_side: 2 
 
 fn commit_tiles(keys: [TileKey], cells: Tile, patches: [(PatchId, Patch?)] = []) {
   var map = Store.open("map", :writing)
-  for key in keys { map.write_tile(key, cells) }
+  for key in keys { map.write_tile(key, map.read_tile(key), cells) }
   graph = map.graph()
   summary = Report { number: 1, cleared: 0, grown: 0, forested: 0, events: [] }
   expect map.commit(graph, patches, Totals {}, summary) is :applied

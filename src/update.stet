@@ -73,6 +73,7 @@ pub fn apply(take map: Store, changes: [Edit], date: Date? = none) -> Committed?
   claim never uses files except [
     Store.read_tile,
     Tree.get,
+    Tree.get_each,
     Tree.scan,
     Tree.apply,
     Pager.add,
@@ -135,7 +136,7 @@ fn relabel(
     new_cells = Tile.label(grid.tile_side, forest)
     if new_cells == old_cells { continue }
     revisions[key] = Revision.of(map.read_outline_of(key, old_cells), old_cells, new_cells)
-    map.write_tile(key, new_cells)
+    map.write_tile(key, old_cells, new_cells)
   }
 
   revisions

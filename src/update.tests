@@ -222,7 +222,7 @@ test "an update isn't committed if a tile doesn't match its outline" {
 
   // This takes a cell away behind the graph's back.
   var map = Store.open("map", :writing)
-  map.write_tile(0, Tile.label(3, List.filled_by(9, at => at < 2)))
+  map.write_tile(0, map.read_tile(0), Tile.label(3, List.filled_by(9, at => at < 2)))
   (graph, totals) = (map.graph(), map.totals())
   _ = map.commit(graph, [], totals, Report {
     number: 1,
@@ -343,14 +343,21 @@ test "an update isn't committed if a patch that it follows to its end has anothe
   }
 }
 
-test "forest that comes and goes doesn't use up pages" {
+test "forest that comes and goes doesn't use up pages, but for those of the past" {
   store.create("map", Grid { width: 8, height: 8, tile_side: 2 })
   var sizes = Set<Int>()
   for _ in 0..4 {
     _ = report_of("grow 0 0 8 8")
+    sizes.add(size_without_past())
     _ = report_of("clear 0 0 8 8")
-    sizes.add(Fs.files["map/pages"].size)
   }
 
   expect sizes.size == 1
+}
+
+fn size_without_past() -> Int {
+  map = Store.open("map", :reading)
+  var size: Int = Fs.files["map/pages"].size
+  map.past().each_page(map.pages, _ => size -= page.size)
+  size
 }

@@ -1,0 +1,70 @@
+// What updates have replaced. The map as it was is today's, with these values put back.
+import bytes { Bytes }
+import ./archive { Archive }
+import ./identity { PatchId }
+import ./page { Damaged }
+import ./pager { Pager }
+import ./patch_graph { Outline }
+import ./store { Totals }
+import ./tree { Change, Tree }
+
+// Cells and identities are kept apart, since a split renames tiles whose cells it mayn't read.
+pub data Past {
+  earliest: Size,  // The first update that can be looked at: 0, or an older program's last.
+  totals: Tree = Tree {},  // The Totals just after each update from that one on, but the last.
+  cells: Archive = Archive {},  // Each tile's page, or none while it had no forest.
+  identities: Archive = Archive {},  // Each tile's Identities, or none likewise.
+  patches: Archive = Archive {},  // Each Patch, from the update that gave it its identity.
+}
+
+// The patch of each of a tile's fragments. The rest of an outline is only needed for updates.
+pub data Identities { patches: List<PatchId?> }
+
+pub Identities is Bytes { is_saved = true }
+
+pub fn Identities.of(outline: Outline) -> Identities {
+  Identities { patches: outline.fragments.map(fragment => fragment.patch) }
+}
+
+// The old values of all that one update changes.
+pub data Replaced {
+  totals: Totals,
+  cells: List<Change>,
+  identities: List<Change>,
+  patches: List<Change>,
+}
+
+pub fn Past.keep(edit self, edit pages: Pager, take replaced: Replaced) {
+  until = replaced.totals.updates
+  @totals.apply(edit pages, [Change { key: until, value: bytes.encode(replaced.totals) }])
+  @cells.keep(edit pages, until, take replaced.cells)
+  @identities.keep(edit pages, until, take replaced.identities)
+  @patches.keep(edit pages, until, take replaced.patches)
+}
+
+pub fn Past.each_page<E>(self, pages: Pager, visit: fn(page.Number) fails E) {
+  @totals.each_page(pages, visit)
+  for kept in [@cells, @identities, @patches] { kept.each_page(pages, visit) }
+}
+
+// Fails unless it has all that was kept, for a map that has had this many updates.
+pub fn Past.check(self, pages: Pager, updates: Int) {
+  var next = @earliest
+  @totals.scan(pages, visit: (update, stored) => {
+    if update != next or archive.decode<Totals>(stored).updates != update {
+      fail missing_totals(next)
+    }
+
+    next += 1
+  })
+
+  if next != updates {
+    fail Damaged { detail: "its past doesn't end at its last update" }
+  }
+
+  for kept in [@cells, @identities, @patches] { kept.check(pages) }
+}
+
+fn missing_totals(update: Int) -> Damaged {
+  Damaged { detail: "the totals of update {update} are missing" }
+}
