@@ -9,6 +9,7 @@ import ./update
 import ./pager
 import ./past { Past }
 import ./tree { Tree }
+import ./view { View }
 
 with Fs, Disk, FileInfo, FileControl = FakeDisk.new()
 
@@ -264,7 +265,7 @@ fn copy_during(lines: Str, count: Size) {
 test "a copy that has a tile from before an update and its outline from after is called damaged" {
   _ = sample()
   copy_during("clear 0 0", 4)
-  expect Store.open("map", :reading).patch_at(Cell { x: 0, y: 0 }) fails Damaged { .. }
+  expect View.latest(Store.open("map", :reading)).patch_at(Cell { x: 0, y: 0 }) fails Damaged { .. }
   expect pages_after("clear 1 0") fails Damaged {
     detail: "the tile at 0 0 doesn't match its outline",
   }

@@ -13,6 +13,7 @@ import ./picture
 import ./report { Report }
 import ./store { Patch, Store }
 import ./update
+import ./view { View }
 
 // The request doesn't suit the map, which is left as it was.
 pub data Refused { reason: Text }
@@ -115,7 +116,7 @@ pub fn patch(folder: Path, id: PatchId, print: fn([u8]) fails io.Error) {
 pub fn patch_at(folder: Path, x: Coordinate, y: Coordinate, print: fn([u8]) fails io.Error) {
   map = open(folder, :reading)
   if map.grid().rect(x, y, 1, 1) is none { fail Refused { reason: "that cell is outside the map" } }
-  id = map.patch_at(Cell { x, y }) else return print("cleared\n")
+  id = View.latest(map).patch_at(Cell { x, y }) else return print("cleared\n")
   print(patch_line(id, map.existing_patch(id)))
 }
 

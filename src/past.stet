@@ -42,6 +42,13 @@ pub fn Past.keep(edit self, edit pages: Pager, take replaced: Replaced) {
   @patches.keep(edit pages, until, take replaced.patches)
 }
 
+// For an update from the earliest on, but not the last.
+pub fn Past.totals_after(self, pages: Pager, update: Size) -> Totals {
+  totals = archive.decode<Totals>(@totals.get(pages, update) else fail missing_totals(update))
+  if totals.updates != update { fail missing_totals(update) }
+  totals
+}
+
 pub fn Past.each_page<E>(self, pages: Pager, visit: fn(page.Number) fails E) {
   @totals.each_page(pages, visit)
   for kept in [@cells, @identities, @patches] { kept.each_page(pages, visit) }

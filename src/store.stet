@@ -184,10 +184,6 @@ pub fn Store.cell_patches(self, key: TileKey) -> List<PatchId?> {
   cells.labels.map(label => if label == tile.cleared { none } else { fragments[label].patch })
 }
 
-pub fn Store.patch_at(self, cell: Cell) -> PatchId? {
-  @cell_patches(@root.grid.tile_of(cell))[@root.grid.index_of(cell)]
-}
-
 // Commits the tiles that were written, along with these. A patch of none is one that has ended.
 pub fn Store.commit(
   take self,

@@ -5,6 +5,7 @@ import ./edits { Paint }
 import ./grid { Cell, Grid, Rect, TileSide, max_length }
 import ./model { Model }
 import ./patch_graph
+import ./view { View }
 
 with Fs, Disk, FileInfo, FileControl = FakeDisk.new()
 
@@ -74,7 +75,8 @@ fn Trial.compare_cells(self) {
   map = Store.open("map", :reading)
   audit.check(map)
   for at, id in @model.ids {
-    expect (map.patch_at(Cell { x: at % @grid.width, y: at / @grid.width }) else 0) == id
+    expect (View.latest(map).patch_at(Cell { x: at % @grid.width, y: at / @grid.width }) else 0)
+      == id
   }
 }
 
@@ -107,7 +109,9 @@ fn report_of(lines: Str) -> Text {
   apply(map, changes)?.report.lines() else ""
 }
 
-fn id_at(x: Int, y: Int) -> PatchId? { Store.open("map", :reading).patch_at(Cell { x, y }) }
+fn id_at(x: Int, y: Int) -> PatchId? {
+  View.latest(Store.open("map", :reading)).patch_at(Cell { x, y })
+}
 
 test "on a wide map, a tie goes to the higher piece and not to the one further left" {
   store.create("map", Grid { width: max_length, height: 3, tile_side: 64 })
@@ -181,8 +185,8 @@ test "an update works without the pages of the tiles that it doesn't touch" {
 
   // The tiles were given pages 1 to 6, from the left. The edits are in the third.
   for number in [1, 2, 4, 5, 6] { Fs.files["map/pages"][number * page.size] ^= 1 }
-  expect Store.open("map", :reading).patch_at(Cell { x: 0, y: 0 }) fails Damaged { .. }
-  expect Store.open("map", :reading).patch_at(Cell { x: 11, y: 0 }) fails Damaged { .. }
+  expect id_at(0, 0) fails Damaged { .. }
+  expect id_at(11, 0) fails Damaged { .. }
   expect trial.update([trial.painted(:clear, 4, 0)]).contains("split 1 -> 1 2\n")
   expect trial.update([trial.painted(:grow, 4, 0)]).contains("merged 1 2 -> 1\n")
 }
