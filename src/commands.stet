@@ -14,6 +14,7 @@ import ./report { Report }
 import ./store { Patch, Store }
 import ./update
 import ./view { View }
+import ./when { OutOfReach, When }
 
 // The request doesn't suit the map, which is left as it was.
 pub data Refused { reason: Text }
@@ -29,6 +30,12 @@ fn open(folder: Path, access: pager.Access) -> Store {
   Store.open(folder, access) catch io.Error { reason: :missing, .. } {
     fail Refused { reason: "there's no map in {folder}" }
   }
+}
+
+// With no WHEN, it's the map as it is now.
+fn look(map: Store, as_of: When?) -> View {
+  when = as_of else return View.latest(map)
+  when.view(map) catch OutOfReach(refusal) { fail Refused { reason: refusal.reason } }
 }
 
 pub fn apply_edits(folder: Path, input: [u8], date: Date?, print: fn([u8]) fails io.Error) {
@@ -85,9 +92,9 @@ fn commit_and_report(
   print(committed.report.lines())
 }
 
-pub fn status(folder: Path, print: fn([u8]) fails io.Error) {
+pub fn status(folder: Path, as_of: When?, print: fn([u8]) fails io.Error) {
   map = open(folder, :reading)
-  (grid, totals) = (map.grid(), map.totals())
+  (grid, totals) = (map.grid(), look(map, as_of).totals)
   print("width {grid.width}\nheight {grid.height}\ntile {grid.tile_side}\n")
   print("updates {totals.updates}\npatches {totals.patches}\nforested {totals.forested}\n")
 }
@@ -102,40 +109,50 @@ pub fn history(folder: Path, from: Size, print: fn([u8]) fails io.Error) {
   open(folder, :reading).each_report(from, report => print(report.lines()))
 }
 
-pub fn patches(folder: Path, print: fn([u8]) fails io.Error) {
-  open(folder, :reading).each_patch((id, found) => print(patch_line(id, found)))
+pub fn patches(folder: Path, as_of: When?, print: fn([u8]) fails io.Error) {
+  look(open(folder, :reading), as_of).each_patch((id, found) => print(patch_line(id, found)))
 }
 
-pub fn patch(folder: Path, id: PatchId, print: fn([u8]) fails io.Error) {
+pub fn patch(folder: Path, as_of: When?, id: PatchId, print: fn([u8]) fails io.Error) {
   map = open(folder, :reading)
-  if id >= map.totals().next_id { fail Refused { reason: "there has never been a patch {id}" } }
-  found = map.patch(id) else fail Refused { reason: "patch {id} has merged or vanished" }
+  seen = look(map, as_of)
+  if id >= seen.totals.next_id { fail Refused { reason: "there has never been a patch {id}" } }
+  found = seen.patch(id) else fail Refused { reason: "patch {id} has merged or vanished" }
   print(patch_line(id, found))
 }
 
-pub fn patch_at(folder: Path, x: Coordinate, y: Coordinate, print: fn([u8]) fails io.Error) {
+pub fn patch_at(
+  folder: Path,
+  as_of: When?,
+  x: Coordinate,
+  y: Coordinate,
+  print: fn([u8]) fails io.Error,
+) {
   map = open(folder, :reading)
+  seen = look(map, as_of)
   if map.grid().rect(x, y, 1, 1) is none { fail Refused { reason: "that cell is outside the map" } }
-  id = View.latest(map).patch_at(Cell { x, y }) else return print("cleared\n")
-  print(patch_line(id, map.existing_patch(id)))
+  id = seen.patch_at(Cell { x, y }) else return print("cleared\n")
+  print(patch_line(id, seen.existing_patch(id)))
 }
 
 // Prints a line for each row of cells, with each cell's patch, or a dot if it's cleared.
 pub fn show(
   folder: Path,
+  as_of: When?,
   corner: Cell,
   width: Length,
   height: Length,
   print: fn([u8]) fails io.Error,
 ) {
   map = open(folder, :reading)
+  seen = look(map, as_of)
   (grid, side) = (map.grid(), map.grid().tile_side)
   window = grid.rect(corner.x, corner.y, width, height)
     else fail Refused { reason: "that isn't all inside the map" }
   span = grid.tiles_under(window)
   for row in span.top..span.bottom {
-    keys = map.tiles_in(Rect { ..span, top: row, bottom: row + 1 })
-    band = Map.of(keys, key => (key, map.cell_patches(key)))
+    keys = seen.tiles_in(Rect { ..span, top: row, bottom: row + 1 })
+    band = Map.of(keys, key => (key, seen.cell_patches(key)))
     for y in max(window.top, row * side)..min(window.bottom, (row + 1) * side) {
       for x in window.left..window.right {
         cell = Cell { x, y }

@@ -9,6 +9,7 @@ import ./identity { PatchId }
 import ./output
 import ./page { Damaged }
 import ./pager { Pager }
+import ./when { When }
 
 // No command changes a map but by a commit, or by finishing one.
 claim never uses files except [files.read, pager.create, Pager.open, Pager.commit]
@@ -20,14 +21,14 @@ type Command =
   | create(map: cli.File, width: Length, height: Length, Create)  // make a map with no forest
   | update(map: cli.File, Update)  // apply lines of "clear|grow X Y [WIDTH HEIGHT]" as one update
   | load(map: cli.File, picture: cli.FileOrDash, Load)  // copy a PBM picture in as one update
-  | status(map: cli.File)  // print the map's size and totals
+  | status(map: cli.File, Look)  // print the map's size and totals
   | check(map: cli.File)  // read the whole map, and check its patches against its cells
   | history(map: cli.File, History)  // print the reports of past updates again
-  | patches(map: cli.File)  // list every patch, with its area and one of its cells
-  | patch(map: cli.File, id: PatchId)  // print one patch
-  | at(map: cli.File, x: Coordinate, y: Coordinate)  // print the patch that a cell is in
+  | patches(map: cli.File, Look)  // list every patch, with its area and one of its cells
+  | patch(map: cli.File, id: PatchId, Look)  // print one patch
+  | at(map: cli.File, x: Coordinate, y: Coordinate, Look)  // print the patch that a cell is in
   // print the patch of each cell in a rectangle
-  | show(map: cli.File, x: Coordinate, y: Coordinate, width: Length, height: Length)
+  | show(map: cli.File, x: Coordinate, y: Coordinate, width: Length, height: Length, Look)
 
 data Create {
   tile: TileSide = 64,  // the side of a tile, in cells
@@ -48,6 +49,10 @@ data History {
   from: Size = 1,  // the first update to print
 }
 
+data Look {
+  as_of: When?,  // answer as the map was after the update with this number, or on this date
+}
+
 Options is cli.Cli { command as "COMMAND" }
 Create is cli.Cli { tile as "--tile SIDE" }
 Update is cli.Cli { file as "FILE", date as "--date YYYY-MM-DD" }
@@ -57,8 +62,19 @@ Load is cli.Cli {
 }
 
 History is cli.Cli { from as "--from NUMBER" }
+Look is cli.Cli { as_of as "--as-of WHEN" }
 
 fn run(command: Command, print: fn([u8]) fails io.Error) {
+  // Only these three commands ever change a file.
+  claim if command is not :create(_, _, _, _) | :update(_, _) | :load(_, _, _) {
+    io.File.write_at never called
+      and io.File.resize never called
+      and Pager.commit never called
+      and pager.create never called
+      and io.save never called
+      and io.remove never called
+  }
+
   match command {
     :create(map, width, height, options) =>
       commands.create(map.path(), Grid { width, height, tile_side: options.tile })
@@ -68,14 +84,14 @@ fn run(command: Command, print: fn([u8]) fails io.Error) {
       corner = Cell { x: options.left, y: options.top }
       commands.load_picture(map.path(), read_input(picture), corner, options.date, print)
     }
-    :status(map) => commands.status(map.path(), print)
+    :status(map, look) => commands.status(map.path(), look.as_of, print)
     :check(map) => commands.check(map.path(), print)
     :history(map, options) => commands.history(map.path(), options.from, print)
-    :patches(map) => commands.patches(map.path(), print)
-    :patch(map, id) => commands.patch(map.path(), id, print)
-    :at(map, x, y) => commands.patch_at(map.path(), x, y, print)
-    :show(map, x, y, width, height) =>
-      commands.show(map.path(), Cell { x, y }, width, height, print)
+    :patches(map, look) => commands.patches(map.path(), look.as_of, print)
+    :patch(map, id, look) => commands.patch(map.path(), look.as_of, id, print)
+    :at(map, x, y, look) => commands.patch_at(map.path(), look.as_of, x, y, print)
+    :show(map, x, y, width, height, look) =>
+      commands.show(map.path(), look.as_of, Cell { x, y }, width, height, print)
   }
 }
 

@@ -173,7 +173,73 @@ test "a malformed date, or a day that the calendar lacks, is a bad argument" wit
   })
 }
 
-const state_commands: List<Text> = ["show map 0 0 12 6", "patches map", "history map", "check map"]
+const questions: List<Text> = [
+  "status map", "patches map", "patch map 1", "patch map 2", "patch map 3", "at map 9 0",
+  "at map 5 1", "at map 12 0", "show map 0 0 12 6", "show map 3 1 6 4", "show map 0 0 13 1",
+]
+
+fn answers(option: Str = "") -> List<CommandResult> {
+  questions.map(question => run_command(question + option))
+}
+
+test "looking back gives the answers and refusals of the time, and changes nothing" with scenarios {
+  with_map(() => {
+    var said: List<List<CommandResult>> = [answers()]
+    for step in [
+      "road --date 2019-06-30",
+      "planting --date 2020-06-30",
+      "fire --date 2020-06-30",
+      "woods --date 2022-01-01",
+    ] {
+      _ = output_of("update map {step}")
+      said.push(answers())
+    }
+
+    pages = read_file_bytes("map/pages")
+    for index, then in said { expect answers(" --as-of {index + 1}") == then }
+    expect answers(" --as-of 2019-06-30") == said[1] and answers(" --as-of 2020-06-29") == said[1]
+    expect answers(" --as-of 2020-06-30") == said[3] and answers(" --as-of 9999-12-31") == said[4]
+    expect read_file_bytes("map/pages") == pages and read_file_bytes("map/journal") is none
+  })
+}
+
+test "update 0 is the empty map" with scenarios {
+  with_map(() => {
+    expect output_of("status map --as-of 0").ends_with("updates 0\npatches 0\nforested 0\n")
+    expect output_of("patches map --as-of 0") == ""
+    expect output_of("at map 0 0 --as-of 0") == "cleared\n"
+    expect output_of("show map 0 0 2 1 --as-of 0") == ". .\n"
+    expect run_command("patch map 1 --as-of 0") == failure(1, "there has never been a patch 1")
+    _ = output_of("create new 5 5")
+    expect output_of("status new --as-of 0") == output_of("status new")
+  })
+}
+
+test "a WHEN that names no update is refused, and a malformed one is a bad argument"
+    with scenarios {
+  with_map(() => {
+    for number in ["2", "20200630", "99999999999999999999999"] {
+      expect run_command("status map --as-of {number}") == failure(1, "the map's last update is 1")
+    }
+
+    too_early = failure(1, "no update is dated 2020-06-29 or earlier")
+    expect run_command("patches map --as-of 2020-06-29") == too_early
+    _ = output_of("update map road --date 2020-06-30")
+    expect run_command("patches map --as-of 2020-06-29") == too_early
+    for when in bad_dates + ["-1", "+1", "1.0"] {
+      expect run_command("status map --as-of {when}").exit_code == 2
+    }
+  })
+}
+
+const state_commands: List<Text> = [
+  "show map 0 0 12 6",
+  "patches map",
+  "history map",
+  "check map",
+  "show map 0 0 12 6 --as-of 1",
+  "patches map --as-of 1",
+]
 
 // These rewrite pages, add pages and free pages.
 test "whatever fails, an update happens whole or not at all" with scenarios {
@@ -214,5 +280,28 @@ test "a map that the first version wrote is still read, recovered and updated" w
     expect output_of("history map --from 2").contains("vanished 2\n")
     expect output_of("update map", "grow 5 1\ngrow 0 5").contains("merged 1 3 -> 1\nappeared 4\n")
     expect output_of("check map") == "ok: 2 patches, 29 forested\n"
+  })
+}
+
+test "an older program's map can be looked at as far back as its last update" with scenarios {
+  files: List<(Str, [u8])> = [("map/pages", first_pages), ("map/journal", first_journal)]
+  scenarios.run(main, autostart: false, files: files, () => {
+    (said, limit) = (answers(), "the map's past is only kept from update 3 on")
+    expect answers(" --as-of 3") == said
+    expect run_command("status map --as-of 2") == failure(1, limit)
+    expect read_file_bytes("map/pages") == first_pages
+    expect read_file_bytes("map/journal") == first_journal
+
+    _ = output_of("update map --date 2020-06-30", "grow 5 1\ngrow 0 5")
+    _ = output_of("update map --date 2021-06-30", "clear 0 0 12 2")
+    expect answers(" --as-of 3") == said
+    expect output_of("status map --as-of 2020-12-31").contains("updates 4\n")
+    for when in [0, 2] {
+      expect run_command("status map --as-of {when}") == failure(1, limit)
+    }
+
+    expect run_command("status map --as-of 2019-01-01")
+      == failure(1, "no update is dated 2019-01-01 or earlier, and {limit}")
+    expect output_of("check map").starts_with("ok: ")
   })
 }
