@@ -9,6 +9,7 @@ pub type Event =
   | appeared(PatchId)                           // None of its cells was forested before.
   | vanished(PatchId)                           // All of its cells were cleared.
   | area(id: PatchId, before: Int, after: Int)  // It's 0 when there's no such patch.
+  | became(from: PatchId, into: PatchId)        // It takes more than one update to rename a patch.
 
 // `forested` is the number of forested cells after the update.
 pub data Report {
@@ -37,6 +38,13 @@ spec fn has_merged(descents: [Descent], id: PatchId) -> Bool {
   }
 }
 
+// Whether all that's left of one patch is in another, which has no other old patch's cells.
+spec fn has_become(descents: [Descent], from: PatchId, into: PatchId) -> Bool {
+  from != into
+    and descents.has((from, into))
+    and every descent in descents { (descent.0 == from) == (descent.1 == into) }
+}
+
 spec fn has_happened(
   before: Map<PatchId, Int>,
   after: Map<PatchId, Int>,
@@ -48,6 +56,7 @@ spec fn has_happened(
       and every id: PatchId { into.has(id) == descents.has((from, id)) }
     :merged(from, into) => has_merged(descents, into)
       and every id: PatchId { from.has(id) == descents.has((id, into)) }
+    :became(from, into) => has_become(descents, from, into)
     :appeared(id) => after.has(id) and every descent in descents { descent.1 != id }
     :vanished(id) => before.has(id) and every descent in descents { descent.0 != id }
     :area(id, was, now) =>
@@ -55,7 +64,7 @@ spec fn has_happened(
   }
 }
 
-// `before` and `after` have the areas of the patches that an update involves.
+// `before` and `after` have the areas of the patches that an update or a comparison involves.
 pub fn events(
   before: Map<PatchId, Int>,
   after: Map<PatchId, Int>,
@@ -77,7 +86,13 @@ pub fn events(
     }
   }
 
-  // So is every patch that appears, vanishes or changes its area.
+  // So is every patch that's renamed, appears, vanishes or changes its area.
+  claim every id, _ in before {
+    every into: PatchId {
+      if has_become(descents, id, into) { result.has(:became(id, into)) }
+    }
+  }
+
   claim every id: PatchId {
     if has_happened(before, after, descents, :appeared(id)) { result.has(:appeared(id)) }
   }
@@ -98,6 +113,7 @@ pub fn events(
 
   found = splits(ids, heirs)
     + mergers(ids, sources)
+    + renamings(ids, heirs, sources)
     + beginnings_and_ends(ids, before, after, heirs, sources)
     + area_changes(ids, before, after)
   prove every id, _ in before {
@@ -152,6 +168,29 @@ fn mergers(ids: [PatchId], sources: Families) -> List<Event> {
   var found = List<Event>()
   for id in ids {
     if sources.get(id) is some(from) and from.size > 1 { found.push(:merged(from, id)) }
+  }
+
+  found
+}
+
+// Returns the other identity that a patch goes by, if neither has any other kin.
+fn new_name(id: PatchId, heirs: Families, sources: Families) -> PatchId? {
+  [heir] = try heirs.get(id) else return none
+  if heir != id and sources.get(heir)?.size == 1 { heir } else { none }
+}
+
+fn renamings(ids: [PatchId], heirs: Families, sources: Families) -> List<Event> {
+  claim every event in result {
+    event is :became(id, heir) and new_name(id, heirs, sources) == heir
+  }
+
+  claim every id in ids {
+    if new_name(id, heirs, sources) is some(heir) { result.has(:became(id, heir)) }
+  }
+
+  var found = List<Event>()
+  for id in ids {
+    if new_name(id, heirs, sources) is some(heir) { found.push(:became(id, heir)) }
   }
 
   found
@@ -309,6 +348,7 @@ fn Event.line(self) -> Text {
   match self {
     :split(from, into) => "split {from} -> {spaced(into)}"
     :merged(from, into) => "merged {spaced(from)} -> {into}"
+    :became(from, into) => "became {from} -> {into}"
     :appeared(id) => "appeared {id}"
     :vanished(id) => "vanished {id}"
     :area(id, before, after) => "area {id} {before} -> {after}"
