@@ -67,6 +67,11 @@ pub fn Model.update(edit self, forest: [Bool]) -> Text? {
   "update {@updates}: " + describe(before, @ids)
 }
 
+// Returns the comparison that should be printed, with the model as it was at a later update.
+pub fn Model.compare(self, later: Model) -> Text {
+  "compare {@updates} to {later.updates}: " + describe(@ids, later.ids)
+}
+
 fn describe(before: [Int], after: [Int]) -> Text {
   var pairs = Set<(Int, Int)>(), cleared = 0, grown = 0
   for at, id in before {
@@ -76,17 +81,22 @@ fn describe(before: [Int], after: [Int]) -> Text {
   }
 
   (old_areas, new_areas, descents) = (areas_of(before), areas_of(after), pairs.keys().sorted())
-  var splits = "", mergers = "", ends = "", areas = ""
+  var splits = "", mergers = "", renamed = "", ends = "", areas = ""
   for id in Set.of(old_areas.keys() + new_areas.keys()).keys().sorted() {
     into = descents.filter(pair => pair.0 == id).map(pair => "{pair.1}")
     from = descents.filter(pair => pair.1 == id).map(pair => "{pair.0}")
     (was, now) = (old_areas.get(id) else 0, new_areas.get(id) else 0)
     if into.size > 1 { splits.add("split {id} -> {into.join(" ")}\n") }
     if from.size > 1 { mergers.add("merged {from.join(" ")} -> {id}\n") }
+    for (source, heir) in descents {
+      is_alone = into.size == 1 and descents.count(pair => pair.1 == heir) == 1
+      if source == id and heir != id and is_alone { renamed.add("became {id} -> {heir}\n") }
+    }
+
     if was > 0 and into.is_empty() { ends.add("vanished {id}\n") }
     if now > 0 and from.is_empty() { ends.add("appeared {id}\n") }
     if was != now { areas.add("area {id} {was} -> {now}\n") }
   }
 
-  "{cleared} cleared, {grown} grown, {after.count(id => id != 0)} forested\n{splits}{mergers}{ends}{areas}"
+  "{cleared} cleared, {grown} grown, {after.count(id => id != 0)} forested\n{splits}{mergers}{renamed}{ends}{areas}"
 }

@@ -339,8 +339,13 @@ fn grouped(pairs: [(PatchId, PatchId)]) -> Families {
 
 pub fn Report.lines(self) -> Text {
   dated = if @date is some(date) { " on {date}" } else { "" }
-  var text = "update {@number}{dated}: {@cleared} cleared, {@grown} grown, {@forested} forested\n"
-  for event in @events { text.add("{event.line()}\n") }
+  "update {@number}{dated}: {@cleared} cleared, {@grown} grown, {@forested} forested\n"
+    + lines_of(@events)
+}
+
+pub fn lines_of(found: [Event]) -> Text {
+  var text = ""
+  for event in found { text.add("{event.line()}\n") }
   text
 }
 

@@ -77,6 +77,12 @@ pub fn View.tiles_in(self, span: Rect) -> List<TileKey> {
   keys.keys().sorted()
 }
 
+// Whether no update changed a tile's cells after this one, up to and including a later one.
+pub fn View.keeps_cells(self, key: TileKey, later: Int) -> Bool {
+  version = @version(@past.cells, key) else return true
+  version.until >= later
+}
+
 // Returns the patch of each of a tile's fragments.
 pub fn View.fragment_patches(self, key: TileKey) -> List<PatchId?> {
   version =
@@ -93,12 +99,13 @@ pub fn View.cell_patches(self, key: TileKey) -> List<PatchId?> {
   }
 
   patches = @fragment_patches(key)
-  if cells.labels.any(label => label >= patches.size) {
-    corner = @grid().cell_at(key, 0)
-    fail Damaged { detail: "the tile at {corner.x} {corner.y} doesn't match its past" }
-  }
-
+  if cells.labels.any(label => label >= patches.size) { fail mismatch(@grid(), key) }
   cells.labels.map(label => if label == tile.cleared { none } else { patches[label] })
+}
+
+pub fn mismatch(grid: Grid, key: TileKey) -> Damaged {
+  corner = grid.cell_at(key, 0)
+  Damaged { detail: "the tile at {corner.x} {corner.y} doesn't match its past" }
 }
 
 fn View.decode_tile(self, version: Version) -> Tile {
