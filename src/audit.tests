@@ -1,5 +1,6 @@
 import random
 import system { FakeDisk }
+import ./comparison
 import ./edits
 import ./grid { Cell, Grid, tile_key }
 import ./patch_graph { FragmentId, Graph }
@@ -311,6 +312,13 @@ fn shown_cells() -> List<List<PatchId?>> {
   map.tiles_in(everywhere).map(key => map.cell_patches(key))
 }
 
+fn look_back() {
+  map = Store.open("map", :reading)
+  for number in 0..map.totals().updates {
+    _ = comparison.between(View.of(map, number), View.latest(map))
+  }
+}
+
 test "pages from two versions cause no panic, and only pass if the map can be used" (seed: u64) {
   set_time_limit(120s)
   var rng = random.new(seed)
@@ -333,6 +341,7 @@ test "pages from two versions cause no panic, and only pass if the map can be us
 
     _ = listed_patches() catch Damaged(_) { expect not has_passed }
     _ = shown_cells() catch Damaged(_) { expect not has_passed }
+    look_back() catch Damaged(_) { expect not has_passed }
     _ = pages_after(scattered_edits(edit rng, 20, 20)) catch Damaged(_) { expect not has_passed }
     if has_passed { open_and_check() }
   }

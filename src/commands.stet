@@ -3,6 +3,7 @@ import io
 import runtime
 import time { Date }
 import ./audit
+import ./comparison
 import ./dates { OutOfOrder }
 import ./edits { BadLine, Edit }
 import ./grid { Cell, Coordinate, Grid, Length, Rect }
@@ -162,6 +163,17 @@ pub fn show(
       }
     }
   }
+}
+
+pub fn compare(folder: Path, from: When, to: When, print: fn([u8]) fails io.Error) {
+  map = open(folder, :reading)
+  (before, after) = (look(map, from), look(map, to))
+  (first, last) = (before.totals.updates, after.totals.updates)
+  if first > last {
+    fail Refused { reason: "update {first} is later than update {last}" }
+  }
+
+  print(comparison.between(before, after).lines())
 }
 
 fn patch_line(id: PatchId, found: Patch) -> Text {

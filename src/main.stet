@@ -29,6 +29,8 @@ type Command =
   | at(map: cli.File, x: Coordinate, y: Coordinate, Look)  // print the patch that a cell is in
   // print the patch of each cell in a rectangle
   | show(map: cli.File, x: Coordinate, y: Coordinate, width: Length, height: Length, Look)
+  // print what changed between two updates, each given by its number or by a date
+  | compare(map: cli.File, from: When, to: When)
 
 data Create {
   tile: TileSide = 64,  // the side of a tile, in cells
@@ -92,6 +94,7 @@ fn run(command: Command, print: fn([u8]) fails io.Error) {
     :at(map, x, y, look) => commands.patch_at(map.path(), look.as_of, x, y, print)
     :show(map, x, y, width, height, look) =>
       commands.show(map.path(), look.as_of, Cell { x, y }, width, height, print)
+    :compare(map, from, to) => commands.compare(map.path(), from, to, print)
   }
 }
 

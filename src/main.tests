@@ -232,6 +232,97 @@ test "a WHEN that names no update is refused, and a malformed one is a bad argum
   })
 }
 
+test "three years of surveys are dated, looked back at and compared" with scenarios {
+  scenarios.run(main, autostart: false, () => {
+    expect output_of("create woods 9 5 --tile 2") == ""
+    survey = "P1\n9 5\n111111111\n000000000\n111110011\n000000000\n110000000\n"
+    expect output_of("load woods - --date 2019-06-30", survey) == """
+      update 1 on 2019-06-30: 0 cleared, 18 grown, 18 forested
+      appeared 1
+      appeared 2
+      appeared 3
+      appeared 4
+      area 1 0 -> 9
+      area 2 0 -> 5
+      area 3 0 -> 2
+      area 4 0 -> 2
+
+      """
+    cuts = "clear 3 0\nclear 1 2\nclear 7 2 2 1\n"
+    expect output_of("update woods --date 2020-06-30", cuts) == """
+      update 2 on 2020-06-30: 4 cleared, 0 grown, 14 forested
+      split 1 -> 1 5
+      split 2 -> 2 6
+      vanished 3
+      area 1 9 -> 5
+      area 2 5 -> 3
+      area 3 2 -> 0
+      area 5 0 -> 3
+      area 6 0 -> 1
+
+      """
+    regrowth = "grow 1 2\ngrow 7 2 2 1\nclear 0 4 2 1\ngrow 8 4\n"
+    expect output_of("update woods --date 2021-06-30", regrowth) == """
+      update 3 on 2021-06-30: 2 cleared, 4 grown, 16 forested
+      merged 2 6 -> 2
+      vanished 4
+      appeared 7
+      appeared 8
+      area 2 3 -> 5
+      area 4 2 -> 0
+      area 6 1 -> 0
+      area 7 0 -> 2
+      area 8 0 -> 1
+
+      """
+    expect run_command("update woods --date 2021-06-29", input: "clear 0 0\n")
+      == failure(1, "this map's updates need a date of 2021-06-30 or later")
+    expect output_of("show woods 0 0 9 5 --as-of 2020-12-31") == """
+      5 5 5 . 1 1 1 1 1
+      . . . . . . . . .
+      6 . 2 2 2 . . . .
+      . . . . . . . . .
+      4 4 . . . . . . .
+
+      """
+    expect output_of("patch woods 6 --as-of 2") == "patch 6 area 1 at 0 2\n"
+    expect output_of("compare woods 2019-06-30 3") == """
+      compare 1 to 3: 3 cleared, 1 grown, 16 forested
+      split 1 -> 1 5
+      became 3 -> 7
+      vanished 4
+      appeared 8
+      area 1 9 -> 5
+      area 3 2 -> 0
+      area 4 2 -> 0
+      area 5 0 -> 3
+      area 7 0 -> 2
+      area 8 0 -> 1
+
+      """
+  })
+}
+
+test "a comparison needs two updates in order, and changes nothing" with scenarios {
+  with_map(() => {
+    _ = output_of("update map road --date 2020-06-30")
+    pages = read_file_bytes("map/pages")
+    expect output_of("compare map 0 0") == "compare 0 to 0: 0 cleared, 0 grown, 0 forested\n"
+    expect output_of("compare map 2021-01-01 2020-06-30")
+      == "compare 2 to 2: 0 cleared, 0 grown, 27 forested\n"
+    expect output_of("compare map 0 1")
+      == "compare 0 to 1: 0 cleared, 28 grown, 28 forested\nappeared 1\narea 1 0 -> 28\n"
+    expect run_command("compare map 2020-06-30 1") == failure(1, "update 2 is later than update 1")
+    expect run_command("compare map 1 3") == failure(1, "the map's last update is 2")
+    expect run_command("compare map 2020-06-29 2").exit_code == 1
+    for whens in ["1", "1 2020-02-30", "first 2", "-1 2"] {
+      expect run_command("compare map {whens}").exit_code == 2
+    }
+
+    expect read_file_bytes("map/pages") == pages and read_file_bytes("map/journal") is none
+  })
+}
+
 const state_commands: List<Text> = [
   "show map 0 0 12 6",
   "patches map",
@@ -257,6 +348,8 @@ table Concurrent | arguments: Str {
   join           | "update map planting"
   list           | "patches map"
   audit          | "check map"
+  look_back      | "show map 0 0 12 6 --as-of 1"
+  compare        | "compare map 1 2"
 }
 
 test "two commands at once act as if one ran after the other" (
@@ -302,6 +395,8 @@ test "an older program's map can be looked at as far back as its last update" wi
 
     expect run_command("status map --as-of 2019-01-01")
       == failure(1, "no update is dated 2019-01-01 or earlier, and {limit}")
+    expect run_command("compare map 2 5") == failure(1, limit)
+    expect output_of("compare map 3 4").contains("merged 1 3 -> 1\nappeared 4\n")
     expect output_of("check map").starts_with("ok: ")
   })
 }
