@@ -1,6 +1,6 @@
 import system { FakeDisk }
 import ./edits
-import ./grid { Grid }
+import ./grid { Cell, Grid, Rect }
 import ./update
 
 with Fs, Disk, FileInfo, FileControl = FakeDisk.new()
@@ -30,5 +30,32 @@ test "a date means the last update that's dated on or before it" (undated: Few, 
       some(index) => expect when.view(map).totals.updates == index + 1
       none => expect when.view(map) fails OutOfReach { .. }
     }
+  }
+}
+
+test "looking back at a cell reads few pages, with 1,024 tiles and 300 updates to its own" {
+  set_time_limit(120s)
+  grid = Grid { width: 64, height: 64, tile_side: 2 }
+  store.create("map", grid)
+  for number in 0..=300 {
+    lines = if number % 2 == 1 {
+      "clear 9 9"
+    } else if number > 0 {
+      "grow 9 9"
+    } else {
+      "grow 0 0 64 64"
+    }
+
+    _ = update.apply(Store.open("map", :writing), edits.parse(grid, lines), day(number))
+  }
+
+  for number in [0, 1, 150, 299] {
+    before = Disk.read_at.calls.size
+    map = Store.open("map", :reading)
+    seen = When.date(day(number)).view(map)
+    expect seen.tiles_in(Rect { left: 4, top: 4, right: 6, bottom: 5 }).size == 2
+    expect (seen.patch_at(Cell { x: 9, y: 9 }) == 1) == (number % 2 == 0)
+    expect seen.existing_patch(1).area == 4096 - number % 2
+    expect Disk.read_at.calls.size - before < 50
   }
 }
