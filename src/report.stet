@@ -111,17 +111,26 @@ pub fn events(
   ids.dedup()
   prove every id: PatchId { ids.has(id) == (before.has(id) or after.has(id)) }
 
-  found = splits(ids, heirs)
-    + mergers(ids, sources)
-    + renamings(ids, heirs, sources)
-    + beginnings_and_ends(ids, before, after, heirs, sources)
-    + area_changes(ids, before, after)
+  (split, merged) = (splits(ids, heirs), mergers(ids, sources))
+  renamed = renamings(ids, heirs, sources)
+  prove every event in renamed { has_happened(before, after, descents, event) } by {
+    if event is :became(id, _) { new_names_are_right(descents, heirs, sources, id) }
+  }
+
+  prove every id, _ in before {
+    every into: PatchId {
+      if has_become(descents, id, into) { renamed.has(:became(id, into)) }
+    }
+  } by {
+    new_names_are_right(descents, heirs, sources, id)
+  }
+
   prove every id, _ in before {
     if has_split(descents, id) { heirs.get(id) is some(into) and into.size > 1 }
   }
 
   prove every id, _ in before {
-    if has_split(descents, id) { heirs.get(id) is some(into) and found.has(:split(id, into)) }
+    if has_split(descents, id) { heirs.get(id) is some(into) and split.has(:split(id, into)) }
   }
 
   prove every id, _ in after {
@@ -130,11 +139,15 @@ pub fn events(
 
   prove every id, _ in after {
     if has_merged(descents, id) {
-      sources.get(id) is some(from) and found.has(:merged(from, id))
+      sources.get(id) is some(from) and merged.has(:merged(from, id))
     }
   }
 
-  found
+  split
+    + merged
+    + renamed
+    + beginnings_and_ends(ids, before, after, heirs, sources)
+    + area_changes(ids, before, after)
 }
 
 type Families = Map<PatchId, List<PatchId>>
@@ -177,6 +190,13 @@ fn mergers(ids: [PatchId], sources: Families) -> List<Event> {
 fn new_name(id: PatchId, heirs: Families, sources: Families) -> PatchId? {
   [heir] = try heirs.get(id) else return none
   if heir != id and sources.get(heir)?.size == 1 { heir } else { none }
+}
+
+proof fn new_names_are_right(descents: [Descent], heirs: Families, sources: Families, id: PatchId) {
+  require heirs == heirs_by_source(descents), sources == sources_by_heir(descents)
+  claim every into: PatchId {
+    (new_name(id, heirs, sources) == into) == has_become(descents, id, into)
+  }
 }
 
 fn renamings(ids: [PatchId], heirs: Families, sources: Families) -> List<Event> {
