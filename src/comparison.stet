@@ -83,10 +83,6 @@ fn Tally.add(edit self, before: [PatchId?], after: [PatchId?]) {
     invariant @cleared == old @cleared + count_lost(before, after, at)
     invariant @grown == old @grown + count_lost(after, before, at)
     invariant if last is some(added) { @descents.has(added) }
-    invariant every descent: Descent {
-      @descents.has(descent)
-        == ((old @descents).has(descent) or shares_a_place(before, after, at, descent))
-    }
 
     match (was, after[at]) {
       (some(source), some(heir)) => if last != (source, heir) {

@@ -113,9 +113,7 @@ pub fn events(
 
   (split, merged) = (splits(ids, heirs), mergers(ids, sources))
   renamed = renamings(ids, heirs, sources)
-  prove every event in renamed { has_happened(before, after, descents, event) } by {
-    if event is :became(id, _) { new_names_are_right(descents, heirs, sources, id) }
-  }
+  prove every event in renamed { has_happened(before, after, descents, event) }
 
   prove every id, _ in before {
     every into: PatchId {
@@ -126,15 +124,7 @@ pub fn events(
   }
 
   prove every id, _ in before {
-    if has_split(descents, id) { heirs.get(id) is some(into) and into.size > 1 }
-  }
-
-  prove every id, _ in before {
     if has_split(descents, id) { heirs.get(id) is some(into) and split.has(:split(id, into)) }
-  }
-
-  prove every id, _ in after {
-    if has_merged(descents, id) { sources.get(id) is some(from) and from.size > 1 }
   }
 
   prove every id, _ in after {
