@@ -79,3 +79,10 @@ test "a version that's missing or different is found" {
     detail: "its past fails its checksum",
   }
 }
+
+test "versions that can't be decoded are called damage" {
+  var pages = empty_store(), archive = Archive {}
+  archive.index.apply(edit pages, [Change { key: 7, value: value_of(3, 255) }])
+  expect archive.check(pages) fails Damaged { detail: "its past can't be read" }
+  expect archive.version_at(pages, 7, 0) fails Damaged { detail: "its past can't be read" }
+}
