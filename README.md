@@ -3,6 +3,7 @@
 `forest` keeps a map of forested and cleared cells in files, up to 2,147,483,648 cells on a side.
 Each connected patch has a lasting identity and an exact area. Every update is one journaled commit,
 which reports its splits and mergers without rereading the cells of tiles that it doesn't touch.
+The map keeps its past, so you can look at it as it was, and compare any two of its updates.
 
 Build it with `stet build -o forest`. Then:
 
@@ -27,6 +28,11 @@ Build it with `stet build -o forest`. Then:
     merged 1 2 -> 1
     area 1 11800 -> 19802
     area 2 8000 -> 0
+    $ ./forest at woods 0 0 --as-of 2
+    patch 2 area 8000 at 0 0
+    $ ./forest compare woods 1 3
+    compare 1 to 3: 198 cleared, 0 grown, 19802 forested
+    area 1 20000 -> 19802
     $ ./forest check woods
     ok: 1 patches, 19802 forested
 
@@ -40,14 +46,28 @@ MAP is a folder. X counts from 0 at the left, and Y from 0 at the top.
 | `load MAP PICTURE [--left X] [--top Y]` | Makes the cells under a PBM picture (P1 or P4) match it, as one update. Black is forest |
 | `patches MAP`, `patch MAP ID`, `at MAP X Y` | Prints every patch, one patch, or the patch at a cell, with its area and one of its cells |
 | `show MAP X Y WIDTH HEIGHT` | Prints each cell's patch, or a dot if it's cleared |
+| `compare MAP FROM TO` | Prints what changed between two WHENs, as a report does |
 | `history MAP [--from NUMBER]` | Prints past updates' reports again |
 | `status MAP` | Prints the map's size and totals |
-| `check MAP` | Reads the whole map, and checks its patches against its cells |
+| `check MAP` | Reads the whole map, checks its patches against its cells, and finds damage in its past |
 
 A report has lines for `split`, `merged`, `appeared` and `vanished`, and an `area` line for each patch
 whose area changed, where 0 means that there's no such patch. After a split the largest piece keeps
 the identity, and so does the largest patch in a merger. A tie goes to the one whose first cell is
 higher up, or else further left. Growth in the same update doesn't count toward a size.
+
+`update` and `load` take `--date YYYY-MM-DD`, the day that the forest was observed, which goes in the
+report. Once a map has a dated update, one with an earlier date or with none is refused.
+
+`status`, `patches`, `patch`, `at` and `show` take `--as-of WHEN`, and answer as they would have just
+after that update. WHEN is an update's number, with 0 for the empty map, or a date, which means the last
+update dated on or before it. A map from an older program goes back as far as that program's last update.
+
+`compare` looks only at its two maps, so a cut that has healed is no split. After the mergers, it prints
+`became OLD -> NEW` where all that's left of a patch is in one with another identity, which has no other
+old patch's cells. A patch whose cells were all cleared, but whose identity lives on in new forest, has
+both `vanished` and `appeared`.
+
 [NOTES.md](NOTES.md) has the finer points, and says how to copy a map safely.
 
 The exit code is 1 for a request that's refused, 2 for bad arguments or a failed read or write, and
@@ -61,6 +81,12 @@ history. A commit is saved whole in `MAP/journal` before any page is overwritten
 An update renumbers its tiles, and relinks them from the edge labels that the graph keeps. Then it
 follows the graph out from each change, only until it knows what came apart ([src/search.stet](src/search.stet)).
 So it walks the pieces that break off or change identity, but usually not the rest of a vast patch.
+
+The same commit keeps the values that the update replaces: the totals, the cells of the tiles that
+changed, the identities of their local patches, and the patches' records ([src/past.stet](src/past.stet)).
+Each tile's and each patch's old values are kept together, so looking back is a lookup for each, and a
+date is found by binary search. One small clearing adds about 2 KB in a solid forest, and 16 KB in a
+checkerboard. `compare` visits every tile, but only reads the cells of those that changed.
 
 On a map of 16,384 by 16,384 cells with 59,000 patches, loading it all took 10 s and 350 MB of memory,
 one small clearing under 10 ms, and 100 scattered edits 20 ms. An update is held in memory until it
@@ -96,8 +122,15 @@ that their results are what's stored, and that they add up to the right patches 
   the stored identities are below that count, which `check` audits. It's only tested that the count
   reaches the next update, so that no identity is used again, and that new ones go in reading order.
 - *Reports.* Given the areas, and which old patches have cells in which new ones, a report has every
-  split, merger, appearance, vanishing and change of area, and none that didn't happen. Each split and
+  split, merger, `became`, appearance, vanishing and change of area, and none that didn't happen. Each split and
   merger names just its own patches. The order and the wording are only tested.
+- *Comparisons.* Their lines come from that same proved step. Given one tile's patches at both times, its
+  counts of cleared and grown cells are exact, and so is which old patches have cells in which new ones.
+  Finding the tiles and their patches, and skipping the cells of those that didn't change, are only tested.
+- *Dates.* Given the date that the map has saved, no update with an earlier date or with none is committed
+  or answers `no change`, and the check passes any other date. A commit is given the update's own date
+  for its totals and its report. That the date reaches the next update is only tested.
+- *Looking changes nothing.* No command but `create`, `update` and `load` writes, cuts or removes a file.
 - *Untouched tiles.* An update only asks for the cells of tiles that its edits' rectangles touch.
   That the store reads no other tile's page to answer is only tested.
 - *The journal's order.* No page is overwritten until a journal has been durably saved, in a commit or
@@ -110,6 +143,7 @@ that their results are what's stored, and that they add up to the right patches 
 - Every page and journal that's read has to match its checksum, and a page has to be of the right kind.
 - A journal has to belong with the pages beside it, and a tile that's shown or changed has to agree
   with the graph.
+- A comparison is refused unless its cleared and grown cells account for the two maps' totals.
 - An update is refused unless the areas change by just as much as the number of forested cells. It's
   proved that no update's commit gets past that check.
 
@@ -117,11 +151,15 @@ that their results are what's stored, and that they add up to the right patches 
 - Patches, identities, areas and reports across tiles, against a model that floods the whole map, with
   tiles of several sizes, and with the pages of all untouched tiles garbled during each update. Maps
   of up to 67 million forested cells go through the built program.
+- That looking back gives what the map said at the time, also after crashes and kills, and that a date
+  means the right update. Comparisons are tested against the model, and against the next update's report.
+- That a small clearing adds kilobytes, and that looking back at a cell reads few pages.
 - Recovery from a kill, a power cut or a failing disk, a power cut during recovery, and commands that
   run at the same time.
 - That a copy with pages from two versions causes no panic, and only passes `check` if it can be used.
 - That a command whose output isn't being read holds no update up, to a limit of 128 MB.
 - That small updates to a vast patch read few pages, and that freed pages are used again.
-- That a small map from the first version, with a journal, can still be read and updated.
+- That a small map from the first version, with a journal, can still be read and updated, and looked
+  at as of its last update.
 - The B+ tree, the page and picture formats, and the commands.
 - `check`, with a forged map for each fault that it names. Only its adding up of the areas is proved.
