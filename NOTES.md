@@ -1,11 +1,13 @@
 # Notes
 
 ## Open questions about the spec
-- **Has a patch vanished if its identity moved off its cells, but they're still forest?** Say patch 1
-  grows a long arm and is cut from it, so that the arm keeps the identity. It "kept its identity but none
-  of its cells", yet its cells became patch 2. `compare` prints `became 1 -> 2` and `appeared 1`, with no
-  `vanished 1`: as in a report, `vanished` means that all of a patch's cells are cleared, and `appeared`
-  that none was forest.
+- **May a restore bring back an identity that has ended?** The ticket for `restore` asks for the
+  "identities of that time, so that notes kept on a patch still apply". But rule 3 says that an identity is
+  never used again, rule 2 says which piece of a split keeps one, and the ticket lifts neither. So where
+  they clash, the rules win: a patch that a mistaken update wiped out, or merged into another, comes back
+  with its cells and its area, but under a new identity. Notes on it have to be moved by hand, and
+  `compare MAP WHEN RESTORE` lists each `became OLD -> NEW`. To have the old identities back, rules 2 and 3
+  need an exception for restores.
 
 ## Rules that must always hold
 1. Two cells are in the same patch exactly when forest connects them edge to edge, wherever the
@@ -22,6 +24,8 @@
 9. A comparison names every split and merger between its two maps, and none that isn't there. For one
    update and the next, its lines after the first are that next update's report.
 10. Looking back and comparing never change the map.
+11. After a restore, a cell is forest exactly if it was forest just after WHEN.
+12. A restore can itself be taken back, by restoring to the update before it.
 
 ## Other rules
 - In a merger, of the identities that arrive, the one that brings the most cells stays, with ties settled
@@ -31,7 +35,14 @@
   at once hasn't split. If the largest piece merges into something larger, the identity ends, and no other
   piece gets it. So a piece that regrows at once may end up the larger patch, and still get the new identity.
 - Identities count up from 1. New patches of one update are numbered in reading order.
-- A patch that's wholly cleared has vanished, even if the same update grows forest beside it.
+- A patch that's wholly cleared has vanished, even if the same update grows forest beside it. In a
+  comparison, as in a report, a patch has `vanished` only when all of its cells are cleared. If its identity
+  has moved off them but they're still forest, it has `became` and `appeared`.
+- A restore is an update, so rules 1 to 9 hold for it, and it touches the tiles whose cells have changed since
+  WHEN. Identities pass as in any update, but for mergers: there the identity that the patch had at WHEN stays
+  if it arrives, however few cells it brings. It only gives way if the largest to arrive is the largest piece
+  of a split (rule 2). An identity that has ended, or whose cells the restore all clears, is gone (rule 3).
+- A restore prints `no change` if the cells are as they were at WHEN, even if the identities aren't.
 - Edits that leave every cell as it was print `no change`, and aren't counted as an update. So an
   update that was interrupted can be run again. They record no date.
 - Once a map has a dated update, one with an earlier date or with none is refused, even if it would
@@ -43,7 +54,8 @@
 - The past takes room in proportion to what changed, and is never dropped. Looking back at a cell or a
   small window reads neither the whole map nor every update since.
 - A map from an older program can be looked at as far back as that program's last update, and an earlier
-  WHEN is refused with that update's number. Once this program has updated a map, older ones call it damaged.
+  WHEN is refused with that update's number, even in a restore to 0. Once this program has updated a map,
+  older ones call it damaged.
 - A line of edits ends in LF, CR LF or CR.
 - One bad line, or one cell outside the map, refuses the whole update.
 - The cell that's printed for a patch is its first when it gets a new identity. Later updates may
