@@ -12,6 +12,7 @@ import ./journal
 import ./pager
 import ./picture
 import ./report { Report }
+import ./restore
 import ./store { Patch, Store }
 import ./update
 import ./view { View }
@@ -64,6 +65,13 @@ pub fn load_picture(
   rect = map.grid().rect(corner.x, corner.y, pixels.width, pixels.height)
     else fail Refused { reason: "the picture isn't all inside the map" }
   commit_and_report(map, [Edit { rect, paint: :picture(pixels) }], date, print)
+}
+
+// Puts the forest back as it was, in a new update.
+pub fn restore_to(folder: Path, when: When, date: Date?, print: fn([u8]) fails io.Error) {
+  map = open(folder, :writing)
+  changes = restore.edits_back_to(look(map, when))
+  commit_and_report(map, changes, date, print)
 }
 
 fn commit_and_report(

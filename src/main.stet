@@ -21,6 +21,8 @@ type Command =
   | create(map: cli.File, width: Length, height: Length, Create)  // make a map with no forest
   | update(map: cli.File, Update)  // apply lines of "clear|grow X Y [WIDTH HEIGHT]" as one update
   | load(map: cli.File, picture: cli.FileOrDash, Load)  // copy a PBM picture in as one update
+  // put the forest back as it was after an update, given by its number or by a date
+  | restore(map: cli.File, when: When, Restore)
   | status(map: cli.File, Look)  // print the map's size and totals
   | check(map: cli.File)  // read the whole map, and check its patches against its cells
   | history(map: cli.File, History)  // print the reports of past updates again
@@ -47,6 +49,10 @@ data Load {
   date: Date?,           // the day that the forest was observed
 }
 
+data Restore {
+  date: Date?,  // the restore's own date
+}
+
 data History {
   from: Size = 1,  // the first update to print
 }
@@ -63,12 +69,13 @@ Load is cli.Cli {
   left as "--left X", top as "--top Y", date as "--date YYYY-MM-DD"
 }
 
+Restore is cli.Cli { date as "--date YYYY-MM-DD" }
 History is cli.Cli { from as "--from NUMBER" }
 Look is cli.Cli { as_of as "--as-of WHEN" }
 
 fn run(command: Command, print: fn([u8]) fails io.Error) {
-  // Only these three commands ever change a file.
-  claim if command is not :create(_, _, _, _) | :update(_, _) | :load(_, _, _) {
+  // Only these four commands ever change a file.
+  claim if command is not :create(_, _, _, _) | :update(_, _) | :load(_, _, _) | :restore(_, _, _) {
     io.File.write_at never called
       and io.File.resize never called
       and Pager.commit never called
@@ -86,6 +93,7 @@ fn run(command: Command, print: fn([u8]) fails io.Error) {
       corner = Cell { x: options.left, y: options.top }
       commands.load_picture(map.path(), read_input(picture), corner, options.date, print)
     }
+    :restore(map, when, options) => commands.restore_to(map.path(), when, options.date, print)
     :status(map, look) => commands.status(map.path(), look.as_of, print)
     :check(map) => commands.check(map.path(), print)
     :history(map, options) => commands.history(map.path(), options.from, print)

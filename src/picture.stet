@@ -17,6 +17,20 @@ pub fn Picture.is_forest(self, x: Size, y: Size) -> Bool {
   ((@rows[y * @width.ceil_div(8) + x / 8] >> (7 - x % 8)) & 1) == 1
 }
 
+// Takes the top left corner of `forest`, whose rows are `row_size` cells long.
+pub fn Picture.of(width: Length, height: Length, forest: [Bool], row_size: Length) -> Picture {
+  require width <= row_size, height * row_size <= forest.size
+
+  var rows = List.filled(width.ceil_div(8) * height, u8(0))
+  for y in 0..height {
+    for x in 0..width {
+      rows[y * width.ceil_div(8) + x / 8] |= u8(forest[y * row_size + x]) << (7 - x % 8)
+    }
+  }
+
+  Picture { width, height, rows }
+}
+
 pub fn parse(input: [u8]) -> Picture {
   is_plain = input.starts_with("P1")
   if not is_plain and not input.starts_with("P4") { fail Problem.not_pbm }

@@ -83,6 +83,13 @@ pub fn View.keeps_cells(self, key: TileKey, later: Int) -> Bool {
   version.until >= later
 }
 
+// Visits the tiles whose cells any later update has changed, with the cells that they had.
+pub fn View.each_changed_tile<E>(self, visit: fn(TileKey, Tile) fails E) {
+  @past.cells.scan_at(@map.pages, @totals.updates, 0, Int.max_value(), (key, stored) => {
+    visit(TileKey(key), @decode_tile(stored))
+  })
+}
+
 // Returns the patch of each of a tile's fragments.
 pub fn View.fragment_patches(self, key: TileKey) -> List<PatchId?> {
   version =
@@ -93,7 +100,7 @@ pub fn View.fragment_patches(self, key: TileKey) -> List<PatchId?> {
 // Returns the patch of each of a tile's cells, or none where it was cleared.
 pub fn View.cell_patches(self, key: TileKey) -> List<PatchId?> {
   cells = match @version(@past.cells, key) {
-    some(version) => @decode_tile(version)
+    some(version) => @decode_tile(version.value)
     none if @version(@past.identities, key) is none => return @map.cell_patches(key)
     none => @map.read_tile(key)
   }
@@ -108,9 +115,9 @@ pub fn mismatch(grid: Grid, key: TileKey) -> Damaged {
   Damaged { detail: "the tile at {corner.x} {corner.y} doesn't match its past" }
 }
 
-fn View.decode_tile(self, version: Version) -> Tile {
+fn View.decode_tile(self, value: List<u8>?) -> Tile {
   side = @grid().tile_side
-  stored = version.value else return Tile.bare(side)
+  stored = value else return Tile.bare(side)
   Tile.decode(side, stored) else fail Damaged { detail: "a tile of its past can't be read" }
 }
 

@@ -47,3 +47,4 @@ expect_text err 'too large for memory'
 
 expect_exit 0 "$PROGRAM" --help
 expect_text out usage
+expect_text out restore
