@@ -13,6 +13,7 @@ import ./pager
 import ./picture
 import ./report { Report }
 import ./restore
+import ./search { Homes }
 import ./store { Patch, Store }
 import ./update
 import ./view { View }
@@ -70,8 +71,8 @@ pub fn load_picture(
 // Puts the forest back as it was, in a new update.
 pub fn restore_to(folder: Path, when: When, date: Date?, print: fn([u8]) fails io.Error) {
   map = open(folder, :writing)
-  changes = restore.edits_back_to(look(map, when))
-  commit_and_report(map, changes, date, print)
+  plan = restore.Plan.back_to(look(map, when))
+  commit_and_report(map, plan.changes, date, print, plan.homes)
 }
 
 fn commit_and_report(
@@ -79,6 +80,7 @@ fn commit_and_report(
   changes: [Edit],
   date: Date?,
   print: fn([u8]) fails io.Error,
+  homes: Homes = Map(),
 ) {
   // An update is only reported once it can't be lost.
   claim before Report.lines(_) { journal.is_durable() }
@@ -89,7 +91,7 @@ fn commit_and_report(
     fail Refused { reason: "that update is too large for memory, so make it in parts" }
   }
 
-  made = update.apply(map, changes, date) catch OutOfOrder(refusal) {
+  made = update.apply(map, changes, date, homes) catch OutOfOrder(refusal) {
     fail Refused { reason: "this map's updates need a date of {refusal.latest} or later" }
   }
 

@@ -5,7 +5,8 @@ pub type PatchId = Int where it >= 1
 
 // All the cells of the old patch `source` that end up in one new patch. New patches have no
 // identities yet, so `target` is just a number for that one. `position` is the first cell's.
-pub data Piece { source: PatchId, target: Int, area: Int, position: Int }
+// In a restore, a piece *is home* if its new patch had the identity `source` at the time restored.
+pub data Piece { source: PatchId, target: Int, area: Int, position: Int, is_home: Bool = false }
 
 fn Piece.outranks(self, other: Piece) -> Bool {
   @area > other.area or (@area == other.area and @position < other.position)
@@ -20,7 +21,7 @@ spec fn is_largest_of_its_patch(pieces: [Piece], piece: Piece) -> Bool {
 
 // Returns the pieces whose targets take over their sources' identities. Each old patch passes its
 // identity to its largest piece, and where several of those meet, the largest of them keeps its
-// own.
+// own. In a restore, one that's home keeps its own in place of any whose patch hasn't split.
 pub fn keepers(pieces: [Piece]) -> List<Piece> {
   // Only a patch's largest piece ever keeps its identity.
   claim every keeper in result {
@@ -43,7 +44,27 @@ pub fn keepers(pieces: [Piece]) -> List<Piece> {
     }
   }
 
-  leaders(leaders(pieces, :source), :target)
+  arriving = leaders(pieces, :source)
+  largest = leaders(arriving, :target)
+  homes = Map.of(arriving.filter(piece => piece.is_home), piece => (piece.target, piece))
+  if homes.is_empty() { return largest }
+
+  split = split_sources(pieces)
+  largest.map(piece => if split.has(piece.source) {
+    piece
+  } else {
+    homes.get(piece.target) else piece
+  })
+}
+
+// Returns the old patches that have pieces in more than one new patch.
+fn split_sources(pieces: [Piece]) -> Set<PatchId> {
+  var targets = Map<PatchId, Int>(), split = Set<PatchId>()
+  for piece in pieces {
+    if targets.get_or_insert(piece.source, piece.target) != piece.target { split.add(piece.source) }
+  }
+
+  split
 }
 
 type Grouping = source | target

@@ -416,6 +416,14 @@ test "a restore is taken back, and a patch that had vanished gets a new identity
   })
 }
 
+test "a restore gives a mended patch its identity, though it had the smaller piece" with scenarios {
+  with_map(() => {
+    _ = output_of("update map road") + output_of("update map", "clear 0 1 5 3")
+    expect output_of("restore map 1").contains("merged 1 2 -> 1\narea 1 4 -> 28\n")
+    expect output_of("show map 0 0 12 6") == output_of("show map 0 0 12 6 --as-of 1")
+  })
+}
+
 const state_commands: List<Text> = [
   "show map 0 0 12 6",
   "patches map",

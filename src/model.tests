@@ -39,7 +39,8 @@ fn areas_of(ids: [Int]) -> Map<Int, Int> {
 pub fn Model.areas(self) -> Map<Int, Int> { areas_of(@ids) }
 
 // Changes the map to `forest`, and returns the report that should be printed, if there is one.
-pub fn Model.update(edit self, forest: [Bool]) -> Text? {
+// In a restore, `wanted` has the identities of the time.
+pub fn Model.update(edit self, forest: [Bool], wanted: [Int] = []) -> Text? {
   if forest == @ids.map(id => id != 0) { return none }
   (before, regions) = (copy @ids, flood(@width, forest))
 
@@ -49,10 +50,21 @@ pub fn Model.update(edit self, forest: [Bool]) -> Text? {
     if id != 0 and forest[at] { sizes.increment((id, regions[at])) }
   }
 
-  var passed_on = Set<Int>(), names = Map.of_pairs([(0, 0)])
+  var passed_to = Map<Int, Int>(), names = Map.of_pairs([(0, 0)])
   for (id, region) in sizes.keys().sorted_by(piece => -sizes[piece]) {
-    if not passed_on.has(id) and not names.has(region) { names[region] = id }
-    passed_on.add(id)
+    if passed_to.has(id) { continue }
+    if not names.has(region) { names[region] = id }
+    passed_to[id] = region
+  }
+
+  // A wanted identity has to arrive, and can't displace that of a split's largest piece.
+  ordinary = copy names
+  for at, id in wanted {
+    region = regions[at]
+    if passed_to.get(id) == region
+        and sizes.keys().count(piece => piece.0 == ordinary[region]) == 1 {
+      names[region] = id
+    }
   }
 
   for region in regions {
@@ -65,6 +77,10 @@ pub fn Model.update(edit self, forest: [Bool]) -> Text? {
   @ids = regions.map(region => names[region])
   @updates += 1
   "update {@updates}: " + describe(before, @ids)
+}
+
+pub fn Model.restore(edit self, then: Model) -> Text? {
+  @update(then.ids.map(id => id != 0), then.ids)
 }
 
 // Returns the comparison that should be printed, with the model as it was at a later update.

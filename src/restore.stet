@@ -2,13 +2,20 @@
 import ./edits { Edit }
 import ./grid { Grid, Rect, TileKey }
 import ./picture { Picture }
+import ./search { Homes }
 import ./view { View }
 
-// There's one for each tile whose cells have changed since.
-pub fn edits_back_to(then: View) -> List<Edit> {
-  var changes = List<Edit>()
-  then.each_changed_tile((key, cells) => changes.push(repaint(then.grid(), key, cells.forest())))
-  changes
+// It has an edit and homes for each tile whose cells have changed since.
+pub data Plan { changes: List<Edit> = [], homes: Homes = Map() }
+
+pub fn Plan.back_to(then: View) -> Plan {
+  var plan = Plan {}
+  then.each_changed_tile((key, cells) => {
+    plan.changes.push(repaint(then.grid(), key, cells.forest()))
+    plan.homes[key] = then.fragment_patches(key)
+  })
+
+  plan
 }
 
 // Returns the edit that gives a tile these cells. It leaves out those that reach past the map.

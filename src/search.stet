@@ -31,6 +31,9 @@ data Source {
 // Frontier nodes of one old patch that are in one zone, and are known to be connected.
 type Arm = Deque<Size>
 
+// In a restore, the patch that each fragment of a changed tile was in at the time restored.
+pub type Homes = Map<TileKey, List<PatchId?>>
+
 // The position of a piece that hasn't all been seen, which loses every tie.
 const unknown_position = Int.max_value()
 
@@ -53,7 +56,7 @@ pub type Search {
   claim every index, node in @nodes { @node_of.get(node.id) == index }
 
 // Repairs the graph, and finds the new patches.
-pub fn Search.run(map: Store, revisions: Map<TileKey, Revision>) -> Search {
+pub fn Search.run(map: Store, revisions: Map<TileKey, Revision>, homes: Homes) -> Search {
   // The links of every fresh fragment are followed, and those of any other that's reached are too,
   // unless it's left on its patch's frontier.
   claim if succeeds {
@@ -88,7 +91,7 @@ pub fn Search.run(map: Store, revisions: Map<TileKey, Revision>) -> Search {
     search.separate(map, id)
   }
 
-  pieces = search.exhaust_losers(map)
+  pieces = search.exhaust_losers(map, homes)
   search.pieces = pieces
   search
 }
@@ -288,14 +291,15 @@ fn Search.advance(edit self, map: Store, id: PatchId, edit arm: Arm, steps: Int)
 
 // A piece that loses its identity has to be given another in all of its fragments. One that wins
 // even with an unknown position would win with any.
-fn Search.exhaust_losers(edit self, map: Store) -> List<Piece> {
+fn Search.exhaust_losers(edit self, map: Store, homes: Homes) -> List<Piece> {
   claim if succeeds { @is_described_by(result) and @may_stop(result) }
   claim if succeeds { keeps_track(old self, self) }
 
   loop {
     invariant keeps_track(old self, self)
 
-    pieces = @find_pieces()
+    var pieces = @find_pieces()
+    @mark_homes(edit pieces, homes)
     winners = Set.of(keepers(pieces).map(piece => (piece.source, piece.target)))
     losers = pieces.filter(
       piece => piece.position == unknown_position and not winners.has((piece.source, piece.target))
@@ -307,6 +311,17 @@ fn Search.exhaust_losers(edit self, map: Store) -> List<Piece> {
       @check_area(piece.source)
     }
   }
+}
+
+// A piece's home only matters in a merger, and every merger has a node in a tile that changes.
+fn Search.mark_homes(edit self, edit pieces: List<Piece>, homes: Homes) {
+  var found = Set<(PatchId, Int)>()
+  for index, node in @nodes {
+    patches = homes.get(node.id.tile) else continue
+    if patches.get(node.id.number) is some(some(id)) { found.add((id, @joined.find(index))) }
+  }
+
+  for edit piece in pieces { piece.is_home = found.has((piece.source, piece.target)) }
 }
 
 fn Search.check_area(self, id: PatchId) {

@@ -8,7 +8,7 @@ import ./page { Damaged }
 import ./pager { Pager }
 import ./report { Report }
 import ./revision { Revision }
-import ./search { Search }
+import ./search { Homes, Search }
 import ./store { Patch, Store }
 import ./tile { Tile }
 import ./tree { Tree }
@@ -17,7 +17,12 @@ pub data Committed { report: Report, outcome: pager.Outcome }
 
 // Makes the edits in order, as one update. If no cell ends up changed, it commits nothing and
 // returns none, so it's safe to repeat an update that may have been made already.
-pub fn apply(take map: Store, changes: [Edit], date: Date? = none) -> Committed? {
+pub fn apply(
+  take map: Store,
+  changes: [Edit],
+  date: Date? = none,
+  homes: Homes = Map(),
+) -> Committed? {
   // Once a map has a date, no update succeeds with an earlier one or with none.
   claim if succeeds and (old map).totals().date is some(latest) { dates.is_in_order(latest, date) }
   claim before Store.commit(_, _, _, saved, summary) {
@@ -85,7 +90,7 @@ pub fn apply(take map: Store, changes: [Edit], date: Date? = none) -> Committed?
   revisions = relabel(edit map, changes, plan)
   if revisions.is_empty() { return none }
 
-  var search = Search.run(map, revisions), totals = map.totals()
+  var search = Search.run(map, revisions, homes), totals = map.totals()
   (pieces, targets, before) = (copy search.pieces, search.new_patches(), search.old_patches())
   ids = name_patches(pieces, targets, edit totals.next_id)
   after = Map.of_pairs(targets.map((target, patch) => (ids[target], patch)))

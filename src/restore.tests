@@ -1,0 +1,133 @@
+import random
+import system { FakeDisk }
+import ./audit
+import ./comparison
+import ./edits
+import ./grid { Cell, TileSide }
+import ./model { Model }
+import ./page
+import ./store { Store }
+import ./update
+
+with Fs, Disk, FileInfo, FileControl = FakeDisk.new()
+
+// A map on disk, with the model as it was after each update.
+type Trial { grid: Grid, models: List<Model> }
+
+fn Trial.new(width: Size, height: Size, tile_side: TileSide) -> Trial {
+  grid = Grid { width, height, tile_side }
+  store.create("map", grid)
+  Trial { grid, models: [Model.new(width, height)] }
+}
+
+fn Trial.last(self) -> Size { @models.size - 1 }
+
+fn Trial.forest(self, number: Size) -> List<Bool> { @models[number].ids.map(id => id != 0) }
+
+fn Trial.observe(edit self, forest: [Bool]) {
+  lines = List.filled_by(
+    forest.size,
+    at => "{if forest[at] { "grow" } else { "clear" }} {at % @grid.width} {at / @grid.width}",
+  )
+  _ = update.apply(Store.open("map", :writing), edits.parse(@grid, lines.join("\n")))
+  var next = @models[@last()]
+  if next.update(forest) is not none { @models.push(next) }
+}
+
+// Returns each cell's patch, or 0 if it's cleared.
+fn Trial.stored_ids(self) -> List<Int> {
+  map = Store.open("map", :reading)
+  List.filled_by(
+    @grid.width * @grid.height,
+    at => View.latest(map).patch_at(Cell { x: at % @grid.width, y: at / @grid.width }) else 0,
+  )
+}
+
+fn restore_to(number: Size) -> Text? {
+  map = Store.open("map", :writing)
+  plan = Plan.back_to(View.of(map, number))
+  update.apply(map, plan.changes, homes: plan.homes)?.report.lines()
+}
+
+// Restores both, and compares their reports and cells.
+fn Trial.restore(edit self, number: Size) {
+  (before, printed, ids) = (@last(), restore_to(number), @stored_ids())
+  var next = @models[before]
+  expect printed == next.restore(@models[number]) and ids == next.ids
+
+  // These don't rest on the model's rule: the cells are back, and no identity is used again.
+  expect ids.map(id => id != 0) == @forest(number)
+  expect ids.all(id => id == 0 or @models[before].ids.has(id) or id >= @models[before].next_id)
+
+  map = Store.open("map", :reading)
+  audit.check(map)
+  lines = printed else return
+  @models.push(next)
+  expect comparison.between(View.of(map, before), View.latest(map)).lines().cut('\n').1
+    == lines.cut('\n').1
+}
+
+// Makes one row go through these states, restores the first, and shows each cell's patch.
+fn back_to_first(rows: [Str]) -> Text {
+  var trial = Trial.new(rows[0].size, 1, each(1, 2, 3, 64))
+  for row in rows { trial.observe(row.bytes.map(cell => cell == '#')) }
+  trial.restore(1)
+  trial.stored_ids().map(id => if id == 0 { "." } else { "{id}" }).join("")
+}
+
+test "pieces that are joined again get the identity of the time, though another is larger" {
+  expect back_to_first(["############", "######.#####", "#......#####"]) == "111111111111"
+}
+
+test "a split's largest piece keeps its identity from a smaller one that's home" {
+  expect back_to_first(["######.#", "###.##.#", "#...##..", "#...####"]) == "333333.4"
+}
+
+test "a split's largest piece keeps the identity, though a smaller piece had it at the time" {
+  expect back_to_first(["##.####", "##.....", "#######"]) == "33.1111"
+}
+
+test "an identity that has merged or vanished doesn't come back" {
+  expect back_to_first(["###.##", each("######", "###...")]) == "111.33"
+}
+
+test "a patch that was cleared and regrew keeps its new identity" {
+  expect back_to_first(["##.#", "...#", each("##.#", "#..#")]) == "33.2"
+}
+
+test "an identity ends if the restore clears all of its cells" {
+  expect back_to_first(["#...", "####", "...#"]) == "2..."
+}
+
+test "a restore works without the pages of the tiles that haven't changed since" {
+  var trial = Trial.new(12, 1, 2)
+  for row in ["############", "####.#######"] { trial.observe(row.bytes.map(cell => cell == '#')) }
+
+  // The tiles were given pages 1 to 6, from the left. The clearing is in the third.
+  for number in [1, 2, 4, 5, 6] { Fs.files["map/pages"][number * page.size] ^= 1 }
+  expect trial.stored_ids() fails page.Damaged { .. }
+  expect restore_to(1) is some(printed) and printed.contains("merged 1 2 -> 1\n")
+  expect restore_to(2) is some(undone) and undone.contains("split 1 -> 1 3\n")
+}
+
+test "every restore agrees with the model, and can be taken back" (seed: u64) {
+  set_time_limit(120s)
+  var rng = random.new(seed)
+  var trial = Trial.new(3 + rng.below(9), 1 + rng.below(6), 1 + rng.below(4))
+  trial.observe(trial.forest(0).map(_ => rng.below(3) > 0))
+  for _ in 0..3 {
+    for _ in 0..=rng.below(3) {
+      var forest = trial.forest(trial.last())
+      for _ in 0..=rng.below(10) {
+        at = rng.below(forest.size)
+        forest[at] = not forest[at]
+      }
+
+      trial.observe(forest)
+    }
+
+    before = trial.last()
+    trial.restore(rng.below(before + 1))
+    if rng.below(2) == 0 { trial.restore(before) }
+  }
+}
