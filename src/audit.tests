@@ -5,6 +5,7 @@ import ./edits
 import ./grid { Cell, Grid, tile_key }
 import ./patch_graph { FragmentId, Graph }
 import ./report { Report }
+import ./restore
 import ./store { Totals }
 import ./update
 import ./pager
@@ -319,6 +320,12 @@ fn look_back() {
   }
 }
 
+fn restore_first() {
+  map = Store.open("map", :writing)
+  plan = restore.Plan.back_to(View.of(map, 1))
+  _ = update.apply(map, plan.changes, homes: plan.homes)
+}
+
 test "pages from two versions cause no panic, and only pass if the map can be used" (seed: u64) {
   set_time_limit(120s)
   var rng = random.new(seed)
@@ -343,6 +350,8 @@ test "pages from two versions cause no panic, and only pass if the map can be us
     _ = shown_cells() catch Damaged(_) { expect not has_passed }
     look_back() catch Damaged(_) { expect not has_passed }
     _ = pages_after(scattered_edits(edit rng, 20, 20)) catch Damaged(_) { expect not has_passed }
+    if has_passed { open_and_check() }
+    restore_first() catch Damaged(_) { expect not has_passed }
     if has_passed { open_and_check() }
   }
 }

@@ -440,6 +440,14 @@ test "whatever fails, an update happens whole or not at all" with scenarios {
   with_map(() => check_all_or_nothing("update map {file}", reads: state_commands))
 }
 
+test "whatever fails, a restore happens whole or not at all" with scenarios {
+  set_time_limit(120s)
+  with_map(() => {
+    _ = output_of("update map fire") + output_of("update map planting")
+    check_all_or_nothing("restore map 1", reads: state_commands)
+  })
+}
+
 test "whatever fails, a map is created whole or not at all" with scenarios {
   with_map(() => check_all_or_nothing("create other 9 9", reads: ["check other"]))
 }
@@ -447,6 +455,8 @@ test "whatever fails, a map is created whole or not at all" with scenarios {
 table Concurrent | arguments: Str {
   split          | "update map road"
   join           | "update map planting"
+  clear_all      | "restore map 0"
+  take_back      | "restore map 1"
   list           | "patches map"
   audit          | "check map"
   look_back      | "show map 0 0 12 6 --as-of 1"
