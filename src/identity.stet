@@ -19,6 +19,23 @@ spec fn is_largest_of_its_patch(pieces: [Piece], piece: Piece) -> Bool {
   every other in pieces { other.source != piece.source or not is_ahead(other, piece) }
 }
 
+spec fn has_split(pieces: [Piece], source: PatchId) -> Bool {
+  any a in pieces {
+    any b in pieces {
+      a.source == source and b.source == source and a.target != b.target
+    }
+  }
+}
+
+// A split's largest piece never loses its identity unless it merges with one that's not behind it.
+spec fn may_give_way(pieces: [Piece], largest: Piece) -> Bool {
+  not has_split(pieces, largest.source) or any other in pieces {
+    other.target == largest.target
+      and other.source != largest.source
+      and not is_ahead(largest, other)
+  }
+}
+
 // Returns the pieces whose targets take over their sources' identities. Each old patch passes its
 // identity to its largest piece, and where several of those meet, the largest of them keeps its
 // own. In a restore, one that's home keeps its own in place of any whose patch hasn't split.
@@ -35,11 +52,25 @@ pub fn keepers(pieces: [Piece]) -> List<Piece> {
     }
   }
 
-  // An identity only ends if its largest piece merges with a keeper that's not behind it.
+  // An identity only ends if its largest piece merges with a keeper that's not behind it, or is
+  // home.
   claim every piece in pieces {
     any largest in pieces {
       largest.source == piece.source and not is_ahead(piece, largest) and any keeper in result {
-        keeper.target == largest.target and not is_ahead(largest, keeper)
+        keeper.target == largest.target
+          and (not is_ahead(largest, keeper) or (keeper.is_home and may_give_way(pieces, largest)))
+      }
+    }
+  }
+
+  // A patch's largest piece that's home only loses to a split's largest piece that's not behind it.
+  claim every piece in pieces {
+    any largest in pieces {
+      largest.source == piece.source and not is_ahead(piece, largest) and any keeper in result {
+        keeper.target == largest.target
+          and (keeper.is_home
+            or not largest.is_home
+            or (has_split(pieces, keeper.source) and not is_ahead(largest, keeper)))
       }
     }
   }
@@ -47,20 +78,46 @@ pub fn keepers(pieces: [Piece]) -> List<Piece> {
   arriving = leaders(pieces, :source)
   largest = leaders(arriving, :target)
   homes = Map.of(arriving.filter(piece => piece.is_home), piece => (piece.target, piece))
+  prove every piece in arriving {
+    if piece.is_home { homes.has(piece.target) }
+  }
+
   if homes.is_empty() { return largest }
 
   split = split_sources(pieces)
-  largest.map(piece => if split.has(piece.source) {
+  kept = largest.map(piece => if split.has(piece.source) {
     piece
   } else {
     homes.get(piece.target) else piece
   })
+
+  prove every piece in arriving {
+    any keeper in kept {
+      keeper.target == piece.target
+        and (keeper.is_home
+          or not piece.is_home
+          or (has_split(pieces, keeper.source) and not is_ahead(piece, keeper)))
+    }
+  }
+
+  kept
 }
 
 // Returns the old patches that have pieces in more than one new patch.
 fn split_sources(pieces: [Piece]) -> Set<PatchId> {
+  claim every source: PatchId { result.has(source) == has_split(pieces, source) }
+
   var targets = Map<PatchId, Int>(), split = Set<PatchId>()
-  for piece in pieces {
+  for at, piece in pieces {
+    invariant every source in split { has_split(pieces, source) }
+    invariant every source, target in targets {
+      any done in pieces { done.source == source and done.target == target }
+    }
+
+    invariant every done in pieces[..at] {
+      split.has(done.source) or targets.get(done.source) == done.target
+    }
+
     if targets.get_or_insert(piece.source, piece.target) != piece.target { split.add(piece.source) }
   }
 

@@ -21,14 +21,28 @@ pub fn Picture.is_forest(self, x: Size, y: Size) -> Bool {
 pub fn Picture.of(width: Length, height: Length, forest: [Bool], row_size: Length) -> Picture {
   require width <= row_size, height * row_size <= forest.size
 
-  var rows = List.filled(width.ceil_div(8) * height, u8(0))
-  for y in 0..height {
-    for x in 0..width {
-      rows[y * width.ceil_div(8) + x / 8] |= u8(forest[y * row_size + x]) << (7 - x % 8)
-    }
+  claim result.width == width and result.height == height
+  claim every y in 0..height {
+    every x in 0..width { result.is_forest(x, y) == forest[y * row_size + x] }
   }
 
+  row_bytes = width.ceil_div(8)
+  rows = List.filled_by(row_bytes * height, at => {
+    (y, x) = (at / row_bytes, at % row_bytes * 8)
+    byte_of(forest[y * row_size + x..y * row_size + min(x + 8, width)])
+  })
+
   Picture { width, height, rows }
+}
+
+fn byte_of(pixels: [Bool]) -> u8 {
+  require pixels.size <= 8
+
+  claim every at, pixel in pixels { (((result >> (7 - at)) & 1) == 1) == pixel }
+
+  var byte: u8 = 0
+  for at in 0..8 { byte = 2 * byte + u8(pixels.get(at) == true) }
+  byte
 }
 
 pub fn parse(input: [u8]) -> Picture {

@@ -304,6 +304,18 @@ fn Search.exhaust_losers(edit self, map: Store, homes: Homes) -> List<Piece> {
     losers = pieces.filter(
       piece => piece.position == unknown_position and not winners.has((piece.source, piece.target))
     )
+    prove every piece in pieces {
+      if winners.has((piece.source, piece.target)) {
+        any keeper in keepers(pieces) {
+          keeper.source == piece.source and keeper.target == piece.target
+        }
+      }
+    }
+
+    prove every piece in pieces {
+      if @has_unseen(piece.source, piece.target) { piece.position == unknown_position }
+    }
+
     if losers.is_empty() { return pieces }
     for piece in losers {
       while @sources[piece.source].frontier.pop() is some(node) { @follow_links(map, node) }
@@ -315,8 +327,13 @@ fn Search.exhaust_losers(edit self, map: Store, homes: Homes) -> List<Piece> {
 
 // A piece's home only matters in a merger, and every merger has a node in a tile that changes.
 fn Search.mark_homes(edit self, edit pieces: List<Piece>, homes: Homes) {
+  claim has_same_sets(old self, self) and keeps_track(old self, self)
+  claim if (old self).is_described_by(old pieces) { @is_described_by(pieces) }
+
   var found = Set<(PatchId, Int)>()
   for index, node in @nodes {
+    invariant has_same_sets(old self, self)
+
     patches = homes.get(node.id.tile) else continue
     if patches.get(node.id.number) is some(some(id)) { found.add((id, @joined.find(index))) }
   }
