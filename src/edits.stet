@@ -153,10 +153,21 @@ fn every_tile(span: Rect) -> List<TileKey> {
 }
 
 // Whether the tile's cell with this index is in the edit's rectangle.
-spec fn Edit.covers(self, grid: Grid, key: TileKey, at: Int) -> Bool {
+pub spec fn Edit.covers(self, grid: Grid, key: TileKey, at: Int) -> Bool {
   x = column_of(key) * grid.tile_side + at % grid.tile_side
   y = row_of(key) * grid.tile_side + at / grid.tile_side
   @rect.left <= x < @rect.right and @rect.top <= y < @rect.bottom
+}
+
+// Whether the edit leaves forest in a cell that it covers.
+pub spec fn Edit.paints(self, grid: Grid, key: TileKey, at: Int) -> Bool {
+  x = column_of(key) * grid.tile_side + at % grid.tile_side
+  y = row_of(key) * grid.tile_side + at / grid.tile_side
+  match @paint {
+    :clear => false
+    :grow => true
+    :picture(pixels) => pixels.is_black(x - @rect.left, y - @rect.top)
+  }
 }
 
 // Makes the part of the edit that's in one tile. `forest` has that tile's cells.
@@ -168,23 +179,21 @@ pub fn Edit.apply(self, grid: Grid, key: TileKey, edit forest: [Bool]) {
   }
 
   claim every at in 0..forest.size {
-    if @covers(grid, key, at) and @paint is not :picture(_) { forest[at] == (@paint is :grow) }
+    if @covers(grid, key, at) { forest[at] == @paints(grid, key, at) }
   }
 
   (corner, side) = (grid.cell_at(key, 0), grid.tile_side)
   for y in max(@rect.top, corner.y)..min(@rect.bottom, corner.y + side) {
     invariant every at in 0..forest.size {
-      if @covers(grid, key, at) and @paint is not :picture(_) and corner.y + at / side < y {
-        forest[at] == (@paint is :grow)
+      if @covers(grid, key, at) and corner.y + at / side < y {
+        forest[at] == @paints(grid, key, at)
       }
     }
 
     for x in max(@rect.left, corner.x)..min(@rect.right, corner.x + side) {
       invariant every at in 0..forest.size {
-        if @covers(grid, key, at)
-            and @paint is not :picture(_)
-            and (corner.y + at / side, corner.x + at % side) < (y, x) {
-          forest[at] == (@paint is :grow)
+        if @covers(grid, key, at) and (corner.y + at / side, corner.x + at % side) < (y, x) {
+          forest[at] == @paints(grid, key, at)
         }
       }
 

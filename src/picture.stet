@@ -13,7 +13,15 @@ pub table Problem | message: Str {
 const digits = ascii_set("0123456789")
 const line_ends = ascii_set("\r\n")
 
+pub spec fn Picture.is_black(self, x: Int, y: Int) -> Bool {
+  0 <= x
+    and @rows.get(y * @width.ceil_div(8) + x / 8) is some(byte)
+    and ((byte >> (7 - x % 8)) & 1) == 1
+}
+
 pub fn Picture.is_forest(self, x: Size, y: Size) -> Bool {
+  claim result == @is_black(x, y)
+
   ((@rows[y * @width.ceil_div(8) + x / 8] >> (7 - x % 8)) & 1) == 1
 }
 
@@ -23,7 +31,7 @@ pub fn Picture.of(width: Length, height: Length, forest: [Bool], row_size: Lengt
 
   claim result.width == width and result.height == height
   claim every y in 0..height {
-    every x in 0..width { result.is_forest(x, y) == forest[y * row_size + x] }
+    every x in 0..width { result.is_black(x, y) == forest[y * row_size + x] }
   }
 
   row_bytes = width.ceil_div(8)
