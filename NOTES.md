@@ -36,8 +36,8 @@
   piece gets it. So a piece that regrows at once may end up the larger patch, and still get the new identity.
 - Identities count up from 1. New patches of one update are numbered in reading order.
 - A patch that's wholly cleared has vanished, even if the same update grows forest beside it. In a
-  comparison, as in a report, a patch has `vanished` only when all of its cells are cleared. If its identity
-  has moved off them but they're still forest, it has `became` and `appeared`.
+  comparison, as in a report, a patch has `vanished` only when all of its cells are cleared. So one whose identity
+  has moved off cells that are still forest may have `became` and `appeared`, but no `vanished`.
 - A restore is an update, so rules 1 to 9 hold for it, and it touches the tiles whose cells have changed since
   WHEN. Identities pass as in any update, but for mergers: there the identity that the patch had at WHEN stays
   if it arrives, however few cells it brings. It only gives way if the largest to arrive is the largest piece

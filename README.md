@@ -3,7 +3,8 @@
 `forest` keeps a map of forested and cleared cells in files, up to 2,147,483,648 cells on a side.
 Each connected patch has a lasting identity and an exact area. Every update is one journaled commit,
 which reports its splits and mergers without rereading the cells of tiles that it doesn't touch.
-The map keeps its past, so you can look at it as it was, and compare any two of its updates.
+The map keeps its past, so you can look at it as it was, compare any two of its updates, and take back
+a mistaken one.
 
 Build it with `stet build -o forest`. Then:
 
@@ -33,8 +34,11 @@ Build it with `stet build -o forest`. Then:
     $ ./forest compare woods 1 3
     compare 1 to 3: 198 cleared, 0 grown, 19802 forested
     area 1 20000 -> 19802
+    $ ./forest restore woods 1
+    update 4: 0 cleared, 198 grown, 20000 forested
+    area 1 19802 -> 20000
     $ ./forest check woods
-    ok: 1 patches, 19802 forested
+    ok: 1 patches, 20000 forested
 
 ## Commands
 MAP is a folder. X counts from 0 at the left, and Y from 0 at the top.
@@ -44,6 +48,7 @@ MAP is a folder. X counts from 0 at the left, and Y from 0 at the top.
 | `create MAP WIDTH HEIGHT [--tile SIDE]` | Makes a map with no forest. A tile's side is 1 to 64, and 64 by default |
 | `update MAP [FILE]` | Applies lines of `clear X Y [WIDTH HEIGHT]` and `grow X Y [WIDTH HEIGHT]`, in order, as one update. It reads standard input if there's no FILE, and `#` begins a comment |
 | `load MAP PICTURE [--left X] [--top Y]` | Makes the cells under a PBM picture (P1 or P4) match it, as one update. Black is forest |
+| `restore MAP WHEN [--date YYYY-MM-DD]` | Puts the forest back as it was just after WHEN, as one update |
 | `patches MAP`, `patch MAP ID`, `at MAP X Y` | Prints every patch, one patch, or the patch at a cell, with its area and one of its cells |
 | `show MAP X Y WIDTH HEIGHT` | Prints each cell's patch, or a dot if it's cleared |
 | `compare MAP FROM TO` | Prints what changed between two WHENs, as a report does |
@@ -68,6 +73,16 @@ update dated on or before it. A map from an older program goes back as far as th
 old patch's cells. A patch whose cells were all cleared, but whose identity lives on in new forest, has
 both `vanished` and `appeared`.
 
+`restore` brings back the cells, patches and areas of WHEN, and 0 clears the map. It's the map's next
+update, with a report and a `--date` like any other, so restoring to the update before it takes it back.
+Give it the mistaken update's date, and looking back at that day shows the corrected forest. If every cell
+is already as it was, it prints `no change`.
+
+**A restore doesn't bring back every identity.** Pieces that it joins up get the identity that their patch
+had at WHEN, if one of them still has it, even the smallest. But an identity is never used again, so a patch
+that had vanished or merged since comes back under a new one, and a split's largest piece still keeps its own.
+To move your notes, `compare` WHEN with the restore: it prints `became OLD -> NEW` for each such patch.
+
 [NOTES.md](NOTES.md) has the finer points, and says how to copy a map safely.
 
 The exit code is 1 for a request that's refused, 2 for bad arguments or a failed read or write, and
@@ -87,10 +102,12 @@ changed, the identities of their local patches, and the patches' records ([src/p
 Each tile's and each patch's old values are kept together, so looking back is a lookup for each, and a
 date is found by binary search. One small clearing adds about 2 KB in a solid forest, and 16 KB in a
 checkerboard. `compare` visits every tile, but only reads the cells of those that changed.
+`restore` scans the past for the tiles that have changed since WHEN, and repaints just those.
 
 On a map of 16,384 by 16,384 cells with 59,000 patches, loading it all took 10 s and 350 MB of memory,
 one small clearing under 10 ms, and 100 scattered edits 20 ms. An update is held in memory until it
-commits, so load a larger map as several pictures.
+commits, so load a larger map as several pictures. On a map of that size, a restore took 0.1 s to take
+back a small clearing, and 9 s and 380 MB to take back a whole picture. A restore can't be made in parts.
 
 ## What's proved, and what isn't
 The steps of an update are proved one by one. It's only tested that each is given the right input,
@@ -98,8 +115,11 @@ that their results are what's stored, and that they add up to the right patches 
 
 **Proved**
 - *Edits.* Growth is listed for every tile under it, and a clearing for every one that an earlier
-  edit is listed for. In a tile, an edit changes only its own cells, and a `clear` or `grow` sets them
-  all. Finding the stored tiles under a clearing, the order of edits and pictures are only tested.
+  edit is listed for. In a tile, an edit changes only its own cells, and sets them all as it says.
+  Finding the stored tiles under a clearing, the order of edits and reading a picture's file are only tested.
+- *Restores.* Given the cells that a tile had, its edit sets just that tile, to just those cells. A restore
+  then takes an update's steps, so what's proved of those holds for it too. Finding the tiles that have
+  changed, their old cells and their old identities is only tested.
 - *A tile.* Two cells get the same local number exactly when forest connects them edge to edge within
   the tile, and each local patch's area and first cell are exact. Every tile fits in a page, and reads
   back from its bytes as it was.
@@ -116,7 +136,9 @@ that their results are what's stored, and that they add up to the right patches 
   never joins what's apart, and that all it leaves waiting or unseen of a patch is still connected.
 - *Splits and ties.* Given the pieces that an update leaves, only a patch's largest piece keeps its
   identity, with ties settled by position, and positions are in reading order on a map of any width.
-  An identity with any cells left only ends when its largest piece merges with one at least as large.
+  An identity with any cells left only ends when its largest piece merges with one at least as large, or,
+  in a restore and if its patch hasn't split, with one that has the identity of the time restored. That one
+  stays if its largest piece is in the merger, unless a split's largest piece is at least as large.
 - *New identities.* A patch is saved under an identity that a piece passes on, or else under one from
   the map's count, which the update moves past it. No two patches of an update get the same one, if
   the stored identities are below that count, which `check` audits. It's only tested that the count
@@ -130,7 +152,8 @@ that their results are what's stored, and that they add up to the right patches 
 - *Dates.* Given the date that the map has saved, no update with an earlier date or with none is committed
   or answers `no change`, and the check passes any other date. A commit is given the update's own date
   for its totals and its report. That the date reaches the next update is only tested.
-- *Looking changes nothing.* No command but `create`, `update` and `load` writes, cuts or removes a file.
+- *Looking changes nothing.* No command but `create`, `update`, `load` and `restore` writes, cuts or removes
+  a file.
 - *Untouched tiles.* An update only asks for the cells of tiles that its edits' rectangles touch.
   That the store reads no other tile's page to answer is only tested.
 - *The journal's order.* No page is overwritten until a journal has been durably saved, in a commit or
@@ -153,6 +176,8 @@ that their results are what's stored, and that they add up to the right patches 
   of up to 67 million forested cells go through the built program.
 - That looking back gives what the map said at the time, also after crashes and kills, and that a date
   means the right update. Comparisons are tested against the model, and against the next update's report.
+- That a whole restore brings back just the cells of WHEN, uses no identity again, and can be taken back.
+  It's tested against the model, under faults, and beside other commands.
 - That a small clearing adds kilobytes, and that looking back at a cell reads few pages.
 - Recovery from a kill, a power cut or a failing disk, a power cut during recovery, and commands that
   run at the same time.
