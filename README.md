@@ -110,65 +110,71 @@ commits, so load a larger map as several pictures. On a map of that size, a rest
 back a small clearing, and 9 s and 380 MB to take back a whole picture. A restore can't be made in parts.
 
 ## What's proved, and what isn't
-The steps of an update are proved one by one. It's only tested that each is given the right input,
-that their results are what's stored, and that they add up to the right patches on the whole map.
+The steps of an update are proved one by one, and a restore takes the same steps. It's only tested that
+each step is given the right input, and that its result is what's stored. So it's tested, and not proved,
+that the whole map ends up with the right patches, identities and areas.
+
+Below, a *local patch* is forest that's connected within one tile, and a *link* joins two of those across a
+tile's edge. A *piece* is all the cells of one old patch that end up in one new patch. The proofs take the
+stored links, tile edges and count of identities to be sound, which `check` audits.
 
 **Proved**
-- *Edits.* Growth is listed for every tile under it, and a clearing for every one that an earlier
-  edit is listed for. In a tile, an edit changes only its own cells, and sets them all as it says.
-  Finding the stored tiles under a clearing, the order of edits and reading a picture's file are only tested.
-- *Restores.* Given the cells that a tile had, its edit sets just that tile, to just those cells. A restore
-  then takes an update's steps, so what's proved of those holds for it too. Finding the tiles that have
-  changed, their old cells and their old identities is only tested.
-- *A tile.* Two cells get the same local number exactly when forest connects them edge to edge within
-  the tile, and each local patch's area and first cell are exact. Every tile fits in a page, and reads
+- *Edits.* Growth or a picture reaches every tile under it. A clearing reaches every tile under it that an
+  earlier edit of the update reached. In a tile, an edit sets all of its own cells as it says, and no others.
+  Reading the edits or the picture, keeping their order, and finding the other forested tiles under a clearing
+  are only tested.
+- *Restores.* Given the cells that a tile had, a restore sets just that tile, to just those cells. Finding the
+  tiles that have changed, and their old cells, is only tested.
+- *A tile.* Two cells are in one local patch exactly when forest connects them edge to edge within
+  the tile. Each local patch's area and first cell are exact. Every tile fits in a page, and reads
   back from its bytes as it was.
-- *Links.* Cells of two tiles share an edge exactly when they face each other on the tiles' rims. Once
-  a changed tile is relinked, its links to each neighbor, and theirs back, are just the pairs of local
-  patches that face each other there. An outline that changes is marked, and every marked one is
-  passed to its tree. This takes a neighbor's stored rim to match its cells, which `check` audits.
-- *The search.* A local patch that has lost a cell is never taken to be unchanged. Each new one is
-  joined to all that it's linked to, and so is every other that's reached, unless it's left waiting
-  where the search stopped. Those that are joined get one identity, and those that weren't reached
-  keep theirs. The areas of pieces and new patches are the exact sums of what was reached and what was
-  left unseen, and a piece with an unseen part keeps its identity. This takes stored links to be
-  sorted, which `check` audits. It's only tested that the search starts from the right places, that it
-  never joins what's apart, and that all it leaves waiting or unseen of a patch is still connected.
-- *Splits and ties.* Given the pieces that an update leaves, only a patch's largest piece keeps its
-  identity, with ties settled by position, and positions are in reading order on a map of any width.
-  An identity with any cells left only ends when its largest piece merges with one at least as large, or,
-  in a restore and if its patch hasn't split, with one that has the identity of the time restored. That one
-  stays if its largest piece is in the merger, unless a split's largest piece is at least as large.
-- *New identities.* A patch is saved under an identity that a piece passes on, or else under one from
-  the map's count, which the update moves past it. No two patches of an update get the same one, if
-  the stored identities are below that count, which `check` audits. It's only tested that the count
+- *Links.* After a tile changes, its links to each neighbor, and theirs back, join just the local patches
+  whose cells share an edge. Every tile whose links change is passed on to be saved.
+- *The search for what split or merged.* A local patch that has lost a cell is never taken to be unchanged.
+  Each new one is joined to all that it's linked to, and so is every other that the search reaches, except
+  where it stops. Those that are joined get one identity, and those that it never reaches keep theirs.
+  Each area is the exact sum of the parts that were reached and the part that was left unseen.
+  It's only tested that the search starts from the right places, that it never joins what's apart, and
+  that what it leaves unexplored of a patch is still connected.
+- *Splits and ties.* Only a patch's largest piece can keep its identity. A tie goes to the piece that comes
+  first in reading order, on a map of any width. If a patch has any cells left, its identity only ends when
+  that piece merges with one at least as large, or by the next rule.
+- *Mergers in a restore.* A piece is marked if its identity is the one that the merged patch had at WHEN.
+  If it's also its own patch's largest piece, that identity stays, unless the largest piece of a split is
+  in the merger too and is at least as large. A split's largest piece only loses its identity in a merger
+  with one at least as large. It's only tested that the right pieces are marked, and that none is marked
+  in an `update` or a `load`.
+- *New identities.* A patch's identity either comes from one of its pieces, or is new, from a count that the
+  update moves past it. No two patches of an update get the same one. It's only tested that the count
   reaches the next update, so that no identity is used again, and that new ones go in reading order.
 - *Reports.* Given the areas, and which old patches have cells in which new ones, a report has every
   split, merger, `became`, appearance, vanishing and change of area, and none that didn't happen. Each split and
   merger names just its own patches. The order and the wording are only tested.
-- *Comparisons.* Their lines come from that same proved step. Given one tile's patches at both times, its
-  counts of cleared and grown cells are exact, and so is which old patches have cells in which new ones.
+- *Comparisons.* Their lines come from the same proved step as a report's. Given one tile's patches at both
+  times, its counts of cleared and grown cells are exact, and so is which old patches have cells in which new ones.
   Finding the tiles and their patches, and skipping the cells of those that didn't change, are only tested.
-- *Dates.* Given the date that the map has saved, no update with an earlier date or with none is committed
-  or answers `no change`, and the check passes any other date. A commit is given the update's own date
-  for its totals and its report. That the date reaches the next update is only tested.
-- *Looking changes nothing.* No command but `create`, `update`, `load` and `restore` writes, cuts or removes
-  a file.
+- *Dates.* Once a map has saved a date, an update with an earlier one or with none is refused, even if it would
+  change nothing. No other is refused for its date. An update's own date goes in its commit and its report.
+  That the date reaches the next update is only tested.
+- *Looking changes nothing.* Only `create`, `update`, `load` and `restore` make any of the calls by which
+  the program writes, cuts or removes a file.
 - *Untouched tiles.* An update only asks for the cells of tiles that its edits' rectangles touch.
-  That the store reads no other tile's page to answer is only tested.
+  That no other tile's page is read to answer is only tested. The proof leaves out a restore's scan
+  of the past, which also reads old cells of tiles that it doesn't touch.
 - *The journal's order.* No page is overwritten until a journal has been durably saved, in a commit or
-  in recovery, and no update succeeds or prints its report before that. The file is cut back before
-  the pages are written, and synced before the journal is removed. A writer finishes a journal that it
-  finds, and a reader syncs its name. It's only tested that the journal holds the whole update, and
-  that this order survives a crash.
+  in recovery, and no update prints its report before that. The pages are synced before the journal is
+  removed. If a journal is found, a writer finishes it first, and a reader makes it durable before answering.
+  It's only tested that the journal holds the whole update, that the next command finds it, and that this
+  order survives a crash.
 
 **Checked as it runs**
 - Every page and journal that's read has to match its checksum, and a page has to be of the right kind.
-- A journal has to belong with the pages beside it, and a tile that's shown or changed has to agree
-  with the graph.
+- A journal has to match the size and totals in the map's header, unless that's torn or the journal is
+  from the first version. A journal from another map with the same header isn't noticed.
+- A tile that's changed, or shown as it is now, has to agree with the graph.
 - A comparison is refused unless its cleared and grown cells account for the two maps' totals.
 - An update is refused unless the areas change by just as much as the number of forested cells. It's
-  proved that no update's commit gets past that check.
+  proved that no update is committed without passing that check.
 
 **Only tested**
 - Patches, identities, areas and reports across tiles, against a model that floods the whole map, with
