@@ -1,5 +1,60 @@
 # Reviews
 
+## 2027-01-09, second review, at 123fe30
+
+**One bug was found.** It can lose a reported update, but only if a map's name is changed at a bad moment.
+
+### Bug: if MAP comes to name another map during an update, either map can be ruined
+That happens when a link such as `current` is pointed at another map, or a backup is moved into MAP's place. No
+document warns against it. Each case below happened in three runs of three, and starts from this:
+
+    forest create a 16384 16384; echo 'grow 0 0 100 100' | forest update a
+    forest create b 100 100; ln -s a current
+
+*The long update* is `echo 'grow 0 0 16384 16384' | forest update current &`, which takes a few seconds.
+
+1. **Another map loses a reported update for good, and every writer exits with 0.**
+   - Input: leave `b` with a journal, as a full disk would, by
+     `(trap '' XFSZ; ulimit -f 8; echo 'grow 0 0 3 1' | forest update b)` in bash. That reports update 1 as "safe in
+     the journal", and `check b` says `ok`. Start the long update, run `ln -sfn b current` half a second later, and wait.
+   - Right answer: `b` still has its patch of 3 cells. By rule 6 in NOTES.md a reported update is never lost, and
+     the long update was made to `a`.
+   - What it did: the long update succeeded, with no warning. `b/journal` was gone, and `check`, `patches`, `history`
+     and `restore` on `b` all said "the map is damaged: page N is missing".
+2. **A kill leaves half an update, and both maps damaged.**
+   - Input: run `echo 'grow 0 0 3 1' | forest update b`, with no fault. Start the long update, run
+     `ln -sfn b current` half a second later, and `kill` the update once `a/pages` has grown past 1 MB.
+   - Right answer: `a` has all of the update or none of it (rule 6), and `b` is as it was.
+   - What it did: `status a` and `history a` showed update 2, but `at`, `check` and `restore` said that pages were
+     missing. `b` was refused with "its journal was written for other pages". `mv b/journal a/` mended both, but
+     NOTES.md only says to move such a journal away, and not that another map may need it.
+3. **With no fault at all, `history` shows an update and then drops it.**
+   - Input: `cp -r a backup`. Start the long update on `a` itself, and half a second later run
+     `mv a old; mv backup a`. Run `history a` while `a/journal` exists, and again once the update has ended.
+   - Right answer: the two agree, since NOTES.md says that what `history` shows can't be lost.
+   - What it did: the first listed update 2, and the second didn't. The update exited with 0, and was only in `old`.
+
+### What else was tried, all on the built program, and found sound
+- 4,950 runs with one system call failed or signalled, at each call from the first use of the map, in `create`,
+  `update`, `restore`, a recovery, and a reader with a journal. Each left the old map or the new, and could be run again.
+- 1,605 imitation power cuts: a journal beside pages whose 512-byte sectors were old, new, garbled or missing. All
+  recovered byte for byte. 856 flipped bits in pages and journals gave no wrong answer, and `check` found each.
+- Running out of memory, at 17 limits. Each left the map as it was.
+- A picture of 72,000 by 72,000 cells, killed with a journal of 4.7 GB, then read, recovered, split and restored.
+- 16,000 updates to forests that are only just connected, with 21,000 splits, against a new model of the identities.
+- Spirals, ladders, fishbones, rivers and diagonals of 80,000 tiles or more, with up to 33,000 cuts at once, and
+  16,384 edits of one row each. No command took over 8 s.
+- Closed and full standard streams, a sender that paused for two minutes, and over 30 spellings of a map's path.
+
+### For the owner to decide
+These come on top of the first review's eight points, and are smaller.
+
+1. **A map's path can't end in `/.`.** `status m/.` exits with 2 and "an invalid path", though `.`, `m/` and `m/./`
+   work. `create n/. 3 3` fails in the same way, and leaves the folder `n`.
+2. **Running out of memory gives exit code 102** and "stopped: Memory". README.md only lists 1, 2 and 3.
+3. **The journal doesn't take the pages' permissions.** After `chmod 600 m/pages`, a killed update left its
+   journal, which has the changed tiles, with mode 644. To keep a map private, close its folder.
+
 ## 2027-01-09, at e12a5fd (with `restore`)
 
 **No bug was found.** The first two points under "For the owner to decide" matter most.
