@@ -14,6 +14,23 @@ import ./when { When }
 // No command changes a map but by a commit, or by finishing one.
 claim never uses files except [files.read, pager.create, Pager.open, Pager.commit]
 
+// A command looks up one folder by its name, once. Apart from its input, every file that it reads or
+// changes is reached from that open folder, wherever that's moved.
+claim never uses files except [
+  read_input, io.Folder.open_to_read, io.Folder.open_to_edit, io.Folder.open_or_create,
+  io.Folder.lock, io.Folder.open, io.Folder.open_to_write, io.Folder.read, io.Folder.save,
+  io.Folder.save_new, io.Folder.remove, io.Folder.sync, io.File.read_exact, io.File.write_at,
+  io.File.resize, io.File.sync,
+]
+
+claim before io.Folder.open_to_read(_) { not has_opened_a_folder() }
+claim before io.Folder.open_to_edit(_) { not has_opened_a_folder() }
+claim before io.Folder.open_or_create(_) { not has_opened_a_folder() }
+
+spec fn has_opened_a_folder() -> Bool {
+  io.Folder.open_to_read called or io.Folder.open_to_edit called or io.Folder.open_or_create called
+}
+
 // Keeps a tiled forest map in the folder MAP, and tracks its connected patches.
 data Options { command: Command }
 

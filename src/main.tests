@@ -1,6 +1,7 @@
 // These tests run the real main on a simulated machine.
+import sim
 import server/scenarios {
-  CommandResult, check_all_or_nothing, check_concurrent, read_file_bytes, run_command,
+  CommandResult, check_all_or_nothing, check_concurrent, main_host, read_file_bytes, run_command,
   start_command, write_file,
 }
 
@@ -469,6 +470,57 @@ test "two commands at once act as if one ran after the other" (
 ) with scenarios {
   set_time_limit(120s)
   with_map(() => check_concurrent(first.arguments, second.arguments, reads: state_commands))
+}
+
+fn files_of(name: Str) -> List<List<u8>?> {
+  ["pages", "journal"].map(file => read_file_bytes("{name}/{file}"))
+}
+
+// Leaves the update in its journal, as a disk does that has no room for the pages.
+fn leave_in_journal(name: Str, edits: Str) {
+  main_host().edit_disk(disk => disk.max_file_size = 8000)
+  expect run_command("update {name}", input: edits).stderr.contains("safe in the journal")
+  main_host().edit_disk(disk => disk.max_file_size = 1 << 30)
+}
+
+fn copy_map(from: Str, to: Str) {
+  for file in ["pages", "journal"] {
+    if read_file_bytes("{from}/{file}") is some(stored) { write_file("{to}/{file}", stored) }
+  }
+}
+
+const more_than_any_command_makes = 120
+
+test "a command keeps to the map that it opened, whenever another takes its name" with scenarios {
+  set_time_limit(120s)
+  command = each("update MAP", "load MAP dot", "restore MAP 0", "history MAP", "create MAP 9 9")
+  operation = each(2..=more_than_any_command_makes)
+  with_map(() => {
+    write_file("dot", "P1 1 1 0")
+    leave_in_journal("map", "clear 5 1")
+    _ = output_of("create other 5 5")
+    leave_in_journal("other", "grow 0 0")
+    other = files_of("other")
+
+    copy_map("map", "undisturbed")
+    expected = run_command(command.replace("MAP", "undisturbed"), input: "grow 0 5")
+    (result, swap) = sim.pause_at_file_operation(
+      operation,
+      1m,
+      () => run_command(command.replace("MAP", "map"), input: "grow 0 5"),
+      _ => main_host().run_function(() => {
+        io.rename("map", "moved") catch _ { panic("it's there") }
+        io.rename("other", "map") catch _ { panic("it's there") }
+      }),
+    )
+
+    expect swap is none or operation < more_than_any_command_makes
+    if swap is none { return }
+    expect files_of("map") == other
+    expect result.exit_code == expected.exit_code and result.stdout == expected.stdout
+    expect output_of("history moved") == output_of("history undisturbed")
+    expect output_of("check moved") == output_of("check undisturbed")
+  })
 }
 
 // The first version of the program wrote this map, and left its third update in the journal. Don't
