@@ -26,6 +26,7 @@
 10. Looking back and comparing never change the map.
 11. After a restore, a cell is forest exactly if it was forest just after WHEN.
 12. A restore can itself be taken back, by restoring to the update before it.
+13. A command reads and changes only the map that it opened.
 
 ## Other rules
 - In a merger, of the identities that arrive, the one that brings the most cells stays, with ties settled
@@ -66,6 +67,8 @@
 - A journal that's left from another update or another map is refused as "written for other pages",
   and neither file is changed. Move it away and run `check`, but never delete any other journal. It's
   known by the map's header (its size, totals and roots), and one from the first version is trusted.
+- A command opens MAP once, before it reads any input, and keeps to that folder wherever it's moved. MAP
+  may be a link, but `pages` and `journal` may not.
 - `flock -s MAP cp -r MAP COPY` keeps updates out while a map is copied. Run `check` on any other copy,
   since other commands may answer from its mixed pages, or build on them.
 - An update may have been committed though its command failed or was killed. `history` tells, and

@@ -41,7 +41,8 @@ Build it with `stet build -o forest`. Then:
     ok: 1 patches, 20000 forested
 
 ## Commands
-MAP is a folder. X counts from 0 at the left, and Y from 0 at the top.
+MAP is a folder, and a command keeps to the one that it opened, even if that's moved or a link to it is
+repointed. X counts from 0 at the left, and Y from 0 at the top.
 
 | Command | What it does |
 |-|-|
@@ -158,6 +159,8 @@ stored links, tile edges and count of identities to be sound, which `check` audi
   That the date reaches the next update is only tested.
 - *Looking changes nothing.* Only `create`, `update`, `load` and `restore` make any of the calls by which
   the program writes, cuts or removes a file.
+- *One map.* A command opens at most one folder by its name. Apart from its edits or its picture, it reaches
+  every file from that open folder.
 - *Untouched tiles.* An update only asks for the cells of tiles that its edits' rectangles touch.
   That no other tile's page is read to answer is only tested. The proof leaves out a restore's scan
   of the past, which also reads old cells of tiles that it doesn't touch.
@@ -186,7 +189,7 @@ stored links, tile edges and count of identities to be sound, which `check` audi
   It's tested against the model, under faults, and beside other commands.
 - That a small clearing adds kilobytes, and that looking back at a cell reads few pages.
 - Recovery from a kill, a power cut or a failing disk, a power cut during recovery, and commands that
-  run at the same time.
+  run at the same time. So is a map that's swapped for another at each step of a command.
 - That a copy with pages from two versions causes no panic, and only passes `check` if it can be used.
 - That a command whose output isn't being read holds no update up, to a limit of 128 MB.
 - That small updates to a vast patch read few pages, and that freed pages are used again.

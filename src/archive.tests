@@ -1,11 +1,12 @@
 import random
 import system { FakeDisk }
+import ./by_name { open_pages }
 
 with Fs, Disk, FileInfo, FileControl = FakeDisk.new()
 
 fn empty_store() -> Pager {
   pager.create("store", "")
-  Pager.open("store", :writing)
+  open_pages(:writing)
 }
 
 fn value_of(size: Size, fill: Int) -> List<u8> { List.filled(size, u8(fill)) }
@@ -63,7 +64,7 @@ test "one of a key's many versions is found without reading the others" {
   }
 
   _ = pages.commit("")
-  (stored, update) = (Pager.open("store", :reading), each(0, 100, 249))
+  (stored, update) = (open_pages(:reading), each(0, 100, 249))
   before = Disk.read_at.calls.size
   expect archive.version_at(stored, 7, update)?.value == value_of(900, update)
   expect Disk.read_at.calls.size - before <= 5

@@ -1,5 +1,6 @@
 import random
 import system { FakeDisk }
+import ./by_name { open_map, open_pages }
 import ./comparison
 import ./edits
 import ./grid { Cell, Grid, tile_key }
@@ -8,7 +9,6 @@ import ./report { Report }
 import ./restore
 import ./store { Totals }
 import ./update
-import ./pager
 import ./past { Past }
 import ./tree { Tree }
 import ./view { View }
@@ -19,11 +19,11 @@ with Fs, Disk, FileInfo, FileControl = FakeDisk.new()
 fn sample() -> Store {
   grid = Grid { width: 6, height: 1, tile_side: 2 }
   store.create("map", grid)
-  _ = update.apply(Store.open("map", :writing), edits.parse(grid, "grow 0 0 4 1\ngrow 5 0"))
-  Store.open("map", :writing)
+  _ = update.apply(open_map(:writing), edits.parse(grid, "grow 0 0 4 1\ngrow 5 0"))
+  open_map(:writing)
 }
 
-fn open_and_check() { check(Store.open("map", :reading)) }
+fn open_and_check() { check(open_map(:reading)) }
 
 // These are right for a second update that changes nothing.
 const sound_totals = Totals { updates: 2, forested: 5, patches: 2, next_id: 3 }
@@ -225,7 +225,7 @@ test "damage to any page is found" {
 
 // Makes an update, and returns the file of pages as it is then.
 fn pages_after(lines: Str) -> List<u8> {
-  map = Store.open("map", :writing)
+  map = open_map(:writing)
   changes = edits.parse(map.grid(), lines)
   _ = update.apply(map, changes)
   copy Fs.files["map/pages"]
@@ -235,7 +235,7 @@ test "a page of the past that's damaged, or is from before the last update, is f
   _ = sample()
   (earlier, pages) = (pages_after("clear 0 0"), pages_after("clear 0 0 6 1"))
   var numbers = List<Int>()
-  map = Store.open("map", :reading)
+  map = open_map(:reading)
   map.past().each_page(map.pages, number => numbers.push(number))
   expect numbers.size == 4
 
@@ -267,7 +267,7 @@ fn copy_during(lines: Str, count: Size) {
 test "a copy that has a tile from before an update and its outline from after is called damaged" {
   _ = sample()
   copy_during("clear 0 0", 4)
-  expect View.latest(Store.open("map", :reading)).patch_at(Cell { x: 0, y: 0 }) fails Damaged { .. }
+  expect View.latest(open_map(:reading)).patch_at(Cell { x: 0, y: 0 }) fails Damaged { .. }
   expect pages_after("clear 1 0") fails Damaged {
     detail: "the tile at 0 0 doesn't match its outline",
   }
@@ -275,7 +275,7 @@ test "a copy that has a tile from before an update and its outline from after is
 
 test "a page that's in use and on the list of free pages is found" {
   _ = sample()
-  var pages = pager.Pager.open("map", :writing)
+  var pages = open_pages(:writing, "map")
   (root, cells) = (copy pages.root(), pages.read(1, :tile))
   pages.free(1)
   pages.write(1, :tile, cells)
@@ -285,7 +285,7 @@ test "a page that's in use and on the list of free pages is found" {
 
 test "a page that's neither in use nor free is found" {
   _ = sample()
-  var pages = pager.Pager.open("map", :writing)
+  var pages = open_pages(:writing, "map")
   root = copy pages.root()
   _ = pages.add(:tile, [])
   _ = pages.commit(root)
@@ -303,25 +303,25 @@ fn scattered_edits(edit rng: random.Rng, side: Size, count: Size) -> Text {
 
 fn listed_patches() -> List<(PatchId, Patch)> {
   var listed = List<(PatchId, Patch)>()
-  Store.open("map", :reading).each_patch((id, patch) => listed.push((id, patch)))
+  open_map(:reading).each_patch((id, patch) => listed.push((id, patch)))
   listed
 }
 
 fn shown_cells() -> List<List<PatchId?>> {
-  map = Store.open("map", :reading)
+  map = open_map(:reading)
   everywhere = Rect { left: 0, top: 0, right: map.grid().width, bottom: map.grid().height }
   map.tiles_in(everywhere).map(key => map.cell_patches(key))
 }
 
 fn look_back() {
-  map = Store.open("map", :reading)
+  map = open_map(:reading)
   for number in 0..map.totals().updates {
     _ = comparison.between(View.of(map, number), View.latest(map))
   }
 }
 
 fn restore_first() {
-  map = Store.open("map", :writing)
+  map = open_map(:writing)
   plan = restore.Plan.back_to(View.of(map, 1))
   _ = update.apply(map, plan.changes, homes: plan.homes)
 }

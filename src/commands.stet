@@ -28,12 +28,20 @@ pub fn create(folder: Path, grid: Grid) {
   }
 }
 
-// A `create` that was cut short may have left an empty folder, which is the same as none.
-fn open(folder: Path, access: pager.Access) -> Store {
-  Store.open(folder, access) catch io.Error { reason: :missing, .. } {
-    fail Refused { reason: "there's no map in {folder}" }
-  }
+fn no_map(name: Str) -> Refused { Refused { reason: "there's no map in {name}" } }
+
+// From here on a command keeps to this map, even if it's moved while the input is still coming.
+fn find(path: Path, access: pager.Access) -> io.Folder {
+  pager.open_folder(path, access) catch io.Error { reason: :missing, .. } { fail no_map("{path}") }
 }
+
+// A `create` that was cut short may have left an empty folder, which is the same as none.
+fn open_found(take folder: io.Folder, access: pager.Access) -> Store {
+  refusal = no_map(folder.name)
+  Store.open(folder, access) catch io.Error { reason: :missing, .. } { fail refusal }
+}
+
+fn open(path: Path, access: pager.Access) -> Store { open_found(find(path, access), access) }
 
 // With no WHEN, it's the map as it is now.
 fn look(map: Store, as_of: When?) -> View {
@@ -41,8 +49,15 @@ fn look(map: Store, as_of: When?) -> View {
   when.view(map) catch OutOfReach(refusal) { fail Refused { reason: refusal.reason } }
 }
 
-pub fn apply_edits(folder: Path, input: [u8], date: Date?, print: fn([u8]) fails io.Error) {
-  map = open(folder, :writing)
+pub fn apply_edits(
+  folder: Path,
+  read_input: fn() -> List<u8> fails io.Error,
+  date: Date?,
+  print: fn([u8]) fails io.Error,
+) {
+  found = find(folder, :writing)
+  input = read_input()
+  map = open_found(found, :writing)
   changes = edits.parse(map.grid(), input) catch BadLine(line) {
     fail Refused { reason: "line {line.number}: {line.problem.message}" }
   }
@@ -53,16 +68,18 @@ pub fn apply_edits(folder: Path, input: [u8], date: Date?, print: fn([u8]) fails
 // Makes the cells under a picture match it. `corner` is where its top left pixel goes.
 pub fn load_picture(
   folder: Path,
-  input: [u8],
+  read_input: fn() -> List<u8> fails io.Error,
   corner: Cell,
   date: Date?,
   print: fn([u8]) fails io.Error,
 ) {
+  found = find(folder, :writing)
+  input = read_input()
   pixels = picture.parse(input) catch problem {
     fail Refused { reason: "the picture can't be read: {problem.message}" }
   }
 
-  map = open(folder, :writing)
+  map = open_found(found, :writing)
   rect = map.grid().rect(corner.x, corner.y, pixels.width, pixels.height)
     else fail Refused { reason: "the picture isn't all inside the map" }
   commit_and_report(map, [Edit { rect, paint: :picture(pixels) }], date, print)

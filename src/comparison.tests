@@ -1,5 +1,6 @@
 import random
 import system { FakeDisk }
+import ./by_name { open_map }
 import ./edits
 import ./grid { Grid, TileSide }
 import ./model { Model }
@@ -22,7 +23,7 @@ fn Study.observe(edit self, forest: [Bool]) {
     forest.size,
     at => "{if forest[at] { "grow" } else { "clear" }} {at % @grid.width} {at / @grid.width}",
   )
-  made = update.apply(Store.open("map", :writing), edits.parse(@grid, lines.join("\n"))) else return
+  made = update.apply(open_map(:writing), edits.parse(@grid, lines.join("\n"))) else return
   var next = @models[@models.size - 1]
   _ = next.update(forest)
   @models.push(next)
@@ -30,7 +31,7 @@ fn Study.observe(edit self, forest: [Bool]) {
 }
 
 fn Study.compare(self, from: Size, to: Size) -> Text {
-  map = Store.open("map", :reading)
+  map = open_map(:reading)
   printed = between(View.of(map, from), View.of(map, to)).lines()
   expect printed == @models[from].compare(@models[to])
   printed

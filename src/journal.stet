@@ -14,32 +14,29 @@ pub data Journal {
 
 Journal is Bytes { is_saved = true }
 
-fn path(folder: Path) -> Path { "{folder}/journal" }
+const file_name = "journal"
 
 pub spec fn is_durable() -> Bool {
-  any io.save(_, _, durable) returned _ { durable }
+  any io.Folder.save(_, _, _, _, durable) returned _ { durable }
 }
 
 // This is the commit point: the file appears whole or not at all.
-pub fn Journal.save(self, folder: Path) {
+pub fn Journal.save(self, folder: io.Folder) {
   claim if succeeds { is_durable() }
 
   var stored = bytes.encode(self)
   stored.put_le32(crc.crc32c(0, stored))
-  io.save(path(folder), stored)
+  folder.save(file_name, stored)
 }
 
-pub fn load(folder: Path) -> Journal? {
+pub fn load(folder: io.Folder) -> Journal? {
   // Only a journal that isn't there is passed over.
-  claim if succeeds and result is none { io.read failed io.Error { reason: :missing, .. } }
+  claim if succeeds and result is none { io.Folder.read failed io.Error { reason: :missing, .. } }
 
-  stored = io.read(path(folder)) catch io.Error { reason: :missing, .. } { return none }
+  stored = folder.read(file_name) catch io.Error { reason: :missing, .. } { return none }
   journal = decode(stored) else fail Damaged { detail: "its journal can't be read" }
   journal
 }
-
-// For a journal that was found, since its writer may have stopped before its name was durable.
-pub fn sync(folder: Path) { io.sync_parent(path(folder)) }
 
 fn decode(stored: [u8]) -> Journal? {
   body = try stored.slice(0, stored.size - 4)
@@ -53,9 +50,9 @@ pub fn Journal.belongs_with(self, header: Page) -> Bool {
 }
 
 // Writes the pages to their places, and then removes the journal. It's safe to repeat.
-pub fn Journal.apply(self, folder: Path, file: io.File) {
+pub fn Journal.apply(self, folder: io.Folder, file: io.File) {
   // The journal is only removed once the pages are durable.
-  claim before io.remove(_, _) { io.File.sync returned _ }
+  claim before io.Folder.remove(_, _, _) { io.File.sync returned _ }
   claim before io.File.write_at(_, _, _) { io.File.sync never called }
   claim before io.File.sync(_) { io.File.write_at.calls.size == @pages.size }
 
@@ -73,5 +70,5 @@ pub fn Journal.apply(self, folder: Path, file: io.File) {
   file.sync()
 
   // If a power cut brings it back, it's applied again, and the next commit replaces it for good.
-  io.remove(path(folder), durable: false)
+  folder.remove(file_name, durable: false)
 }

@@ -12,15 +12,33 @@ import ./pager { Pager }
 import ./when { When }
 
 // No command changes a map but by a commit, or by finishing one.
-claim never uses files except [files.read, pager.create, Pager.open, Pager.commit]
-
-// A command looks up one folder by its name, once. Apart from its input, every file that it reads or
-// changes is reached from that open folder, wherever that's moved.
 claim never uses files except [
-  read_input, io.Folder.open_to_read, io.Folder.open_to_edit, io.Folder.open_or_create,
-  io.Folder.lock, io.Folder.open, io.Folder.open_to_write, io.Folder.read, io.Folder.save,
-  io.Folder.save_new, io.Folder.remove, io.Folder.sync, io.File.read_exact, io.File.write_at,
-  io.File.resize, io.File.sync,
+  files.read,
+  pager.create,
+  pager.open_folder,
+  Pager.open,
+  Pager.commit,
+]
+
+// A command looks up one folder by its name, once. Apart from its input, every file that it reads
+// or changes is reached from that open folder, wherever that's moved.
+claim never uses files except [
+  read_input,
+  io.Folder.open_to_read,
+  io.Folder.open_to_edit,
+  io.Folder.open_or_create,
+  io.Folder.lock,
+  io.Folder.open,
+  io.Folder.open_to_write,
+  io.Folder.read,
+  io.Folder.save,
+  io.Folder.save_new,
+  io.Folder.remove,
+  io.Folder.sync,
+  io.File.read_exact,
+  io.File.write_at,
+  io.File.resize,
+  io.File.sync,
 ]
 
 claim before io.Folder.open_to_read(_) { not has_opened_a_folder() }
@@ -97,18 +115,19 @@ fn run(command: Command, print: fn([u8]) fails io.Error) {
       and io.File.resize never called
       and Pager.commit never called
       and pager.create never called
-      and io.save never called
-      and io.remove never called
+      and io.Folder.save never called
+      and io.Folder.save_new never called
+      and io.Folder.remove never called
   }
 
   match command {
     :create(map, width, height, options) =>
       commands.create(map.path(), Grid { width, height, tile_side: options.tile })
     :update(map, options) =>
-      commands.apply_edits(map.path(), read_input(options.file), options.date, print)
+      commands.apply_edits(map.path(), () => read_input(options.file), options.date, print)
     :load(map, picture, options) => {
       corner = Cell { x: options.left, y: options.top }
-      commands.load_picture(map.path(), read_input(picture), corner, options.date, print)
+      commands.load_picture(map.path(), () => read_input(picture), corner, options.date, print)
     }
     :restore(map, when, options) => commands.restore_to(map.path(), when, options.date, print)
     :status(map, look) => commands.status(map.path(), look.as_of, print)

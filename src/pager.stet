@@ -12,7 +12,7 @@ Header is Bytes { is_saved = true }
 pub type Access = reading | writing
 
 pub type Pager {
-  folder: Path,
+  folder: io.Folder,
   file: io.File,
   lock: io.Lock,
   header: Header,
@@ -23,22 +23,30 @@ pub type Pager {
 // After `journaled`, the commit is safe, and the next writer finishes putting its pages in place.
 pub type Outcome = applied | journaled(io.Error)
 
-fn path(folder: Path) -> Path { "{folder}/pages" }
+const file_name = "pages"
 
 // Fails with `exists` if the folder has pages already, or a journal that would be applied to them.
-pub fn create(folder: Path, root: [u8]) {
-  io.make_folders(folder)
-  _lock = io.lock("{folder}/")
-  if journal.load(folder) is not none { fail io.error(folder, :exists) }
+pub fn create(path: Path, root: [u8]) {
+  folder = io.Folder.open_or_create(path)
+  _lock = folder.lock()
+  if journal.load(folder) is not none { fail io.error(path, :exists) }
   header = Header { page_count: 1, first_free: none, root }
-  io.save_new(path(folder), header.page().encode(0))
+  folder.save_new(file_name, header.page().encode(0))
 }
 
 fn Header.page(self) -> Page { Page { kind: :header, payload: bytes.encode(self) } }
 
+// The result stays the same folder, whatever its path comes to name.
+pub fn open_folder(path: Path, access: Access) -> io.Folder {
+  match access {
+    :reading => io.Folder.open_to_read(path)
+    :writing => io.Folder.open_to_edit(path)
+  }
+}
+
 // Readers share the folder, and a writer has it alone, until the Pager is dropped. A reader looks
 // through an unfinished commit's journal, and a writer finishes that commit.
-pub fn Pager.open(folder: Path, access: Access) -> Pager {
+pub fn Pager.open(take folder: io.Folder, access: Access) -> Pager {
   // A commit that's found is made durable before it's finished, as a new one would be.
   claim before io.File.resize(_, _) { access is :writing and journal.is_durable() }
   claim before io.File.write_at(_, _, _) { access is :writing and journal.is_durable() }
@@ -50,13 +58,13 @@ pub fn Pager.open(folder: Path, access: Access) -> Pager {
 
   // Nobody is shown a commit that could still be lost.
   claim if succeeds {
-    journal.load returned none or journal.is_durable() or io.sync_parent returned _
+    journal.load returned none or journal.is_durable() or io.Folder.sync returned _
   }
 
-  lock = io.lock("{folder}/", shared: access is :reading)
+  lock = folder.lock(shared: access is :reading)
   file = match access {
-    :reading => io.open(path(folder))
-    :writing => io.open_to_write(path(folder), create: false)
+    :reading => folder.open(file_name)
+    :writing => folder.open_to_write(file_name, create: false)
   }
 
   var unfinished = journal.load(folder)
@@ -66,8 +74,9 @@ pub fn Pager.open(folder: Path, access: Access) -> Pager {
     commit.apply(folder, file)
   }
 
-  // What a reader prints mustn't be undone by a power cut.
-  if unfinished is not none { journal.sync(folder) }
+  // What a reader prints mustn't be undone by a power cut, and the journal's writer may have
+  // stopped before its name was durable.
+  if unfinished is not none { folder.sync() }
 
   pages = unfinished?.pages else Map()
   stored = Page { kind: :header, payload: read_page(file, pages, 0, :header) }

@@ -1,18 +1,19 @@
 import system { FakeDisk }
+import ./by_name { open_pages }
 
 with Fs, Disk, FileInfo, FileControl = FakeDisk.new()
 
 // Makes a store whose page 1 holds "old".
 fn create_sample() {
   create("store", "first")
-  var pages = Pager.open("store", :writing)
+  var pages = open_pages(:writing)
   expect pages.add(:tile, "old".bytes) == 1
   expect pages.commit("second") is :applied
 }
 
 // Changes page 1 and adds page 2.
 fn change_sample() -> Outcome {
-  var pages = Pager.open("store", :writing)
+  var pages = open_pages(:writing)
   pages.write(1, :tile, "new".bytes)
   _ = pages.add(:tile, "added".bytes)
   pages.commit("third")
@@ -20,7 +21,7 @@ fn change_sample() -> Outcome {
 
 // Returns whether `change_sample` took effect, and expects all of it or none.
 fn is_changed(access: Access) -> Bool {
-  pages = Pager.open("store", access)
+  pages = open_pages(access)
   if pages.root() == "second".bytes {
     expect pages.read(1, :tile) == "old".bytes
     return false
@@ -32,7 +33,7 @@ fn is_changed(access: Access) -> Bool {
 
 test "changes are dropped without a commit" {
   create_sample()
-  var pages = Pager.open("store", :writing)
+  var pages = open_pages(:writing)
   pages.write(1, :tile, "new".bytes)
   expect pages.read(1, :tile) == "new".bytes
   _ = take pages
@@ -42,11 +43,11 @@ test "changes are dropped without a commit" {
 test "freed pages are used again before the file grows" {
   create_sample()
   _ = change_sample()
-  var pages = Pager.open("store", :writing)
+  var pages = open_pages(:writing)
   pages.free(1)
   pages.free(2)
   _ = pages.commit("")
-  var reopened = Pager.open("store", :writing)
+  var reopened = open_pages(:writing)
   expect [reopened.add(:node, []), reopened.add(:node, []), reopened.add(:node, [])] == [2, 1, 3]
 }
 
@@ -83,7 +84,7 @@ test "a power cut while a failed commit is being finished leaves all of it or no
   create_sample()
   is_committed = change_with_fault(each(0..changes_in_a_commit))
   Disk.power_loss_after = each(0..changes_in_a_commit)
-  _ = Pager.open("store", :writing) catch _ {}
+  _ = open_pages(:writing) catch _ {}
   Disk.restart(each(0..6))
   expect is_changed(:reading) or not is_committed
 }
@@ -118,7 +119,7 @@ test "a damaged journal is refused, and not dropped" {
   Disk.resize.answer_next(:failed(:full))
   _ = change_sample()
   Fs.files["store/journal"][20] ^= 1
-  expect Pager.open("store", each(Access.all)) fails Damaged { .. }
+  expect open_pages(each(Access.all)) fails Damaged { .. }
 }
 
 test "a journal that can't be read isn't taken to be missing" {
@@ -126,13 +127,13 @@ test "a journal that can't be read isn't taken to be missing" {
   Disk.resize.answer_next(:failed(:full))
   _ = change_sample()
   Fs.denied = ["store/journal"]
-  expect Pager.open("store", each(Access.all)) fails io.Error { reason: :denied, .. }
+  expect open_pages(each(Access.all)) fails io.Error { reason: :denied, .. }
 }
 
 test "a page that's damaged, missing or of another kind is refused" {
   create_sample()
   Fs.files["store/pages"][page.size + 9] ^= 1
-  pages = Pager.open("store", :reading)
+  pages = open_pages(:reading)
   expect pages.read(0, :tile) fails Damaged { detail: "page 0 is of the wrong kind" }
   expect pages.read(1, :tile) fails Damaged { detail: "page 1 fails its checksum" }
   expect pages.read(2, :tile) fails Damaged { detail: "page 2 is missing" }
@@ -158,9 +159,9 @@ test "a journal that's left over from an earlier commit doesn't undo a later one
   Disk.resize.answer_next(:failed(:full))
   _ = change_sample()
   left_over = copy Fs.files["store/journal"]
-  _ = Pager.open("store", :writing).commit("fourth")
+  _ = open_pages(:writing).commit("fourth")
   Fs.files["store/journal"] = left_over
-  expect Pager.open("store", each(Access.all)) fails Damaged { .. }
+  expect open_pages(each(Access.all)) fails Damaged { .. }
 }
 
 // A store's files at the moment that a commit has saved its journal.
@@ -172,7 +173,7 @@ fn snapshots(name: Str, count: Size) -> List<Snapshot> {
   create(folder, "{name} 0")
   var taken = List<Snapshot>()
   for number in 1..=count {
-    var pages = Pager.open(folder, :writing)
+    var pages = open_pages(:writing, folder)
     _ = pages.add(:tile, [])
     Disk.resize.answer_next(:failed(:full))
     expect pages.commit("{name} {number}") is :journaled(_)
@@ -193,9 +194,9 @@ test "a journal is only used with the pages from just before or after its own co
   Fs.files["store/pages"] = mixed.pages
   Fs.files["store/journal"] = mixed.journal
   if is_ours and journaled - 1 <= stored <= journaled {
-    expect Pager.open("store", each(Access.all)).root() == "store {journaled}".bytes
+    expect open_pages(each(Access.all)).root() == "store {journaled}".bytes
   } else {
-    expect Pager.open("store", each(Access.all)) fails Damaged { .. }
+    expect open_pages(each(Access.all)) fails Damaged { .. }
     expect Fs.files["store/pages"] == mixed.pages and Fs.files["store/journal"] == mixed.journal
   }
 }
@@ -203,7 +204,7 @@ test "a journal is only used with the pages from just before or after its own co
 test "a journal mends a header that was torn as it was written" {
   _ = snapshots("store", 1)
   Fs.files["store/pages"][20] ^= 1
-  expect Pager.open("store", each(Access.all)).root() == "store 1".bytes
+  expect open_pages(each(Access.all)).root() == "store 1".bytes
 }
 
 test "a page past the header's count is refused, though the file has it" {
@@ -211,5 +212,5 @@ test "a page past the header's count is refused, though the file has it" {
   header = copy Fs.files["store/pages"][..page.size]
   _ = change_sample()
   Fs.files["store/pages"] = concat([header, Fs.files["store/pages"][page.size..]])
-  expect Pager.open("store", :reading).read(2, :tile) fails Damaged { detail: "page 2 is missing" }
+  expect open_pages(:reading).read(2, :tile) fails Damaged { detail: "page 2 is missing" }
 }

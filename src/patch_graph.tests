@@ -1,4 +1,5 @@
 import system { FakeDisk }
+import ./by_name { open_pages }
 import ./grid { tile_key }
 
 with Fs, Disk, FileInfo, FileControl = FakeDisk.new()
@@ -25,7 +26,7 @@ fn linked(edit graph: Graph, pages: Pager, key: TileKey, number: Size) -> List<(
 
 test "links are made in both directions, and repaired when a tile changes" {
   pager.create("store", "")
-  var pages = Pager.open("store", :writing), graph = Graph.new(sample_grid, Tree {})
+  var pages = open_pages(:writing), graph = Graph.new(sample_grid, Tree {})
   graph = redraw(graph, edit pages, [(top_left, "..# ..# ###"), (top_right, "#.. ... #..")])
   graph = redraw(graph, edit pages, [(bottom_left, "### ... ...")])
   expect linked(edit graph, pages, top_left, 0)

@@ -1,6 +1,7 @@
 import random
 import system { FakeDisk }
 import ./audit
+import ./by_name { open_map }
 import ./comparison
 import ./edits
 import ./grid { Cell, TileSide }
@@ -29,14 +30,14 @@ fn Trial.observe(edit self, forest: [Bool]) {
     forest.size,
     at => "{if forest[at] { "grow" } else { "clear" }} {at % @grid.width} {at / @grid.width}",
   )
-  _ = update.apply(Store.open("map", :writing), edits.parse(@grid, lines.join("\n")))
+  _ = update.apply(open_map(:writing), edits.parse(@grid, lines.join("\n")))
   var next = @models[@last()]
   if next.update(forest) is not none { @models.push(next) }
 }
 
 // Returns each cell's patch, or 0 if it's cleared.
 fn Trial.stored_ids(self) -> List<Int> {
-  map = Store.open("map", :reading)
+  map = open_map(:reading)
   List.filled_by(
     @grid.width * @grid.height,
     at => View.latest(map).patch_at(Cell { x: at % @grid.width, y: at / @grid.width }) else 0,
@@ -44,7 +45,7 @@ fn Trial.stored_ids(self) -> List<Int> {
 }
 
 fn restore_to(number: Size) -> Text? {
-  map = Store.open("map", :writing)
+  map = open_map(:writing)
   plan = Plan.back_to(View.of(map, number))
   update.apply(map, plan.changes, homes: plan.homes)?.report.lines()
 }
@@ -59,7 +60,7 @@ fn Trial.restore(edit self, number: Size) {
   expect ids.map(id => id != 0) == @forest(number)
   expect ids.all(id => id == 0 or @models[before].ids.has(id) or id >= @models[before].next_id)
 
-  map = Store.open("map", :reading)
+  map = open_map(:reading)
   audit.check(map)
   lines = printed else return
   @models.push(next)

@@ -1,6 +1,7 @@
 // A map in its files: the tiles' pages, and the trees that find tiles, outlines, patches and
 // reports, and keep the past.
 import bytes { Bytes }
+import io
 import time { Date }
 import ./grid { Cell, Grid, Rect, TileKey, tile_key }
 import ./identity { PatchId }
@@ -49,9 +50,9 @@ pub type Store {
   replaced_cells: List<Change> = [],
 }
 
-pub fn create(folder: Path, grid: Grid) { pager.create(folder, bytes.encode(Root { grid })) }
+pub fn create(path: Path, grid: Grid) { pager.create(path, bytes.encode(Root { grid })) }
 
-pub fn Store.open(folder: Path, access: pager.Access) -> Store {
+pub fn Store.open(take folder: io.Folder, access: pager.Access) -> Store {
   pages = Pager.open(folder, access)
   root = bytes.try_decode<Root>(pages.root()) else fail Damaged { detail: "its root can't be read" }
   Store { pages, root }

@@ -1,11 +1,12 @@
 import random
 import system { FakeDisk }
+import ./by_name { open_pages }
 
 with Fs, Disk, FileInfo, FileControl = FakeDisk.new()
 
 fn empty_store() -> Pager {
   pager.create("store", "")
-  Pager.open("store", :writing)
+  open_pages(:writing)
 }
 
 fn Tree.listed(self, pages: Pager, low: Key, high: Key) -> List<(Int, List<u8>)> {

@@ -1,6 +1,7 @@
 import random
 import system { FakeDisk }
 import ./audit
+import ./by_name { open_map }
 import ./edits { Paint }
 import ./grid { Cell, Grid, Rect, TileSide, max_length }
 import ./model { Model }
@@ -31,7 +32,7 @@ fn Trial.untouched_pages(self, changes: [Edit]) -> List<page.Number> {
     }
   }
 
-  map = Store.open("map", :reading)
+  map = open_map(:reading)
   everywhere = Rect { left: 0, top: 0, right: @grid.width, bottom: @grid.height }
   map.tiles_in(everywhere).filter(key => not touched.has(key)).filter_map(key => map.tile_page(key))
 }
@@ -55,11 +56,11 @@ fn Trial.update(edit self, changes: [Edit]) -> Text {
   // While the update runs, the pages of the tiles that it doesn't touch fail their checksums.
   untouched = @untouched_pages(changes)
   garble(untouched)
-  printed = apply(Store.open("map", :writing), changes)?.report.lines()
+  printed = apply(open_map(:writing), changes)?.report.lines()
   garble(untouched)
   expect printed == @model.update(forest)
 
-  map = Store.open("map", :reading)
+  map = open_map(:reading)
   var areas = Map<Int, Int>()
   map.each_patch((id, patch) => {
     areas[id] = patch.area
@@ -72,7 +73,7 @@ fn Trial.update(edit self, changes: [Edit]) -> Text {
 }
 
 fn Trial.compare_cells(self) {
-  map = Store.open("map", :reading)
+  map = open_map(:reading)
   audit.check(map)
   for at, id in @model.ids {
     expect (View.latest(map).patch_at(Cell { x: at % @grid.width, y: at / @grid.width }) else 0)
@@ -104,14 +105,12 @@ test "the largest piece keeps the identity, and a tie goes to the first" {
 
 // Applies lines of edits with no model, for a map that's too large for one.
 fn report_of(lines: Str) -> Text {
-  map = Store.open("map", :writing)
+  map = open_map(:writing)
   changes = edits.parse(map.grid(), lines)
   apply(map, changes)?.report.lines() else ""
 }
 
-fn id_at(x: Int, y: Int) -> PatchId? {
-  View.latest(Store.open("map", :reading)).patch_at(Cell { x, y })
-}
+fn id_at(x: Int, y: Int) -> PatchId? { View.latest(open_map(:reading)).patch_at(Cell { x, y }) }
 
 test "on a wide map, a tie goes to the higher piece and not to the one further left" {
   store.create("map", Grid { width: max_length, height: 3, tile_side: 64 })
@@ -164,7 +163,7 @@ test "a piece that spans more tiles but has fewer cells loses the identity" {
 // Returns how many times an update reads from the disk.
 fn Trial.reads_for(self, changes: [Edit]) -> Int {
   before = Disk.read_at.calls.size
-  expect apply(Store.open("map", :writing), changes) is not none
+  expect apply(open_map(:writing), changes) is not none
   Disk.read_at.calls.size - before
 }
 
@@ -204,7 +203,7 @@ test "an update isn't committed if its areas don't add up" {
   _ = trial.draw("#.")
 
   // A fragment that's in no patch would be counted as growth.
-  map = Store.open("map", :writing)
+  map = open_map(:writing)
   var graph = map.graph(), outline = map.read_outline(0)
   outline.fragments[0].patch = none
   patch_graph.overwrite(edit graph, 0, outline)
@@ -225,7 +224,7 @@ test "an update isn't committed if a tile doesn't match its outline" {
   _ = trial.draw("###")
 
   // This takes a cell away behind the graph's back.
-  var map = Store.open("map", :writing)
+  var map = open_map(:writing)
   map.write_tile(0, map.read_tile(0), Tile.label(3, List.filled_by(9, at => at < 2)))
   (graph, totals) = (map.graph(), map.totals())
   _ = map.commit(graph, [], totals, Report {
@@ -237,7 +236,7 @@ test "an update isn't committed if a tile doesn't match its outline" {
   })
 
   pages = copy Fs.files["map/pages"]
-  expect apply(Store.open("map", :writing), [trial.painted(:clear, 0, 0)]) fails Damaged { .. }
+  expect apply(open_map(:writing), [trial.painted(:clear, 0, 0)]) fails Damaged { .. }
   expect Fs.files["map/pages"] == pages
 }
 
@@ -331,7 +330,7 @@ test "many wounds at once in a lattice agree with the model" (seed: u64, tile_si
 test "an update isn't committed if a patch that it follows to its end has another area" {
   var trial = Trial.new(3, 1, 1)
   _ = trial.draw("###")
-  map = Store.open("map", :writing)
+  map = open_map(:writing)
   (graph, totals) = (map.graph(), map.totals())
   wrong = Patch { area: each(2, 4), marker: Cell { x: 0, y: 0 } }
   _ = map.commit(graph, [(1, wrong)], totals, Report {
@@ -360,7 +359,7 @@ test "forest that comes and goes doesn't use up pages, but for those of the past
 }
 
 fn size_without_past() -> Int {
-  map = Store.open("map", :reading)
+  map = open_map(:reading)
   var size: Int = Fs.files["map/pages"].size
   map.past().each_page(map.pages, _ => size -= page.size)
   size

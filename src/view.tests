@@ -1,13 +1,14 @@
 import random
 import system { FakeDisk }
 import ./audit
+import ./by_name { open_map }
 import ./edits
 import ./update
 
 with Fs, Disk, FileInfo, FileControl = FakeDisk.new()
 
 fn apply(lines: Str) {
-  map = Store.open("map", :writing)
+  map = open_map(:writing)
   changes = edits.parse(map.grid(), lines)
   _ = update.apply(map, changes)
 }
@@ -34,7 +35,7 @@ const span = Rect { left: 1, top: 0, right: side, bottom: side }
 
 // Asks the store itself, which knows nothing of the past.
 fn answers_today() -> Answers {
-  map = Store.open("map", :reading)
+  map = open_map(:reading)
   var answers = Answers {
     totals: map.totals(),
     by_identity: List.filled_by(last_asked_id, at => map.patch(at + 1)),
@@ -79,7 +80,7 @@ test "a view of each update says what the map said at the time" (seed: u64) {
     said[answers.totals.updates] = answers
   }
 
-  map = Store.open("map", :reading)
+  map = open_map(:reading)
   audit.check(map)
   for number, answers in said { expect answers_of(View.of(map, number)) == answers }
 }
@@ -93,7 +94,7 @@ test "a tile that changes in every update has all of its past, in a tree of its 
     said[answers.totals.updates] = answers
   }
 
-  map = Store.open("map", :reading)
+  map = open_map(:reading)
   audit.check(map)
   for number, answers in said { expect answers_of(View.of(map, number)) == answers }
 }
@@ -102,7 +103,7 @@ test "a past whose cells and identities disagree is called damage" {
   store.create("map", Grid { width: side, height: side, tile_side: 4 })
   apply("grow 0 0\ngrow 2 0")
   apply("clear 2 0")
-  map = Store.open("map", :reading)
+  map = open_map(:reading)
   view = View { ..View.of(map, 1), past: Past { ..map.past(), identities: Archive {} } }
   expect view.cell_patches(0) fails Damaged { detail: "the tile at 0 0 doesn't match its past" }
 }

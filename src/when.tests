@@ -1,4 +1,5 @@
 import system { FakeDisk }
+import ./by_name { open_map }
 import ./edits
 import ./grid { Cell, Grid, Rect }
 import ./update
@@ -20,10 +21,10 @@ test "a date means the last update that's dated on or before it" (undated: Few, 
   var dates = List<Date?>.filled(undated, none)
   for at in 0..gaps.size { dates.push(day(gaps[..=at].sum())) }
   for x, date in dates {
-    _ = update.apply(Store.open("map", :writing), edits.parse(grid, "grow {x} 0"), date)
+    _ = update.apply(open_map(:writing), edits.parse(grid, "grow {x} 0"), date)
   }
 
-  map = Store.open("map", :reading)
+  map = open_map(:reading)
   for asked in -1..gaps.sum() + 2 {
     when = When.date(day(asked))
     match dates.find_last_where(date => date is some(observed) and observed <= day(asked)) {
@@ -46,12 +47,12 @@ test "looking back at a cell reads few pages, with 1,024 tiles and 300 updates t
       "grow 0 0 64 64"
     }
 
-    _ = update.apply(Store.open("map", :writing), edits.parse(grid, lines), day(number))
+    _ = update.apply(open_map(:writing), edits.parse(grid, lines), day(number))
   }
 
   for number in [0, 1, 150, 299] {
     before = Disk.read_at.calls.size
-    map = Store.open("map", :reading)
+    map = open_map(:reading)
     seen = When.date(day(number)).view(map)
     expect seen.tiles_in(Rect { left: 4, top: 4, right: 6, bottom: 5 }).size == 2
     expect (seen.patch_at(Cell { x: 9, y: 9 }) == 1) == (number % 2 == 0)

@@ -74,5 +74,21 @@ def a_backup_is_moved_into_place():
     assert run("check old") == f"ok: 1 patches, {SIDE * SIDE} forested\n"
 
 
+def a_map_is_moved_while_its_edits_are_still_coming():
+    run("create hill 8 1")
+    run("create dale 8 1")
+    with subprocess.Popen([PROGRAM, "update", "hill"], stdin=subprocess.PIPE, stdout=subprocess.DEVNULL) as writer:
+        writer.stdin.write(b"# This is more than a pipe holds, so it has begun to read.\n" * 20_000)
+        writer.stdin.flush()
+        os.mkdir("elsewhere")
+        os.rename("hill", "elsewhere/hill")
+        os.rename("dale", "hill")
+        writer.stdin.write(b"grow 0 0\n")
+    assert writer.returncode == 0
+    assert run("history hill") == ""
+    assert run("check elsewhere/hill") == "ok: 1 patches, 1 forested\n"
+
+
 a_link_is_repointed_to_a_map_with_a_journal()
 a_backup_is_moved_into_place()
+a_map_is_moved_while_its_edits_are_still_coming()
