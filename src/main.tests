@@ -523,6 +523,28 @@ test "a command keeps to the map that it opened, whenever another takes its name
   })
 }
 
+const other_pages = "the map is damaged: its journal was written for other pages"
+
+test "the journal of a map with the same size and totals is refused" with scenarios {
+  scenarios.run(main, autostart: false, () => {
+    _ = output_of("create first 8 3")
+    if each(true, false) { copy_map("first", "second") } else { _ = output_of("create second 8 3") }
+    _ = output_of("update first", "grow 0 0 3 1") + output_of("update second", "grow 0 2 3 1")
+    leave_in_journal("first", "grow 7 1")
+    copy_map("first", "whole")
+    write_file("second/journal", read_file_bytes("first/journal") else panic("it was left"))
+
+    mixed = files_of("second")
+    for command in ["show second 0 0 8 3", "check second", "update second", "restore second 0"] {
+      expect run_command(command) == failure(3, other_pages)
+    }
+
+    expect files_of("second") == mixed
+    expect output_of("update whole") == "no change\n"
+    expect output_of("check whole") == "ok: 2 patches, 4 forested\n"
+  })
+}
+
 // The first version of the program wrote this map, and left its third update in the journal. Don't
 // write it again, since it stands for the maps that users already have.
 const first_pages: [u8] = embed "first_map/pages"
