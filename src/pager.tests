@@ -1,3 +1,4 @@
+import random
 import system { FakeDisk }
 import ./by_name { open_pages }
 
@@ -198,6 +199,60 @@ test "a journal is only used with the pages from just before or after its own co
   } else {
     expect open_pages(each(Access.all)) fails Damaged { .. }
     expect Fs.files["store/pages"] == mixed.pages and Fs.files["store/journal"] == mixed.journal
+  }
+}
+
+// Expects the journal to be used with these pages, or else refused with neither file changed.
+fn expect_used(mixed: Snapshot, is_used: Bool) {
+  for access in Access.all {
+    Fs.files["store/pages"] = mixed.pages
+    Fs.files["store/journal"] = mixed.journal
+    if is_used {
+      _ = open_pages(access)
+    } else {
+      expect open_pages(access) fails Damaged { detail: "its journal was written for other pages" }
+      expect Fs.files["store/pages"] == mixed.pages and Fs.files["store/journal"] == mixed.journal
+    }
+  }
+}
+
+// Makes a store of three pages besides its header, and returns its file.
+fn new_file() -> List<u8> {
+  io.remove_tree("store")
+  create("store", "")
+  var pages = open_pages(:writing)
+  for _ in 0..3 { _ = pages.add(:tile, []) }
+  _ = pages.commit("")
+  copy Fs.files["store/pages"]
+}
+
+// Changes one page in a copy of a file, and nothing that the header counts. Returns the commit's
+// journal, and the file after it.
+fn change_copy(file: [u8], number: page.Number, payload: Str) -> Snapshot {
+  Fs.files["store/pages"] = file
+  var pages = open_pages(:writing)
+  pages.write(number, :tile, payload.bytes)
+  Disk.resize.answer_next(:failed(:full))
+  expect pages.commit("") is :journaled(_)
+  saved = copy Fs.files["store/journal"]
+  _ = open_pages(:writing)
+  Snapshot { pages: Fs.files["store/pages"], journal: saved }
+}
+
+test "among stores and copies that look alike, a journal is only used with its own" (seed: u64) {
+  var rng = random.new(seed), files = List.filled_by(2, _ => new_file())
+  var commits = List<(Size, Size, List<u8>)>()
+  for step in 0..4 {
+    before = rng.below(files.size)
+    made = change_copy(files[before], 1 + rng.below(3), "{step}")
+    commits.push((before, files.size, made.journal))
+    files.push(made.pages)
+  }
+
+  for (before, after, saved) in commits {
+    for at, pages in files {
+      expect_used(Snapshot { pages, journal: saved }, at == before or at == after)
+    }
   }
 }
 
