@@ -44,11 +44,6 @@ fn decode(stored: [u8]) -> Journal? {
   bytes.try_decode<Journal>(body)
 }
 
-// Whether a file with this page 0 is from just before or after the commit.
-pub fn Journal.belongs_with(self, header: Page) -> Bool {
-  @header_before is none or @header_before == header or @pages.get(0) == header
-}
-
 // Writes the pages to their places, and then removes the journal. It's safe to repeat.
 pub fn Journal.apply(self, folder: io.Folder, file: io.File) {
   // The journal is only removed once the pages are durable.

@@ -602,3 +602,27 @@ test "an older program's map can be restored as far back as its last update" wit
     expect output_of("check map") == "ok: 2 patches, 27 forested\n"
   })
 }
+
+// The last program that stamped no headers wrote this map, of the woods and the road, and left a
+// third update in the journal. Don't write it again either.
+const unstamped_pages: [u8] = embed "unstamped_map/pages"
+const unstamped_journal: [u8] = embed "unstamped_map/journal"
+
+test "a map with no stamp is still read, recovered and updated" with scenarios {
+  files: List<(Str, [u8])> = [("map/pages", unstamped_pages), ("map/journal", unstamped_journal)]
+  scenarios.run(main, autostart: false, files: files, () => {
+    expect output_of("check map") == "ok: 2 patches, 51 forested\n"
+    expect output_of("update map", "grow 5 1").contains("merged 1 2 -> 1\n")
+    expect output_of("check map") == "ok: 1 patches, 52 forested\n"
+  })
+}
+
+test "an older program's journal is refused once its map has been stamped" with scenarios {
+  (pages, journal) = each((first_pages, first_journal), (unstamped_pages, unstamped_journal))
+  files: List<(Str, [u8])> = [("map/pages", pages)]
+  scenarios.run(main, autostart: false, files: files, () => {
+    _ = output_of("update map", "clear 0 0")
+    write_file("map/journal", journal)
+    expect run_command(each("check map", "update map")) == failure(3, other_pages)
+  })
+}

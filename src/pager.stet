@@ -5,7 +5,14 @@ import ./journal { Journal }
 import ./page { Damaged, Page, Payload }
 
 // Page 0. Each free page holds the number of the next one, and `root` is the caller's own data.
-data Header { page_count: page.Number, first_free: page.Number?, root: List<u8> }
+// `stamp` is drawn afresh for each commit, so that only copies of one version have the same header.
+// Older programs wrote none.
+data Header {
+  page_count: page.Number,
+  first_free: page.Number?,
+  root: List<u8>,
+  stamp: List<u8>? = none,
+}
 
 Header is Bytes { is_saved = true }
 
@@ -30,9 +37,11 @@ pub fn create(path: Path, root: [u8]) {
   folder = io.Folder.open_or_create(path)
   _lock = folder.lock()
   if journal.load(folder) is not none { fail io.error(path, :exists) }
-  header = Header { page_count: 1, first_free: none, root }
+  header = Header { page_count: 1, first_free: none, root, stamp: new_stamp() }
   folder.save_new(file_name, header.page().encode(0))
 }
+
+fn new_stamp() -> List<u8> { Random.bytes(16) }
 
 fn Header.page(self) -> Page { Page { kind: :header, payload: bytes.encode(self) } }
 
@@ -50,6 +59,10 @@ pub fn Pager.open(take folder: io.Folder, access: Access) -> Pager {
   // A commit that's found is made durable before it's finished, as a new one would be.
   claim before io.File.resize(_, _) { access is :writing and journal.is_durable() }
   claim before io.File.write_at(_, _, _) { access is :writing and journal.is_durable() }
+
+  // A journal that's found is neither finished nor looked through until it has been checked.
+  claim before Journal.apply(_, _, _) { check_journal returned _ }
+  claim if succeeds { journal.load returned none or check_journal returned _ }
 
   // A writer never builds on a commit that's unfinished.
   claim if succeeds and access is :writing {
@@ -89,9 +102,20 @@ pub fn Pager.open(take folder: io.Folder, access: Access) -> Pager {
 // Copying one map over another can leave a journal that would undo or garble its commits.
 fn check_journal(found: Journal, file: io.File) {
   header = read_stored(file, 0) catch Damaged(_) { return }  // The journal mends a torn header.
-  if not found.belongs_with(header) {
+  if not starts_or_ends_with(found, header) {
     fail Damaged { detail: "its journal was written for other pages" }
   }
+}
+
+// Whether a file with this page 0 is from just before or after the commit.
+fn starts_or_ends_with(commit: Journal, header: Page) -> Bool {
+  if commit.pages.get(0) == header { return true }
+  if commit.header_before is some(before) { return before == header }
+
+  // The first version's journals have no more than this to go by.
+  bytes.try_decode<Header>(header.payload) is some(stored)
+    and stored.stamp is none
+    and stored.page_count == commit.pages_before
 }
 
 fn read_page(
@@ -181,6 +205,7 @@ pub fn Pager.commit(take self, root: [u8]) -> Outcome {
   claim if succeeds { journal.is_durable() }
 
   @header.root = root
+  @header.stamp = new_stamp()
   @pending.pages[0] = @header.page()
   @pending.save(@folder)
   @pending.apply(@folder, @file) catch e { return :journaled(e) }

@@ -256,6 +256,12 @@ test "among stores and copies that look alike, a journal is only used with its o
   }
 }
 
+test "a journal from the first version isn't used with stamped pages, though their count fits" {
+  file = new_file()
+  Journal { pages_before: 4 }.save(open_folder("store", :writing))
+  expect_used(Snapshot { pages: file, journal: Fs.files["store/journal"] }, false)
+}
+
 test "a journal mends a header that was torn as it was written" {
   _ = snapshots("store", 1)
   Fs.files["store/pages"][20] ^= 1
