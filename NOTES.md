@@ -27,6 +27,8 @@
 11. After a restore, a cell is forest exactly if it was forest just after WHEN.
 12. A restore can itself be taken back, by restoring to the update before it.
 13. A command reads and changes only the map that it opened.
+14. A journal is only ever applied to the pages that it was written for. README.md gives the limits for
+    older maps and torn headers.
 
 ## Other rules
 - In a merger, of the identities that arrive, the one that brings the most cells stays, with ties settled
@@ -55,8 +57,8 @@
 - The past takes room in proportion to what changed, and is never dropped. Looking back at a cell or a
   small window reads neither the whole map nor every update since.
 - A map from an older program can be looked at as far back as that program's last update, and an earlier
-  WHEN is refused with that update's number, even in a restore to 0. Once this program has updated a map,
-  older ones call it damaged.
+  WHEN is refused with that update's number, even in a restore to 0. Once this program has created or
+  updated a map, older ones call it damaged.
 - A line of edits ends in LF, CR LF or CR.
 - One bad line, or one cell outside the map, refuses the whole update.
 - The cell that's printed for a patch is its first when it gets a new identity. Later updates may
@@ -65,8 +67,8 @@
   Readers see the update, and the next writer finishes it. So copy a map with its journal, into an
   empty folder.
 - A journal that's left from another update or another map is refused as "written for other pages",
-  and neither file is changed. Move it away and run `check`, but never delete any other journal. It's
-  known by the map's header (its size, totals and roots), and one from the first version is trusted.
+  and neither file is changed. Move it away and run `check`, but never delete any other journal. That goes
+  for a copy of the map too, once either has been updated without the other, even by the same edits.
 - A command opens MAP once, before it reads any input, and keeps to that folder wherever it's moved. MAP
   may be a link, but `pages` and `journal` may not.
 - `flock -s MAP cp -r MAP COPY` keeps updates out while a map is copied. Run `check` on any other copy,

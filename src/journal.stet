@@ -6,10 +6,13 @@ import ./page { Damaged, Page }
 
 // `pages` has every page that the commit changes or adds, and `pages_before` is how many there
 // were. `header_before` is the page 0 that it replaces, which the first version didn't save.
+// `checksums_before` has the checksum of each page that it overwrites, unless it's an older
+// program's.
 pub data Journal {
   pages_before: page.Number,
   header_before: Page? = none,
   pages: Map<page.Number, Page> = Map(),
+  checksums_before: Map<page.Number, List<u8>> = Map(),
 }
 
 Journal is Bytes { is_saved = true }

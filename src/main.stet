@@ -36,6 +36,7 @@ claim never uses files except [
   io.Folder.remove,
   io.Folder.sync,
   io.File.read_exact,
+  io.File.size,
   io.File.write_at,
   io.File.resize,
   io.File.sync,

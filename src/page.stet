@@ -38,6 +38,9 @@ pub fn Page.decode(number: Number, stored: [u8]) -> Page? {
   Page { kind, payload }
 }
 
+// A page on disk begins with this many bytes of checksum.
+pub const checksum_size = 4
+
 // The number counts too, so that a page in the wrong place is noticed.
 fn checksum(number: Number, body: [u8]) -> u32 {
   crc.crc32c(crc.crc32c(0, u64(number).le_bytes()), body)

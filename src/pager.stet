@@ -101,10 +101,27 @@ pub fn Pager.open(take folder: io.Folder, access: Access) -> Pager {
 
 // Copying one map over another can leave a journal that would undo or garble its commits.
 fn check_journal(found: Journal, file: io.File) {
-  header = read_stored(file, 0) catch Damaged(_) { return }  // The journal mends a torn header.
-  if not starts_or_ends_with(found, header) {
+  if not is_written_for(found, file) {
     fail Damaged { detail: "its journal was written for other pages" }
   }
+}
+
+// A stamped header tells. But it may be torn or have no stamp, so the other pages have to fit too.
+fn is_written_for(commit: Journal, file: io.File) -> Bool {
+  has_header = match read_unless_torn(file, 0) {
+    some(header) => starts_or_ends_with(commit, header)
+    none => file.size() >= commit.pages_before * page.size  // No crash leaves it shorter.
+  }
+
+  has_header and commit.checksums_before.all((number, before) => {
+    found = read_unless_torn(file, number) else return true
+    found == commit.pages.get(number) or read_checksum(file, number) == before
+  })
+}
+
+// A power cut may have torn any page that a journal has, and the journal mends it.
+fn read_unless_torn(file: io.File, number: page.Number) -> Page? {
+  read_stored(file, number) catch Damaged(_) { none }
 }
 
 // Whether a file with this page 0 is from just before or after the commit.
@@ -133,9 +150,16 @@ fn read_page(
 }
 
 fn read_stored(file: io.File, number: page.Number) -> Page {
-  stored = file.read_exact(number * page.size, page.size)
-    else fail Damaged { detail: "page {number} is missing" }
-  Page.decode(number, stored) else fail Damaged { detail: "page {number} fails its checksum" }
+  Page.decode(number, read_start(file, number, page.size))
+    else fail Damaged { detail: "page {number} fails its checksum" }
+}
+
+fn read_checksum(file: io.File, number: page.Number) -> List<u8> {
+  read_start(file, number, page.checksum_size)
+}
+
+fn read_start(file: io.File, number: page.Number, size: Size) -> List<u8> {
+  file.read_exact(number * page.size, size) else fail Damaged { detail: "page {number} is missing" }
 }
 
 pub fn Pager.root(self) -> [u8] { @header.root }
@@ -207,6 +231,12 @@ pub fn Pager.commit(take self, root: [u8]) -> Outcome {
   @header.root = root
   @header.stamp = new_stamp()
   @pending.pages[0] = @header.page()
+  for number in @pending.pages.keys() {
+    if number < @pending.pages_before {
+      @pending.checksums_before[number] = read_checksum(@file, number)
+    }
+  }
+
   @pending.save(@folder)
   @pending.apply(@folder, @file) catch e { return :journaled(e) }
   :applied

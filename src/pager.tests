@@ -268,6 +268,50 @@ test "a journal mends a header that was torn as it was written" {
   expect open_pages(each(Access.all)).root() == "store 1".bytes
 }
 
+fn tear(take file: List<u8>, number: page.Number) -> List<u8> {
+  file[number * page.size + 9] ^= 1
+  file
+}
+
+test "a journal mends its own pages, whichever of them are old, new or torn" {
+  file = new_file()
+  made = change_copy(file, 2, "new")
+  var pages = List<u8>()
+  for number in 0..4 {
+    source = if number % 2 == 1 { file } else { each(file, made.pages, tear(file, number)) }
+    pages.extend(source[number * page.size..(number + 1) * page.size])
+  }
+
+  expect_used(Snapshot { ..made, pages }, true)
+  expect Fs.files["store/pages"] == made.pages
+}
+
+test "a torn header doesn't let in a journal that would overwrite another version's page" {
+  file = new_file()
+  (ours, theirs) = (change_copy(file, 2, "ours"), change_copy(file, 2, "theirs"))
+  expect_used(Snapshot { pages: tear(ours.pages, 0), journal: theirs.journal }, false)
+}
+
+test "a journal isn't used with a file that has no header and is too short to be its own" {
+  made = change_copy(new_file(), 2, "new")
+  pages = tear(made.pages, 0)[..each(0, 100, 3 * page.size)]
+  expect_used(Snapshot { ..made, pages }, false)
+}
+
+fn without_stamp(file: [u8]) -> List<u8> {
+  header = Header { page_count: 4, first_free: none, root: [] }
+  concat([header.page().encode(0), file[page.size..]])
+}
+
+test "stores with no stamps are told apart by the pages that a journal would overwrite" {
+  file = new_file()
+  ours = without_stamp(change_copy(file, 2, "ours").pages)
+  theirs = without_stamp(change_copy(file, 2, "theirs").pages)
+  saved = change_copy(theirs, 2, "next").journal
+  expect_used(Snapshot { pages: ours, journal: saved }, false)
+  expect_used(Snapshot { pages: theirs, journal: saved }, true)
+}
+
 test "a page past the header's count is refused, though the file has it" {
   create_sample()
   header = copy Fs.files["store/pages"][..page.size]
