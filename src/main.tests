@@ -160,6 +160,36 @@ test "edits that change nothing record no date" with scenarios {
   })
 }
 
+test "a mistyped year is refused, and the true date is still accepted" with scenarios {
+  scenarios.run(main, autostart: false, () => {
+    expect output_of("create hill 8 1 --tile 2") == ""
+    expect run_command("update hill --date 2202-01-10", input: "grow 0 0 8 1\n")
+      == failure(1, "2202-01-10 is in the future")
+    expect output_of("update hill --date 2022-01-10", "grow 0 0 8 1\n")
+      == "update 1 on 2022-01-10: 0 cleared, 8 grown, 8 forested\nappeared 1\narea 1 0 -> 8\n"
+
+    future = failure(1, "2202-02-01 is in the future")
+    expect run_command("load hill - --date 2202-02-01", input: "P1\n8 1\n1 1 1 1 1 1 1 1\n")
+      == future
+    expect output_of("load hill - --date 2022-02-01", "P1\n8 1\n1 1 0 1 1 1 1 1\n") == """
+      update 2 on 2022-02-01: 1 cleared, 0 grown, 7 forested
+      split 1 -> 1 2
+      area 1 8 -> 5
+      area 2 0 -> 2
+
+      """
+    expect run_command("restore hill 1 --date 2202-02-01") == future
+    expect output_of("restore hill 2202-02-01 --date 2022-02-01") == "no change\n"
+    expect output_of("restore hill 1 --date 2022-02-01") == """
+      update 3 on 2022-02-01: 0 cleared, 1 grown, 8 forested
+      merged 1 2 -> 1
+      area 1 5 -> 8
+      area 2 2 -> 0
+
+      """
+  })
+}
+
 const bad_dates: List<Text> = [
   "2021-02-29", "1900-02-29", "2020-04-31", "2020-13-01", "2020-00-10", "2020-6-30", "2020/06/30",
   "2020-06-30T00:00:00Z", "+020-06-30", "today",
