@@ -1,8 +1,9 @@
 // These tests run the real main on a simulated machine.
 import sim
+import time
 import server/scenarios {
-  CommandResult, check_all_or_nothing, check_concurrent, main_host, read_file_bytes, run_command,
-  start_command, write_file,
+  CommandResult, check_all_or_nothing, check_concurrent, checkpoint, main_host, move_clock,
+  read_file_bytes, run_command, start_command, write_file,
 }
 
 // Starts with a map whose one patch is two squares and a corridor, across several tiles.
@@ -187,6 +188,44 @@ test "a mistyped year is refused, and the true date is still accepted" with scen
       area 2 2 -> 0
 
       """
+  })
+}
+
+// Sets the machine's clock to a time in UTC.
+fn set_clock(to: Str) {
+  move_clock((time.parse(to) else panic("it's a time")) - Moment.from_ms(checkpoint().at))
+}
+
+test "all day long, tomorrow is the last date that's accepted, even for no change" with scenarios {
+  command =
+    each("update map road", "update map woods", "load map -", "restore map 0", "restore map 1")
+  with_map(() => {
+    set_clock(each("2027-12-31T00:00:00Z", "2027-12-31T23:59:00Z"))
+    files = files_of("map")
+    for date in ["2028-01-02", "2028-02-01", "2029-01-01", "9999-12-31"] {
+      expect run_command("{command} --date {date}", input: "P1 1 1 0")
+        == failure(1, "{date} is in the future")
+    }
+
+    expect files_of("map") == files
+    _ = output_of("{command} --date 2028-01-01", "P1 1 1 0")
+  })
+}
+
+test "a map whose last date is in the future can be updated on that date alone" with scenarios {
+  with_map(() => {
+    set_clock("2032-02-01T12:00:00Z")
+    _ = output_of("update map road --date 2032-02-01")
+    set_clock("2027-01-09T12:00:00Z")
+    for date in ["2032-01-31", "2032-02-02"] {
+      expect run_command("update map fire --date {date}") == failure(1, "{date} is in the future")
+    }
+
+    expect run_command("update map fire --date 2027-01-09")
+      == failure(1, "this map's updates need a date of 2032-02-01 or later")
+    for command in ["update map fire", "load map -", "restore map 1"] {
+      expect output_of("{command} --date 2032-02-01", "P1 1 1 1").contains(" on 2032-02-01: ")
+    }
   })
 }
 

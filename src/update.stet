@@ -31,6 +31,14 @@ pub fn apply(
       and ((old map).totals().date is none or dates.is_in_order((old map).totals().date, date))
   }
 
+  // No update shuts out the day after tomorrow, unless the map's date already did.
+  claim before Store.commit(_, _, _, saved, _) {
+    saved.date == (old map).totals().date
+      or (last Clock.now returned now
+        and saved.date is some(given)
+        and given.start_of_day() <= now + 24h)
+  }
+
   // Identities are passed on by the pieces that the search ended with.
   claim before name_patches(pieces, _, _) {
     last Search.run returned search and search.pieces == pieces
