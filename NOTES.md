@@ -49,7 +49,8 @@
 - Edits that leave every cell as it was print `no change`, and aren't counted as an update. So an
   update that was interrupted can be run again. They record no date.
 - Once a map has a dated update, one with an earlier date or with none is refused, even if it would
-  change nothing. The same date again is fine.
+  change nothing. The same date again is fine. A date that's both too early and in the future is refused as
+  future. Like any refused update, it still finishes an earlier one that was left in the journal.
 - A WHEN that's all digits is a number, however long, and one with a sign is malformed. A date never
   means an update that has no date.
 - `compare` orders FROM and TO by the updates that they mean, so two dates that mean one update may come

@@ -63,11 +63,13 @@ the identity, and so does the largest patch in a merger. A tie goes to the one w
 higher up, or else further left. Growth in the same update doesn't count toward a size.
 
 `update` and `load` take `--date YYYY-MM-DD`, the day that the forest was observed, which goes in the
-report. Once a map has a dated update, one with an earlier date or with none is refused.
+report. Once a map has a dated update, one with an earlier date or with none is refused. So is a date later
+than tomorrow, in UTC by the machine's clock, unless it's the date of the map's latest update. That's the only
+guard against a mistyped date: any other goes unnoticed, and shuts out the dates before it for good.
 
 `status`, `patches`, `patch`, `at` and `show` take `--as-of WHEN`, and answer as they would have just
 after that update. WHEN is an update's number, with 0 for the empty map, or a date, which means the last
-update dated on or before it. A map from an older program goes back as far as that program's last update.
+update dated on or before it, and may be in the future. A map from an older program goes back as far as that program's last update.
 
 `compare` looks only at its two maps, so a cut that has healed is no split. After the mergers, it prints
 `became OLD -> NEW` where all that's left of a patch is in one with another identity, which has no other
@@ -165,7 +167,8 @@ stored links, tile edges and count of identities to be sound, which `check` audi
   times, its counts of cleared and grown cells are exact, and so is which old patches have cells in which new ones.
   Finding the tiles and their patches, and skipping the cells of those that didn't change, are only tested.
 - *Dates.* Once a map has saved a date, an update with an earlier one or with none is refused, even if it would
-  change nothing. No other is refused for its date. An update's own date goes in its commit and its report.
+  change nothing. So is one dated later than tomorrow by the clock, unless that's the map's own date. No other is
+  refused for its date. An update's own date goes in its commit and its report.
   That the date reaches the next update is only tested.
 - *Looking changes nothing.* Only `create`, `update`, `load` and `restore` make any of the calls by which
   the program writes, cuts or removes a file.

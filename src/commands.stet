@@ -4,7 +4,7 @@ import runtime
 import time { Date }
 import ./audit
 import ./comparison
-import ./dates { OutOfOrder }
+import ./dates { BadDate }
 import ./edits { BadLine, Edit }
 import ./grid { Cell, Coordinate, Grid, Length, Rect }
 import ./identity { PatchId }
@@ -108,8 +108,8 @@ fn commit_and_report(
     fail Refused { reason: "that update is too large for memory, so make it in parts" }
   }
 
-  made = update.apply(map, changes, date, homes) catch OutOfOrder(refusal) {
-    fail Refused { reason: "this map's updates need a date of {refusal.latest} or later" }
+  made = update.apply(map, changes, date, homes) catch BadDate(refusal) {
+    fail Refused { reason: refusal.reason }
   }
 
   committed = made else return print("no change\n")

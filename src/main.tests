@@ -153,10 +153,10 @@ test "after a dated update, an earlier date or none is refused, even for no chan
 
 test "edits that change nothing record no date" with scenarios {
   with_map(() => {
-    expect output_of("update map woods --date 2030-01-01") == "no change\n"
+    expect output_of("update map woods --date 2026-01-01") == "no change\n"
     expect output_of("update map road").starts_with("update 2: ")
     expect output_of("update map planting --date 2020-02-29").starts_with("update 3 on ")
-    expect output_of("update map planting --date 9999-12-31") == "no change\n"
+    expect output_of("update map planting --date 2026-12-31") == "no change\n"
     expect output_of("update map fire --date 2020-03-01").starts_with("update 4 on ")
   })
 }

@@ -31,6 +31,11 @@ pub fn apply(
       and ((old map).totals().date is none or dates.is_in_order((old map).totals().date, date))
   }
 
+  // A new date that's later than tomorrow is refused, even if no cell would change.
+  claim if succeeds and date is some(given) and date != (old map).totals().date {
+    last Clock.now returned now and given.start_of_day() <= now + 24h
+  }
+
   // No update shuts out the day after tomorrow, unless the map's date already did.
   claim before Store.commit(_, _, _, saved, _) {
     saved.date == (old map).totals().date
@@ -93,7 +98,7 @@ pub fn apply(
     Pager.commit,
   ]
 
-  dates.check_order(map.totals().date, date)
+  dates.check(map.totals().date, date, Clock.now())
   plan = edits.by_tile(map.grid(), changes, span => map.tiles_in(span))
   revisions = relabel(edit map, changes, plan)
   if revisions.is_empty() { return none }
