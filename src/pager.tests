@@ -1,5 +1,6 @@
 import random
 import system { FakeDisk }
+import tasks
 import ./by_name { open_pages }
 
 with Fs, Disk, FileInfo, FileControl = FakeDisk.new()
@@ -318,4 +319,34 @@ test "a page past the header's count is refused, though the file has it" {
   _ = change_sample()
   Fs.files["store/pages"] = concat([header, Fs.files["store/pages"][page.size..]])
   expect open_pages(:reading).read(2, :tile) fails Damaged { detail: "page 2 is missing" }
+}
+
+// Opens the store to read, again and again until `end`, and holds it for `length` each time.
+fn keep_reading(length: Duration, end: MonotonicTime) {
+  while Clock.monotonic() < end {
+    pages = open_pages(:reading)
+    _ = tasks.sleep(length)
+    expect read_stored(pages.file, 0) == pages.header.page()
+  }
+}
+
+fn time_to_open(access: Access) -> Duration {
+  start = Clock.monotonic()
+  pages = open_pages(access)
+  waited = Clock.monotonic() - start
+  if access is :writing { _ = pages.commit("written") }
+  waited
+}
+
+test "however readers overlap, a writer only waits a few times as long as one of them takes" {
+  set_time_limit(120s)
+  create_sample()
+  (length, readers, writers) = (each(30ms, 100ms, 3s, 9s), each(2, 5), each(1, 2))
+  turn = if length <= 3s { length } else { length * 5 }
+  limit = (turn + 300ms) * writers
+  end = Clock.monotonic() + length * 2 + limit * 2
+  _ = tasks.map_index(readers + writers, index => {
+    _ = tasks.sleep(length * index / readers)
+    if index < readers { keep_reading(length, end) } else { expect time_to_open(:writing) < limit }
+  })
 }
