@@ -76,8 +76,10 @@
   since other commands may answer from its mixed pages, or build on them.
 - An update may have been committed though its command failed or was killed. `history` tells, and
   what it shows can't be lost: a reader that finds a journal syncs it first, and fails if the disk does.
-- Commands wait for an update that's in progress, and an update waits for the readers. It doesn't go
-  ahead of new ones, so readers that keep overlapping hold it off for as long as they do.
+- Commands wait for an update that's in progress. An update waits for the readers that are in, and new ones
+  wait behind it. If those take over 4 s, it lets others in for as long again, and then tries for twice as long,
+  so a reader that's stuck shuts nobody out for good. An update that's only waiting for `flock -s` stops no reader.
+- After 10 s a waiting command says "the map is in use", once, and goes on waiting. Looking needs no right to write.
 - A command lets go of the map before it prints, so a loop over its output can update the map. Only a
   listing of over 128 MB is printed sooner, and holds updates up until it's read.
 - An update is refused if one rectangle of growth or one picture covers more tiles than there are

@@ -203,6 +203,8 @@ stored links, tile edges and count of identities to be sound, which `check` audi
 - That a small clearing adds kilobytes, and that looking back at a cell reads few pages.
 - Recovery from a kill, a power cut or a failing disk, a power cut during recovery, and commands that
   run at the same time. So is a map that's swapped for another at each step of a command.
+- That readers who keep overlapping only hold an update off for about one of their runs, or a few if each takes
+  over 4 s. And that `flock -s MAP` keeps updates out, and lets readers in while they wait.
 - That a copy with pages from two versions causes no panic, and only passes `check` if it can be used.
 - That a command whose output isn't being read holds no update up, to a limit of 128 MB.
 - That small updates to a vast patch read few pages, and that freed pages are used again.

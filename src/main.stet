@@ -40,6 +40,8 @@ claim never uses files except [
   io.File.write_at,
   io.File.resize,
   io.File.sync,
+  system.Disk.lock,
+  system.Disk.is_locked,
 ]
 
 claim before io.Folder.open_to_read(_) { not has_opened_a_folder() }

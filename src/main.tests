@@ -592,6 +592,19 @@ test "a command keeps to the map that it opened, whenever another takes its name
   })
 }
 
+test "a long wait just says that the map is in use, once" with scenarios {
+  command = each("update map road", "status map", "create map 5 5")
+  with_map(() => {
+    var outside: io.Lock? =
+      main_host().run_function(() => io.lock("map/") catch _ { panic("it's free") })
+    waiting = start_command(command)
+    expect waiting.wait_for_exit(9s) is none and waiting.stderr() == ""
+    expect waiting.wait_for_exit(30s) is none and waiting.stderr() == "forest: the map is in use\n"
+    main_host().run_function(() => _ = outside.take())
+    expect waiting.wait_for_exit(1s) is not none
+  })
+}
+
 const other_pages = "the map is damaged: its journal was written for other pages"
 
 test "the journal of a map with the same size and totals is refused" with scenarios {

@@ -2,6 +2,7 @@
 import bytes { Bytes }
 import io
 import ./journal { Journal }
+import ./locking { Turn }
 import ./page { Damaged, Page, Payload }
 
 // Page 0. Each free page holds the number of the next one, and `root` is the caller's own data.
@@ -21,7 +22,7 @@ pub type Access = reading | writing
 pub type Pager {
   folder: io.Folder,
   file: io.File,
-  lock: io.Lock,
+  turn: Turn,
   header: Header,
   // The pages that are newer than the file's.
   pending: Journal,
@@ -35,7 +36,7 @@ const file_name = "pages"
 // Fails with `exists` if the folder has pages already, or a journal that would be applied to them.
 pub fn create(path: Path, root: [u8]) {
   folder = io.Folder.open_or_create(path)
-  _lock = folder.lock()
+  _turn = locking.to_create(folder)
   if journal.load(folder) is not none { fail io.error(path, :exists) }
   header = Header { page_count: 1, first_free: none, root, stamp: new_stamp() }
   folder.save_new(file_name, header.page().encode(0))
@@ -74,12 +75,13 @@ pub fn Pager.open(take folder: io.Folder, access: Access) -> Pager {
     journal.load returned none or journal.is_durable() or io.Folder.sync returned _
   }
 
-  lock = folder.lock(shared: access is :reading)
-  file = match access {
-    :reading => folder.open(file_name)
-    :writing => folder.open_to_write(file_name, create: false)
+  turn = match access {
+    :reading => locking.to_read(folder, open_file(folder, access))
+    :writing => locking.to_write(folder, open_file(folder, access))
   }
 
+  // It's opened again, since whoever had the folder may have put another file in its place.
+  file = open_file(folder, access)
   var unfinished = journal.load(folder)
   if unfinished is some(found) { check_journal(found, file) }
   if access is :writing and unfinished.take() is some(commit) {
@@ -96,7 +98,14 @@ pub fn Pager.open(take folder: io.Folder, access: Access) -> Pager {
   header = bytes.try_decode<Header>(stored.payload)
     else fail Damaged { detail: "its header can't be read" }
   pending = Journal { pages_before: header.page_count, header_before: stored, pages }
-  Pager { folder, file, lock, header, pending }
+  Pager { folder, file, turn, header, pending }
+}
+
+fn open_file(folder: io.Folder, access: Access) -> io.File {
+  match access {
+    :reading => folder.open(file_name)
+    :writing => folder.open_to_write(file_name, create: false)
+  }
 }
 
 // Copying one map over another can leave a journal that would undo or garble its commits.

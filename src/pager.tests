@@ -1,3 +1,4 @@
+import file_details
 import random
 import system { FakeDisk }
 import tasks
@@ -349,4 +350,48 @@ test "however readers overlap, a writer only waits a few times as long as one of
     _ = tasks.sleep(length * index / readers)
     if index < readers { keep_reading(length, end) } else { expect time_to_open(:writing) < limit }
   })
+}
+
+test "a reader isn't held up by writers that are waiting for an flock of the folder" {
+  create_sample()
+  var outside: io.Lock? = io.lock("store/", shared: true)
+  _ = tasks.all(
+    () => {
+      for _ in 0..20 {
+        _ = tasks.sleep(730ms)
+        expect time_to_open(:reading) < 10ms
+      }
+
+      _ = outside.take()
+    },
+    () => tasks.map_index(2, _ => expect 14s < time_to_open(:writing) < 15s),
+  )
+}
+
+// As when a loop over a very long listing looks at the map.
+test "a reader that's waiting for other readers gets them, though writers are waiting for it" {
+  create_sample()
+  var listing: Pager? = open_pages(:reading)
+  _ = tasks.all(
+    () => {
+      for _ in 0..20 {
+        _ = tasks.sleep(730ms)
+        expect open_pages(:reading).root() == "second".bytes
+      }
+
+      _ = listing.take()
+    },
+    () => tasks.map_index(2, _ => expect time_to_open(:writing) < 1m),
+  )
+}
+
+test "reading needs no right to write, even with a journal" {
+  create_sample()
+  Disk.resize.answer_next(:failed(:full))
+  _ = change_sample()
+  file_details.chmod("store/pages", 0o444)
+  file_details.chmod("store/journal", 0o444)
+  file_details.chmod("store", 0o555)
+  expect open_pages(:writing) fails io.Error { reason: :denied, .. }
+  expect is_changed(:reading)
 }
