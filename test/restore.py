@@ -37,6 +37,27 @@ def the_wrong_picture_on_a_map_whose_tiles_overhang():
         run("check noisy")
 
 
+def bytes_read(command, stdin=b""):
+    def so_far():
+        with open("/proc/self/io") as counts:  # These include the children that have ended.
+            return int(counts.readline().removeprefix("rchar:"))
+
+    before = so_far()
+    run(command, stdin)
+    return so_far() - before
+
+
+def a_small_restore_reads_about_what_a_small_update_does():
+    rng = random.Random(1)
+    run("create twice 2048 2048")
+    for _ in range(2):
+        run("load twice -", b"P4 2048 2048\n" + rng.randbytes(256 * 2048))
+    clearing = bytes_read("update twice", b"clear 1000 1000 3 2")
+    restore = bytes_read("restore twice 2")
+    assert 0 < restore < 2 * clearing, f"the restore read {restore} bytes, and the clearing {clearing}"
+    assert run("compare twice 2 4").startswith("compare 2 to 4: 0 cleared, 0 grown, ")
+
+
 def far_corner_of_the_largest_map():
     side = 2**31
     run(f"create vast {side} {side} --tile 63")
@@ -50,4 +71,5 @@ def far_corner_of_the_largest_map():
 
 a_cloud_over_most_of_a_solid_forest()
 the_wrong_picture_on_a_map_whose_tiles_overhang()
+a_small_restore_reads_about_what_a_small_update_does()
 far_corner_of_the_largest_map()
