@@ -4,7 +4,7 @@ import ./audit
 import ./by_name { open_map }
 import ./comparison
 import ./edits
-import ./grid { Cell, TileSide }
+import ./grid { Cell, TileSide, tile_key }
 import ./model { Model }
 import ./page
 import ./store { Store }
@@ -131,4 +131,57 @@ test "every restore agrees with the model, and can be taken back" (seed: u64) {
     trial.restore(rng.below(before + 1))
     if rng.below(2) == 0 { trial.restore(before) }
   }
+}
+
+// Fills some tiles with noise, in one update, and returns how each is stored. Such a tile is too
+// large to share a page with another, and its bytes are like no other's.
+fn fill_with_noise(edit rng: random.Rng, grid: Grid, keys: [TileKey]) -> List<List<u8>> {
+  changes = keys.map(key => repaint(grid, key, List.filled_by(64 * 64, _ => rng.below(2) == 0)))
+  _ = update.apply(open_map(:writing), changes)
+  map = open_map(:reading)
+  keys.map(key => map.read_tile(key).encode())
+}
+
+// Garbles every page that has the start of one of these, or if they're garbled, mends them.
+fn garble_pages_with(tiles: [List<u8>]) {
+  for start in 0..Fs.files["map/pages"].size by page.size {
+    if tiles.any(cells => Fs.files["map/pages"][start..start + page.size].contains(cells[..32])) {
+      Fs.files["map/pages"][start] ^= 1
+    }
+  }
+}
+
+test "a restore works without any cells, old or present, of the tiles that haven't changed" (
+  seed: u64,
+) {
+  set_time_limit(120s)
+  var rng = random.new(seed)
+  grid = Grid { width: 256, height: 64, tile_side: 64 }
+  store.create("map", grid)
+  every_tile = List.filled_by(4, column => tile_key(column, 0))
+  (when, last) = (2 + rng.below(2), 4)
+  var versions = Map<TileKey, List<List<u8>>>(), touched = Set<TileKey>()
+  for number in 1..=last {
+    keys = if number == 1 {
+      copy every_tile
+    } else {
+      Set.of([0, 1].map(_ => every_tile[rng.below(4)])).keys()
+    }
+
+    for at, cells in fill_with_noise(edit rng, grid, keys) {
+      versions.get_or_insert(keys[at], []).push(cells)
+    }
+
+    if number > when { touched.extend(keys) }
+  }
+
+  untouched = every_tile.filter(key => not touched.has(key)).flat_map(key => copy versions[key])
+  garble_pages_with(untouched)
+  expect restore_to(when) is not none
+  garble_pages_with(untouched)
+
+  map = open_map(:reading)
+  audit.check(map)
+  expect comparison.between(View.of(map, when), View.latest(map))
+    is comparison.Comparison { cleared: 0, grown: 0, .. }
 }
