@@ -1,6 +1,10 @@
 # Notes
 
 ## Open questions about the spec
+- **Does rule 15 forbid reading a page that two tiles share?** A tile's old cells are kept in the past's index
+  if they take under 1 KB, so the page that a restore reads for one tile can have a few neighbors' too. It doesn't
+  look at them, and an update reads the same page. That's taken to be allowed, since a page for each old tile
+  would more than double what a small clearing adds to a solid forest.
 - **May a restore bring back an identity that has ended?** The ticket for `restore` asks for the
   "identities of that time, so that notes kept on a patch still apply". But rule 3 says that an identity is
   never used again, rule 2 says which piece of a split keeps one, and the ticket lifts neither. So where
@@ -29,6 +33,8 @@
 13. A command reads and changes only the map that it opened.
 14. A journal is only ever applied to the pages that it was written for. README.md gives the limits for
     older maps and torn headers.
+15. A restore reads no cells, old or present, of a tile that it doesn't touch, unless it takes back an older
+    program's update.
 
 ## Other rules
 - In a merger, of the identities that arrive, the one that brings the most cells stays, with ties settled
@@ -42,7 +48,7 @@
   comparison, as in a report, a patch has `vanished` only when all of its cells are cleared. So one whose identity
   has moved off cells that are still forest may have `became` and `appeared`, but no `vanished`.
 - A restore is an update, so rules 1 to 9 hold for it, and it touches the tiles whose cells have changed since
-  WHEN. Identities pass as in any update, but for mergers: there the identity that the patch had at WHEN stays
+  WHEN, even if they've changed back. Identities pass as in any update, but for mergers: there the identity that the patch had at WHEN stays
   if it arrives, however few cells it brings. It only gives way if the largest to arrive is the largest piece
   of a split (rule 2). An identity that has ended, or whose cells the restore all clears, is gone (rule 3).
 - A restore prints `no change` if the cells are as they were at WHEN, even if the identities aren't.

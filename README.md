@@ -115,11 +115,13 @@ changed, the identities of their local patches, and the patches' records ([src/p
 Each tile's and each patch's old values are kept together, so looking back is a lookup for each, and a
 date is found by binary search. One small clearing adds about 2 KB in a solid forest, and 16 KB in a
 checkerboard. `compare` visits every tile, but only reads the cells of those that changed.
-`restore` scans the past for the tiles that have changed since WHEN, and repaints just those.
+Each update also lists the tiles that it changes, so `restore` reads and repaints just those that have
+changed since WHEN, and a small one costs about what a small update does. Older programs kept no lists, so
+taking back one of their updates reads the past of every tile.
 
 On a map of 16,384 by 16,384 cells with 59,000 patches, loading it all took 10 s and 350 MB of memory,
 one small clearing under 10 ms, and 100 scattered edits 20 ms. An update is held in memory until it
-commits, so load a larger map as several pictures. On a map of that size, a restore took 0.1 s to take
+commits, so load a larger map as several pictures. On a map of that size, a restore took under 10 ms to take
 back a small clearing, and 9 s and 380 MB to take back a whole picture. A restore can't be made in parts.
 
 ## What's proved, and what isn't
@@ -175,8 +177,7 @@ stored links, tile edges and count of identities to be sound, which `check` audi
 - *One map.* A command opens at most one folder by its name. Apart from its edits or its picture, it reaches
   every file from that open folder.
 - *Untouched tiles.* An update only asks for the cells of tiles that its edits' rectangles touch.
-  That no other tile's page is read to answer is only tested. The proof leaves out a restore's scan
-  of the past, which also reads old cells of tiles that it doesn't touch.
+  That no other tile's page is read to answer is only tested. The proof leaves out what's read of the past.
 - *The journal's order.* No page is overwritten until a journal has been durably saved, in a commit or
   in recovery, and no update prints its report before that. The pages are synced before the journal is
   removed. If a journal is found, a writer finishes it first, and a reader makes it durable before answering.
@@ -200,6 +201,8 @@ stored links, tile edges and count of identities to be sound, which `check` audi
   means the right update. Comparisons are tested against the model, and against the next update's report.
 - That a whole restore brings back just the cells of WHEN, uses no identity again, and can be taken back.
   It's tested against the model, under faults, and beside other commands.
+- That a restore needs no page of a tile that hasn't changed since WHEN, old or present. But old cells of under
+  1 KB are kept in the past's index, beside those of a few other tiles, and an update or a restore reads that page whole.
 - That a small clearing adds kilobytes, and that looking back at a cell reads few pages.
 - Recovery from a kill, a power cut or a failing disk, a power cut during recovery, and commands that
   run at the same time. So is a map that's swapped for another at each step of a command.

@@ -91,15 +91,18 @@ pub fn Archive.each_page<E>(self, pages: Pager, visit: fn(page.Number) fails E) 
   })
 }
 
+// Visits every version, in order of their keys.
+pub fn Archive.each_version(self, pages: Pager, visit: fn(Key, Version)) {
+  @index.scan(pages, visit: (key, stored) => match decode<Versions>(stored) {
+    :few(listed) => for version in listed { visit(key, version) }
+    :many(by_update) => by_update.scan(pages, visit: (_, each) => visit(key, decode<Version>(each)))
+  })
+}
+
 // Fails unless the archive has just the versions that it was given.
 pub fn Archive.check(self, pages: Pager) {
   var sum: u32 = 0
-  @index.scan(pages, visit: (key, stored) => match decode<Versions>(stored) {
-    :few(listed) => for version in listed { sum = sum +% version.checksum(key) }
-    :many(by_update) =>
-      by_update.scan(pages, visit: (_, each) => sum = sum +% decode<Version>(each).checksum(key))
-  })
-
+  @each_version(pages, (key, version) => sum = sum +% version.checksum(key))
   if sum != @checksum { fail Damaged { detail: "its past fails its checksum" } }
 }
 

@@ -10,7 +10,7 @@ import ./restore
 import ./store { Totals }
 import ./update
 import ./past { Past }
-import ./tree { Tree }
+import ./tree { Change, Tree }
 import ./view { View }
 
 with Fs, Disk, FileInfo, FileControl = FakeDisk.new()
@@ -209,16 +209,16 @@ test "damage to a free page is found" {
     sample(),
     edits.parse(Grid { width: 6, height: 1, tile_side: 2 }, "clear 0 0 6 1"),
   )
-  expect Fs.files["map/pages"].size == 11 * page.size
-  number = each(0..11)
+  expect Fs.files["map/pages"].size == 12 * page.size
+  number = each(0..12)
   Fs.files["map/pages"][number * page.size + 100] ^= 1
   expect open_and_check() fails Damaged { .. }
 }
 
 test "damage to any page is found" {
   _ = sample()
-  expect Fs.files["map/pages"].size == 11 * page.size
-  number = each(0..11)
+  expect Fs.files["map/pages"].size == 12 * page.size
+  number = each(0..12)
   Fs.files["map/pages"][number * page.size + 100] ^= 1
   expect open_and_check() fails Damaged { .. }
 }
@@ -237,9 +237,9 @@ test "a page of the past that's damaged, or is from before the last update, is f
   var numbers = List<Int>()
   map = open_map(:reading)
   map.past().each_page(map.pages, number => numbers.push(number))
-  expect numbers.size == 4
+  expect numbers.size == 5
 
-  (start, is_garbled) = (numbers[each(0..4)] * page.size, each(true, false))
+  (start, is_garbled) = (numbers[each(0..5)] * page.size, each(true, false))
   Fs.files["map/pages"] =
     concat([pages[..start], earlier[start..start + page.size], pages[start + page.size..]])
   if is_garbled { Fs.files["map/pages"][start + 100] ^= 1 }
@@ -256,6 +256,14 @@ test "a past that lacks an update's totals is found" {
   expect Past { ..sound, earliest: 1 }.check(map.pages, 1) fails Damaged {
     detail: "the totals of update 1 are missing",
   }
+}
+
+test "a list of changed tiles that's another update's is found" {
+  _ = sample()
+  _ = pages_after("clear 0 0")
+  var wrong = open_map(:reading).past(), pages = open_pages(:writing, "map")
+  wrong.changed.apply(edit pages, [Change { key: 0, value: wrong.changed.get(pages, 1) }])
+  expect wrong.check(pages, 2) fails Damaged { detail: "its past lists the wrong tiles" }
 }
 
 // What `cp` makes of the pages if an update commits once it has read `count` of them.
@@ -289,7 +297,7 @@ test "a page that's neither in use nor free is found" {
   root = copy pages.root()
   _ = pages.add(:tile, [])
   _ = pages.commit(root)
-  expect open_and_check() fails Damaged { detail: "page 11 has no use" }
+  expect open_and_check() fails Damaged { detail: "page 12 has no use" }
 }
 
 fn scattered_edits(edit rng: random.Rng, side: Size, count: Size) -> Text {

@@ -558,7 +558,7 @@ fn copy_map(from: Str, to: Str) {
   }
 }
 
-const more_than_any_command_makes = 120
+const more_than_any_command_makes = 160
 
 test "a command keeps to the map that it opened, whenever another takes its name" with scenarios {
   set_time_limit(120s)
@@ -706,5 +706,18 @@ test "an older program's journal is refused once its map has been stamped" with 
     _ = output_of("update map", "clear 0 0")
     write_file("map/journal", journal)
     expect run_command(each("check map", "update map")) == failure(3, other_pages)
+  })
+}
+
+test "a restore takes back an older program's updates, which listed no tiles, and later ones"
+    with scenarios {
+  files: List<(Str, [u8])> = [("map/pages", unstamped_pages), ("map/journal", unstamped_journal)]
+  scenarios.run(main, autostart: false, files: files, () => {
+    for _ in 0..each(0, 1) { _ = output_of("update map", "clear 9 0") }
+    when = each(0..=3)
+    _ = output_of("restore map {when}")
+    last = output_of("history map").count("update ")
+    expect output_of("compare map {when} {last}").contains(": 0 cleared, 0 grown, ")
+    expect output_of("check map").starts_with("ok: ")
   })
 }

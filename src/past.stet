@@ -2,6 +2,7 @@
 import bytes { Bytes }
 import ./archive { Archive }
 import ./identity { PatchId }
+import ./node { Key }
 import ./page { Damaged }
 import ./pager { Pager }
 import ./patch_graph { Outline }
@@ -15,7 +16,15 @@ pub data Past {
   cells: Archive = Archive {},  // Each tile's page, or none while it had no forest.
   identities: Archive = Archive {},  // Each tile's Identities, or none likewise.
   patches: Archive = Archive {},  // Each Patch, from the update that gave it its identity.
+  // For each update but the last, the tiles whose cells the next one changed. Older programs kept
+  // none.
+  changed: Tree = Tree {},
 }
+
+// The keys are in order.
+data ChangedTiles { keys: List<Key> }
+
+ChangedTiles is Bytes { is_saved = true }
 
 // The patch of each of a tile's fragments. The rest of an outline is only needed for updates.
 pub data Identities { patches: List<PatchId?> }
@@ -37,6 +46,8 @@ pub data Replaced {
 pub fn Past.keep(edit self, edit pages: Pager, take replaced: Replaced) {
   until = replaced.totals.updates
   @totals.apply(edit pages, [Change { key: until, value: bytes.encode(replaced.totals) }])
+  tiles = ChangedTiles { keys: replaced.cells.map(change => change.key).sorted() }
+  @changed.apply(edit pages, [Change { key: until, value: bytes.encode(tiles) }])
   @cells.keep(edit pages, until, take replaced.cells)
   @identities.keep(edit pages, until, take replaced.identities)
   @patches.keep(edit pages, until, take replaced.patches)
@@ -49,8 +60,20 @@ pub fn Past.totals_after(self, pages: Pager, update: Size) -> Totals {
   totals
 }
 
+// Lists the tiles whose cells have changed since an update, in order, without reading any cells.
+// Returns none unless every later update, up to the map's last, has its list.
+pub fn Past.changed_since(self, pages: Pager, update: Size, last: Int) -> List<Key>? {
+  var keys = Set<Key>(), lists = 0
+  @changed.scan(pages, low: update, visit: (_, stored) => {
+    keys.extend(archive.decode<ChangedTiles>(stored).keys)
+    lists += 1
+  })
+
+  if update + lists == last { keys.keys().sorted() } else { none }
+}
+
 pub fn Past.each_page<E>(self, pages: Pager, visit: fn(page.Number) fails E) {
-  @totals.each_page(pages, visit)
+  for each_tree in [@totals, @changed] { each_tree.each_page(pages, visit) }
   for kept in [@cells, @identities, @patches] { kept.each_page(pages, visit) }
 }
 
@@ -70,6 +93,22 @@ pub fn Past.check(self, pages: Pager, updates: Int) {
   }
 
   for kept in [@cells, @identities, @patches] { kept.check(pages) }
+  @check_changed(pages, updates)
+}
+
+// Every update from the first that listed its tiles has to have listed just those that it changed.
+fn Past.check_changed(self, pages: Pager, updates: Int) {
+  var replaced = Map<Int, List<Key>>(), listed = List<(Int, List<Key>)>()
+  @cells.each_version(pages, (key, version) => replaced.get_or_insert(version.until, []).push(key))
+  @changed.scan(
+    pages,
+    visit: (until, stored) => listed.push((until, archive.decode<ChangedTiles>(stored).keys)),
+  )
+  for at, (until, keys) in listed {
+    if until != updates - listed.size + at or keys != (replaced.get(until) else []) {
+      fail Damaged { detail: "its past lists the wrong tiles" }
+    }
+  }
 }
 
 fn missing_totals(update: Int) -> Damaged {

@@ -83,11 +83,22 @@ pub fn View.keeps_cells(self, key: TileKey, later: Int) -> Bool {
   version.until >= later
 }
 
-// Visits the tiles whose cells any later update has changed, with the cells that they had.
+// Visits the tiles whose cells any later update has changed, with the cells that they had. If an
+// older program made one of those updates, the only way to find them is to read every tile's past.
 pub fn View.each_changed_tile<E>(self, visit: fn(TileKey, Tile) fails E) {
-  @past.cells.scan_at(@map.pages, @totals.updates, 0, Int.max_value(), (key, stored) => {
-    visit(TileKey(key), @decode_tile(stored))
-  })
+  keys = @past.changed_since(@map.pages, @totals.updates, @map.totals().updates)
+    else return @past.cells.scan_at(
+      @map.pages,
+      @totals.updates,
+      0,
+      Int.max_value(),
+      (key, stored) => { visit(TileKey(key), @decode_tile(stored)) },
+    )
+
+  for key in keys {
+    version = @version(@past.cells, key) else fail mismatch(@grid(), TileKey(key))
+    visit(TileKey(key), @decode_tile(version.value))
+  }
 }
 
 // Returns the patch of each of a tile's fragments.
