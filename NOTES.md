@@ -5,13 +5,6 @@
   if they take under 1 KB, so the page that a restore reads for one tile can have a few neighbors' too. It doesn't
   look at them, and an update reads the same page. That's taken to be allowed, since a page for each old tile
   would more than double what a small clearing adds to a solid forest.
-- **May a restore bring back an identity that has ended?** The ticket for `restore` asks for the
-  "identities of that time, so that notes kept on a patch still apply". But rule 3 says that an identity is
-  never used again, rule 2 says which piece of a split keeps one, and the ticket lifts neither. So where
-  they clash, the rules win: a patch that a mistaken update wiped out, or merged into another, comes back
-  with its cells and its area, but under a new identity. Notes on it have to be moved by hand, and
-  `compare MAP WHEN RESTORE` lists each `became OLD -> NEW`. To have the old identities back, rules 2 and 3
-  need an exception for restores.
 
 ## Rules that must always hold
 1. Two cells are in the same patch exactly when forest connects them edge to edge, wherever the

@@ -84,7 +84,9 @@ is already as it was, it prints `no change`.
 **A restore doesn't bring back every identity.** Pieces that it joins up get the identity that their patch
 had at WHEN, if one of them still has it, even the smallest. But an identity is never used again, so a patch
 that had vanished or merged since comes back under a new one, and a split's largest piece still keeps its own.
-To move your notes, `compare` WHEN with the restore: it prints `became OLD -> NEW` for each such patch.
+So **after a restore, an identity can name a different patch than it did at WHEN.** To move your notes,
+`compare` WHEN with the restore: it prints `became OLD -> NEW` for each such patch. Move them all at once,
+since `became 1 -> 3` may come with `became 2 -> 1`.
 
 [NOTES.md](NOTES.md) has the finer points, and says how to copy a map safely.
 
