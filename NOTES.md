@@ -41,9 +41,10 @@
   comparison, as in a report, a patch has `vanished` only when all of its cells are cleared. So one whose identity
   has moved off cells that are still forest may have `became` and `appeared`, but no `vanished`.
 - A restore is an update, so rules 1 to 9 hold for it, and it touches the tiles whose cells have changed since
-  WHEN, even if they've changed back. Identities pass as in any update, but for mergers: there the identity that the patch had at WHEN stays
-  if it arrives, however few cells it brings. It only gives way if the largest to arrive is the largest piece
-  of a split (rule 2). An identity that has ended, or whose cells the restore all clears, is gone (rule 3).
+  WHEN, even if they've changed back. Identities pass as in any update, but for mergers: there the identity
+  that the patch had at WHEN stays if it arrives, however few cells it brings. It only gives way if the largest
+  to arrive is the largest piece of a split (rule 2). An identity that has ended, or whose cells the restore
+  all clears, is gone (rule 3).
 - A restore prints `no change` if the cells are as they were at WHEN, even if the identities aren't.
 - Edits that leave every cell as it was print `no change`, and aren't counted as an update. So an
   update that was interrupted can be run again. They record no date.
@@ -77,7 +78,8 @@
   what it shows can't be lost: a reader that finds a journal syncs it first, and fails if the disk does.
 - Commands wait for an update that's in progress. An update waits for the readers that are in, and new ones
   wait behind it. If those take over 4 s, it lets others in for as long again, and then tries for twice as long,
-  so a reader that's stuck shuts nobody out for good. An update that's only waiting for `flock -s` stops no reader.
+  so a reader that's stuck doesn't shut the other readers out for good. It also lets them in if the map is
+  still held once the readers have left, as by `flock -s`.
 - After 10 s a waiting command says "the map is in use", once, and goes on waiting. Looking needs no right to write.
 - A command lets go of the map before it prints, so a loop over its output can update the map. Only a
   listing of over 128 MB is printed sooner, and holds updates up until it's read.

@@ -69,7 +69,8 @@ guard against a mistyped date: any other goes unnoticed, and shuts out the dates
 
 `status`, `patches`, `patch`, `at` and `show` take `--as-of WHEN`, and answer as they would have just
 after that update. WHEN is an update's number, with 0 for the empty map, or a date, which means the last
-update dated on or before it, and may be in the future. A map from an older program goes back as far as that program's last update.
+update dated on or before it, and may be in the future. A map from an older program goes back as far as
+that program's last update.
 
 `compare` looks only at its two maps, so a cut that has healed is no split. After the mergers, it prints
 `became OLD -> NEW` where all that's left of a patch is in one with another identity, which has no other
@@ -204,10 +205,13 @@ stored links, tile edges and count of identities to be sound, which `check` audi
 - That a whole restore brings back just the cells of WHEN, uses no identity again, and can be taken back.
   It's tested against the model, under faults, and beside other commands.
 - That a restore needs no page of a tile that hasn't changed since WHEN, old or present. But old cells of under
-  1 KB are kept in the past's index, beside those of a few other tiles, and an update or a restore reads that page whole.
+  1 KB are kept in the past's index, beside those of a few other tiles, and an update or a restore reads that
+  page whole.
 - That a small clearing adds kilobytes, and that looking back at a cell reads few pages.
 - Recovery from a kill, a power cut or a failing disk, a power cut during recovery, and commands that
-  run at the same time. So is a map that's swapped for another at each step of a command.
+  run at the same time.
+- That a command gives the same result, and leaves the other map alone, if two are swapped at any of its steps.
+- That the check on a journal accepts just its own pages, among maps and copies that look alike.
 - That readers who keep overlapping only hold an update off for about one of their runs, or a few if each takes
   over 4 s. And that `flock -s MAP` keeps updates out, and lets readers in while they wait.
 - That a copy with pages from two versions causes no panic, and only passes `check` if it can be used.
