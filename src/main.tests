@@ -494,6 +494,59 @@ test "a restore gives a mended patch its identity, though it had the smaller pie
   })
 }
 
+// Patch 3 was on the right at update 1, so its piece in the middle isn't home there.
+test "a restore only favors an identity in the patch that had it" with scenarios {
+  scenarios.run(main, autostart: false, () => {
+    expect output_of("create row 8 1") == ""
+    survey = "# first survey\r\ngrow 0 0 8 1\r\n\r\nclear 1 0 # a track\r\nclear 5 0 2 1\r\n"
+    expect output_of("update row -", survey) == """
+      update 1: 0 cleared, 5 grown, 5 forested
+      appeared 1
+      appeared 2
+      appeared 3
+      area 1 0 -> 1
+      area 2 0 -> 3
+      area 3 0 -> 1
+
+      """
+    expect output_of("load row - --left 1", "P1\n6 1\n101101\n") == """
+      update 2: 1 cleared, 2 grown, 6 forested
+      area 1 1 -> 2
+      area 2 3 -> 2
+      area 3 1 -> 2
+
+      """
+    expect output_of("load row -", "P1\n8 1\n00101111\n") == """
+      update 3: 3 cleared, 2 grown, 5 forested
+      merged 2 3 -> 3
+      vanished 1
+      appeared 4
+      area 1 2 -> 0
+      area 2 2 -> 0
+      area 3 2 -> 4
+      area 4 0 -> 1
+
+      """
+    expect output_of("restore row 1") == """
+      update 4: 2 cleared, 2 grown, 5 forested
+      split 3 -> 4 6
+      merged 3 4 -> 4
+      appeared 5
+      area 3 4 -> 0
+      area 4 1 -> 3
+      area 5 0 -> 1
+      area 6 0 -> 1
+
+      """
+    expect run_command("update row", input: "clear 3 0\ngrow 7 0 2 1\n")
+      == failure(1, "line 2: that isn't all inside the map")
+    expect output_of("patches row")
+      == "patch 4 area 3 at 2 0\npatch 5 area 1 at 0 0\npatch 6 area 1 at 7 0\n"
+    expect output_of("status row --as-of 2")
+      == "width 8\nheight 1\ntile 64\nupdates 2\npatches 3\nforested 6\n"
+  })
+}
+
 const state_commands: List<Text> = [
   "show map 0 0 12 6",
   "patches map",

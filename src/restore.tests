@@ -88,6 +88,10 @@ test "a split's largest piece keeps the identity, though a smaller piece had it 
   expect back_to_first(["##.####", "##.....", "#######"]) == "33.1111"
 }
 
+test "a piece isn't home in one patch because its identity was another's" {
+  expect back_to_first(["#.###..#", "##.##.##", "..#.####"]) == "5.444..6"
+}
+
 test "an identity that has merged or vanished doesn't come back" {
   expect back_to_first(["###.##", each("######", "###...")]) == "111.33"
 }
