@@ -1,13 +1,8 @@
 import random
 import system { FakeDisk }
-import ./by_name { open_pages }
+import ./helpers/pagers { empty_store, open_pages }
 
 with Fs, Disk, FileInfo, FileControl = FakeDisk.new()
-
-fn empty_store() -> Pager {
-  pager.create("store", "")
-  open_pages(:writing)
-}
 
 fn value_of(size: Size, fill: Int) -> List<u8> { List.filled(size, u8(fill)) }
 

@@ -1,15 +1,14 @@
 import random
 import system { FakeDisk }
-import ./by_name { open_map, open_pages }
 import ./comparison
-import ./edits
 import ./grid { Cell, Grid, tile_key }
+import ./helpers/inputs { scattered_edits }
+import ./helpers/maps { apply_lines, create_map, open_map, restore_to }
+import ./helpers/pagers { open_pages }
+import ./past { Past }
 import ./patch_graph { FragmentId, Graph }
 import ./report { Report }
-import ./restore
 import ./store { Totals }
-import ./update
-import ./past { Past }
 import ./tree { Change, Tree }
 import ./view { View }
 
@@ -17,9 +16,8 @@ with Fs, Disk, FileInfo, FileControl = FakeDisk.new()
 
 // Patch 1 is the first four cells of a row, and patch 2 is the last.
 fn sample() -> Store {
-  grid = Grid { width: 6, height: 1, tile_side: 2 }
-  store.create("map", grid)
-  _ = update.apply(open_map(:writing), edits.parse(grid, "grow 0 0 4 1\ngrow 5 0"))
+  create_map(6, 1, 2)
+  _ = apply_lines("grow 0 0 4 1\ngrow 5 0")
   open_map(:writing)
 }
 
@@ -132,7 +130,7 @@ test "a link where no forest touches is found" {
 test "an update that follows a link to no fragment calls the map damaged" {
   expect fault_in_outline(0, (edit outline) => outline.links[0].to = 1)
     == "the tile at 0 0 has the wrong links"
-  expect pages_after(each("clear 0 0", "clear 0 0\nclear 3 0")) fails Damaged {
+  expect apply_lines(each("clear 0 0", "clear 0 0\nclear 3 0")) fails Damaged {
     detail: "a link leads to no fragment",
   }
 }
@@ -205,10 +203,8 @@ test "a history that ends with another count of forested cells is found" {
 }
 
 test "damage to a free page is found" {
-  _ = update.apply(
-    sample(),
-    edits.parse(Grid { width: 6, height: 1, tile_side: 2 }, "clear 0 0 6 1"),
-  )
+  _ = sample()
+  _ = apply_lines("clear 0 0 6 1")
   expect Fs.files["map/pages"].size == 12 * page.size
   number = each(0..12)
   Fs.files["map/pages"][number * page.size + 100] ^= 1
@@ -223,17 +219,14 @@ test "damage to any page is found" {
   expect open_and_check() fails Damaged { .. }
 }
 
-// Makes an update, and returns the file of pages as it is then.
-fn pages_after(lines: Str) -> List<u8> {
-  map = open_map(:writing)
-  changes = edits.parse(map.grid(), lines)
-  _ = update.apply(map, changes)
-  copy Fs.files["map/pages"]
-}
+fn stored_pages() -> List<u8> { copy Fs.files["map/pages"] }
 
 test "a page of the past that's damaged, or is from before the last update, is found" {
   _ = sample()
-  (earlier, pages) = (pages_after("clear 0 0"), pages_after("clear 0 0 6 1"))
+  _ = apply_lines("clear 0 0")
+  earlier = stored_pages()
+  _ = apply_lines("clear 0 0 6 1")
+  pages = stored_pages()
   var numbers = List<Int>()
   map = open_map(:reading)
   map.past().each_page(map.pages, number => numbers.push(number))
@@ -260,7 +253,7 @@ test "a past that lacks an update's totals is found" {
 
 test "a list of changed tiles that's another update's is found" {
   _ = sample()
-  _ = pages_after("clear 0 0")
+  _ = apply_lines("clear 0 0")
   var wrong = open_map(:reading).past(), pages = open_pages(:writing, "map")
   wrong.changed.apply(edit pages, [Change { key: 0, value: wrong.changed.get(pages, 1) }])
   expect wrong.check(pages, 2) fails Damaged { detail: "its past lists the wrong tiles" }
@@ -269,14 +262,15 @@ test "a list of changed tiles that's another update's is found" {
 // What `cp` makes of the pages if an update commits once it has read `count` of them.
 fn copy_during(lines: Str, count: Size) {
   start = copy Fs.files["map/pages"][..count * page.size]
-  Fs.files["map/pages"] = concat([start, pages_after(lines)[start.size..]])
+  _ = apply_lines(lines)
+  Fs.files["map/pages"] = concat([start, stored_pages()[start.size..]])
 }
 
 test "a copy that has a tile from before an update and its outline from after is called damaged" {
   _ = sample()
   copy_during("clear 0 0", 4)
   expect View.latest(open_map(:reading)).patch_at(Cell { x: 0, y: 0 }) fails Damaged { .. }
-  expect pages_after("clear 1 0") fails Damaged {
+  expect apply_lines("clear 1 0") fails Damaged {
     detail: "the tile at 0 0 doesn't match its outline",
   }
 }
@@ -300,15 +294,6 @@ test "a page that's neither in use nor free is found" {
   expect open_and_check() fails Damaged { detail: "page 12 has no use" }
 }
 
-fn scattered_edits(edit rng: random.Rng, side: Size, count: Size) -> Text {
-  List
-    .filled_by(count, _ => {
-      paint = if rng.below(2) == 0 { "grow" } else { "clear" }
-      "{paint} {rng.below(side - 3)} {rng.below(side - 3)} {1 + rng.below(3)} {1 + rng.below(3)}"
-    })
-    .join("\n")
-}
-
 fn listed_patches() -> List<(PatchId, Patch)> {
   var listed = List<(PatchId, Patch)>()
   open_map(:reading).each_patch((id, patch) => listed.push((id, patch)))
@@ -328,18 +313,20 @@ fn look_back() {
   }
 }
 
-fn restore_first() {
-  map = open_map(:writing)
-  plan = restore.Plan.back_to(View.of(map, 1))
-  _ = update.apply(map, plan.changes, homes: plan.homes)
+fn update_at_random(edit rng: random.Rng, edit_count: Size) {
+  _ = apply_lines(scattered_edits(edit rng, 20, edit_count, usual_reach: 3))
 }
 
 test "pages from two versions cause no panic, and only pass if the map can be used" (seed: u64) {
   set_time_limit(120s)
   var rng = random.new(seed)
-  store.create("map", Grid { width: 20, height: 20, tile_side: 1 + rng.below(5) })
-  _ = pages_after(scattered_edits(edit rng, 20, 80))
-  var versions = List.filled_by(2, _ => pages_after(scattered_edits(edit rng, 20, 6)))
+  create_map(20, 20, 1 + rng.below(5))
+  update_at_random(edit rng, 80)
+  var versions = List.filled_by(2, _ => {
+    update_at_random(edit rng, 6)
+    stored_pages()
+  })
+
   for _ in 0..8 {
     rng.shuffle(edit versions)
     count = min(versions[0].size, versions[1].size) / page.size
@@ -357,9 +344,9 @@ test "pages from two versions cause no panic, and only pass if the map can be us
     _ = listed_patches() catch Damaged(_) { expect not has_passed }
     _ = shown_cells() catch Damaged(_) { expect not has_passed }
     look_back() catch Damaged(_) { expect not has_passed }
-    _ = pages_after(scattered_edits(edit rng, 20, 20)) catch Damaged(_) { expect not has_passed }
+    update_at_random(edit rng, 20) catch Damaged(_) { expect not has_passed }
     if has_passed { open_and_check() }
-    restore_first() catch Damaged(_) { expect not has_passed }
+    _ = restore_to(1) catch Damaged(_) { expect not has_passed }
     if has_passed { open_and_check() }
   }
 }

@@ -1,8 +1,9 @@
 import random
 import system { FakeDisk }
-import ./by_name { open_map }
 import ./edits
 import ./grid { Grid, TileSide }
+import ./helpers/inputs { forest_in }
+import ./helpers/maps { open_map }
 import ./model { Model }
 import ./store { Store }
 import ./update
@@ -40,7 +41,7 @@ fn Study.compare(self, from: Size, to: Size) -> Text {
 // Compares the first of these states of one row with the last.
 fn first_to_last(rows: [Str]) -> Text {
   var study = Study.new(rows[0].size, 1, each(1, 2, 64))
-  for row in rows { study.observe(row.bytes.map(cell => cell == '#')) }
+  for row in rows { study.observe(forest_in(row)) }
   study.compare(1, rows.size)
 }
 

@@ -1,10 +1,7 @@
 import ./grid { max_length }
+import ./helpers/inputs { painted }
 
 const largest_grid = Grid { width: max_length, height: max_length, tile_side: 3 }
-
-fn painted(paint: Paint, x: Int, y: Int, width: Int, height: Int) -> Edit {
-  Edit { rect: largest_grid.rect(x, y, width, height) else panic("it's inside"), paint }
-}
 
 test "an edit only changes its own cells of a tile" {
   var forest = List.filled(9, false)

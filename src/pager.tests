@@ -2,7 +2,7 @@ import file_details
 import random
 import system { FakeDisk }
 import tasks
-import ./by_name { open_pages }
+import ./helpers/pagers { empty_store, open_pages }
 
 with Fs, Disk, FileInfo, FileControl = FakeDisk.new()
 
@@ -221,8 +221,7 @@ fn expect_used(mixed: Snapshot, is_used: Bool) {
 // Makes a store of three pages besides its header, and returns its file.
 fn new_file() -> List<u8> {
   io.remove_tree("store")
-  create("store", "")
-  var pages = open_pages(:writing)
+  var pages = empty_store()
   for _ in 0..3 { _ = pages.add(:tile, []) }
   _ = pages.commit("")
   copy Fs.files["store/pages"]

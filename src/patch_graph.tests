@@ -1,6 +1,7 @@
 import system { FakeDisk }
-import ./by_name { open_pages }
 import ./grid { tile_key }
+import ./helpers/inputs { drawn_tile }
+import ./helpers/pagers { empty_store }
 
 with Fs, Disk, FileInfo, FileControl = FakeDisk.new()
 
@@ -9,13 +10,11 @@ const top_left = tile_key(0, 0)
 const top_right = tile_key(1, 0)
 const bottom_left = tile_key(0, 1)
 
-fn drawn(picture: Str) -> Outline {
-  Outline.of(Tile.label(3, picture.replace(" ", "").bytes.map(cell => cell == '#')))
-}
+fn outline_of(drawing: Str) -> Outline { Outline.of(drawn_tile(drawing)) }
 
 // Replaces some tiles, and returns the graph as the next update would find it.
 fn redraw(take graph: Graph, edit pages: Pager, tiles: [(TileKey, Str)]) -> Graph {
-  graph.replace(pages, Map.of(tiles, ((key, picture)) => (key, drawn(picture))))
+  graph.replace(pages, Map.of(tiles, ((key, drawing)) => (key, outline_of(drawing))))
   Graph.new(sample_grid, graph.store(edit pages))
 }
 
@@ -25,8 +24,7 @@ fn linked(edit graph: Graph, pages: Pager, key: TileKey, number: Size) -> List<(
 }
 
 test "links are made in both directions, and repaired when a tile changes" {
-  pager.create("store", "")
-  var pages = open_pages(:writing), graph = Graph.new(sample_grid, Tree {})
+  var pages = empty_store(), graph = Graph.new(sample_grid, Tree {})
   graph = redraw(graph, edit pages, [(top_left, "..# ..# ###"), (top_right, "#.. ... #..")])
   graph = redraw(graph, edit pages, [(bottom_left, "### ... ...")])
   expect linked(edit graph, pages, top_left, 0)
@@ -44,7 +42,7 @@ test "links are made in both directions, and repaired when a tile changes" {
 }
 
 test "fragments that only meet at a corner aren't linked" {
-  expect drawn("..# ... ...").contacts(:right, drawn("... #.. ...")).is_empty()
+  expect outline_of("..# ... ...").contacts(:right, outline_of("... #.. ...")).is_empty()
 }
 
 // Stores an outline as it is, with no repairs, as a faulty update might.

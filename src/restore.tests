@@ -1,10 +1,11 @@
 import random
 import system { FakeDisk }
 import ./audit
-import ./by_name { open_map }
 import ./comparison
 import ./edits
 import ./grid { Cell, TileSide, tile_key }
+import ./helpers/inputs { forest_in }
+import ./helpers/maps { open_map, restore_to }
 import ./model { Model }
 import ./page
 import ./store { Store }
@@ -44,17 +45,11 @@ fn Trial.stored_ids(self) -> List<Int> {
   )
 }
 
-fn restore_to(number: Size) -> Text? {
-  map = open_map(:writing)
-  plan = Plan.back_to(View.of(map, number))
-  update.apply(map, plan.changes, homes: plan.homes)?.report.lines()
-}
-
 // Restores both, and compares their reports and cells.
 fn Trial.restore(edit self, number: Size) {
   (before, printed, ids) = (@last(), restore_to(number), @stored_ids())
   var next = @models[before]
-  expect printed == next.restore(@models[number]) and ids == next.ids
+  expect printed == (next.restore(@models[number]) else "") and ids == next.ids
 
   // These don't rest on the model's rule: the cells are back, and no identity is used again.
   expect ids.map(id => id != 0) == @forest(number)
@@ -62,16 +57,16 @@ fn Trial.restore(edit self, number: Size) {
 
   map = open_map(:reading)
   audit.check(map)
-  lines = printed else return
+  if printed == "" { return }
   @models.push(next)
   expect comparison.between(View.of(map, before), View.latest(map)).lines().cut('\n').1
-    == lines.cut('\n').1
+    == printed.cut('\n').1
 }
 
 // Makes one row go through these states, restores the first, and shows each cell's patch.
 fn back_to_first(rows: [Str]) -> Text {
   var trial = Trial.new(rows[0].size, 1, each(1, 2, 3, 64))
-  for row in rows { trial.observe(row.bytes.map(cell => cell == '#')) }
+  for row in rows { trial.observe(forest_in(row)) }
   trial.restore(1)
   trial.stored_ids().map(id => if id == 0 { "." } else { "{id}" }).join("")
 }
@@ -106,13 +101,13 @@ test "an identity ends if the restore clears all of its cells" {
 
 test "a restore works without the pages of the tiles that haven't changed since" {
   var trial = Trial.new(12, 1, 2)
-  for row in ["############", "####.#######"] { trial.observe(row.bytes.map(cell => cell == '#')) }
+  for row in ["############", "####.#######"] { trial.observe(forest_in(row)) }
 
   // The tiles were given pages 1 to 6, from the left. The clearing is in the third.
   for number in [1, 2, 4, 5, 6] { Fs.files["map/pages"][number * page.size] ^= 1 }
   expect trial.stored_ids() fails page.Damaged { .. }
-  expect restore_to(1) is some(printed) and printed.contains("merged 1 2 -> 1\n")
-  expect restore_to(2) is some(undone) and undone.contains("split 1 -> 1 3\n")
+  expect restore_to(1).contains("merged 1 2 -> 1\n")
+  expect restore_to(2).contains("split 1 -> 1 3\n")
 }
 
 test "every restore agrees with the model, and can be taken back" (seed: u64) {
@@ -181,7 +176,7 @@ test "a restore works without any cells, old or present, of the tiles that haven
 
   untouched = every_tile.filter(key => not touched.has(key)).flat_map(key => copy versions[key])
   garble_pages_with(untouched)
-  expect restore_to(when) is not none
+  expect restore_to(when) != ""
   garble_pages_with(untouched)
 
   map = open_map(:reading)

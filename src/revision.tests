@@ -1,12 +1,10 @@
-fn drawn(picture: Str) -> Tile {
-  Tile.label(3, picture.replace(" ", "").bytes.map(cell => cell == '#'))
-}
+import ./helpers/inputs { drawn_tile }
 
 // The old fragments are in patches 1, 2 and so on.
-fn revise(old_picture: Str, new_picture: Str) -> Revision {
-  var before = Outline.of(drawn(old_picture))
+fn revise(old_drawing: Str, new_drawing: Str) -> Revision {
+  var before = Outline.of(drawn_tile(old_drawing))
   for number in 0..before.fragments.size { before.fragments[number].patch = number + 1 }
-  Revision.of(before, drawn(old_picture), drawn(new_picture))
+  Revision.of(before, drawn_tile(old_drawing), drawn_tile(new_drawing))
 }
 
 test "an intact fragment keeps its patch under a new number" {

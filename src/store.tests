@@ -1,6 +1,6 @@
 import system { FakeDisk }
-import ./by_name { open_map }
 import ./grid { max_length }
+import ./helpers/maps { open_map }
 
 with Fs, Disk, FileInfo, FileControl = FakeDisk.new()
 

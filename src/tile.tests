@@ -1,19 +1,15 @@
-// `picture` has the tile's rows, with spaces between them.
-fn drawn(picture: Str) -> Tile {
-  rows = picture.words().list()
-  Tile.label(rows.size, rows.join("").bytes.map(cell => cell == '#'))
-}
+import ./helpers/inputs { drawn_tile }
 
 test "cells that only meet at a corner are in different fragments" {
-  expect drawn("#. .#").labels == [0, -1, -1, 1]
+  expect drawn_tile("#. .#").labels == [0, -1, -1, 1]
 }
 
 test "a row doesn't wrap around to the next" {
-  expect drawn("..# #.. ...").labels == [-1, -1, 0, 1, -1, -1, -1, -1, -1]
+  expect drawn_tile("..# #.. ...").labels == [-1, -1, 0, 1, -1, -1, -1, -1, -1]
 }
 
 test "arms that join further down are one fragment" {
-  tile = drawn("#.#. #.#. ###. ...#")
+  tile = drawn_tile("#.#. #.#. ###. ...#")
   expect tile.extents() == [Extent { first: 0, area: 7 }, Extent { first: 15, area: 1 }]
 }
 
@@ -33,7 +29,7 @@ test "the largest checkerboard reads back from its page" {
 }
 
 test "a tile's page has a bit for each cell, and a number for each run" {
-  expect drawn("#. .#").encode() == [0b1000_0000, 0b0000_0010, 0b0000_0000, 0b0100_0000]
+  expect drawn_tile("#. .#").encode() == [0b1000_0000, 0b0000_0010, 0b0000_0000, 0b0100_0000]
 }
 
 test "a page that's cut short is refused" { expect Tile.decode(8, [0]) is none }

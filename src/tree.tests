@@ -1,13 +1,8 @@
 import random
 import system { FakeDisk }
-import ./by_name { open_pages }
+import ./helpers/pagers { empty_store, open_pages }
 
 with Fs, Disk, FileInfo, FileControl = FakeDisk.new()
-
-fn empty_store() -> Pager {
-  pager.create("store", "")
-  open_pages(:writing)
-}
 
 fn Tree.listed(self, pages: Pager, low: Key, high: Key) -> List<(Int, List<u8>)> {
   var entries = List<(Int, List<u8>)>()

@@ -1,9 +1,10 @@
 import random
 import system { FakeDisk }
 import ./audit
-import ./by_name { open_map }
 import ./edits { Paint }
 import ./grid { Cell, Grid, Rect, TileSide, max_length }
+import ./helpers/inputs { drawing_of, painted }
+import ./helpers/maps { apply_lines, create_map, open_map }
 import ./model { Model }
 import ./patch_graph
 import ./view { View }
@@ -17,10 +18,6 @@ fn Trial.new(width: Size, height: Size, tile_side: TileSide) -> Trial {
   grid = Grid { width, height, tile_side }
   store.create("map", grid)
   Trial { grid, model: Model.new(width, height) }
-}
-
-fn Trial.painted(self, paint: Paint, x: Int, y: Int, width: Int = 1, height: Int = 1) -> Edit {
-  Edit { rect: @grid.rect(x, y, width, height) else panic("it's inside"), paint }
 }
 
 // Finds the pages of the tiles that hold none of the edits' cells.
@@ -86,7 +83,7 @@ fn Trial.draw(edit self, picture: Str) -> Text {
   var changes = List<Edit>()
   for y, row in picture.words().list() {
     for x, cell in row.bytes {
-      changes.push(@painted(if cell == '#' { :grow } else { :clear }, x, y))
+      changes.push(painted(if cell == '#' { :grow } else { :clear }, x, y))
     }
   }
 
@@ -103,26 +100,19 @@ test "the largest piece keeps the identity, and a tie goes to the first" {
   expect trial.model.ids == [2, 0, 1, 1, 1, 0, 3, 3, 3]
 }
 
-// Applies lines of edits with no model, for a map that's too large for one.
-fn report_of(lines: Str) -> Text {
-  map = open_map(:writing)
-  changes = edits.parse(map.grid(), lines)
-  apply(map, changes)?.report.lines() else ""
-}
-
 fn id_at(x: Int, y: Int) -> PatchId? { View.latest(open_map(:reading)).patch_at(Cell { x, y }) }
 
 test "on a wide map, a tie goes to the higher piece and not to the one further left" {
-  store.create("map", Grid { width: max_length, height: 3, tile_side: 64 })
-  _ = report_of("grow 0 1 70000 1\ngrow 70000 0 1 2")
-  expect report_of("clear 1 1 70000 1").contains("split 1 -> 1 2\n")
+  create_map(max_length, 3, 64)
+  _ = apply_lines("grow 0 1 70000 1\ngrow 70000 0 1 2")
+  expect apply_lines("clear 1 1 70000 1").contains("split 1 -> 1 2\n")
   expect id_at(70_000, 0) == 1 and id_at(0, 1) == 2
 }
 
 test "new patches are numbered in reading order, from one side of the widest map to the other" {
   last = max_length - 1
-  store.create("map", Grid { width: max_length, height: max_length, tile_side: each(1, 3, 64) })
-  _ = report_of("grow {last} {last}\ngrow 0 {last}\ngrow 0 1\ngrow {last} 0")
+  create_map(max_length, max_length, each(1, 3, 64))
+  _ = apply_lines("grow {last} {last}\ngrow 0 {last}\ngrow 0 1\ngrow {last} 0")
   expect [id_at(last, 0), id_at(0, 1), id_at(0, last), id_at(last, last)] == [1, 2, 3, 4]
 }
 
@@ -141,7 +131,7 @@ test "a patch that's cut and bridged in one update hasn't split" {
 
 test "edits that undo each other aren't an update" {
   var trial = Trial.new(5, 5, 2)
-  expect trial.update([trial.painted(:grow, 1, 1, 3, 3), trial.painted(:clear, 0, 0, 5, 5)]) == ""
+  expect trial.update([painted(:grow, 1, 1, 3, 3), painted(:clear, 0, 0, 5, 5)]) == ""
 }
 
 test "a small piece that's cut out between two wounds leaves the rest in two" {
@@ -155,7 +145,7 @@ test "a piece that spans more tiles but has fewer cells loses the identity" {
   _ = trial.draw(
     "#################### ####................ ####................ ####................"
   )
-  _ = trial.update([trial.painted(:clear, 4, 0)])
+  _ = trial.update([painted(:clear, 4, 0)])
   trial.compare_cells()
   expect trial.model.ids[0] == 1 and trial.model.ids[19] == 2
 }
@@ -169,11 +159,11 @@ fn Trial.reads_for(self, changes: [Edit]) -> Int {
 
 test "small updates to a patch of 4,096 tiles only read about their own tiles" {
   var trial = Trial.new(128, 128, 2)
-  _ = trial.update([trial.painted(:grow, 0, 0, 128, 128)])
-  far_apart = [trial.painted(:clear, 10, 10), trial.painted(:clear, 120, 120)]
-  island = [trial.painted(:clear, 60, 60, 3, 3), trial.painted(:grow, 61, 61)]
-  bridge = [trial.painted(:grow, 61, 60)]
-  whole_tile = [trial.painted(:clear, 30, 90, 2, 2)]
+  _ = trial.update([painted(:grow, 0, 0, 128, 128)])
+  far_apart = [painted(:clear, 10, 10), painted(:clear, 120, 120)]
+  island = [painted(:clear, 60, 60, 3, 3), painted(:grow, 61, 61)]
+  bridge = [painted(:grow, 61, 60)]
+  whole_tile = [painted(:clear, 30, 90, 2, 2)]
   updates: [[Edit]] = [far_apart, island, bridge, whole_tile]
   for changes in updates { expect 0 < trial.reads_for(changes) < 150 }
 }
@@ -186,16 +176,16 @@ test "an update works without the pages of the tiles that it doesn't touch" {
   for number in [1, 2, 4, 5, 6] { Fs.files["map/pages"][number * page.size] ^= 1 }
   expect id_at(0, 0) fails Damaged { .. }
   expect id_at(11, 0) fails Damaged { .. }
-  expect trial.update([trial.painted(:clear, 4, 0)]).contains("split 1 -> 1 2\n")
-  expect trial.update([trial.painted(:grow, 4, 0)]).contains("merged 1 2 -> 1\n")
+  expect trial.update([painted(:clear, 4, 0)]).contains("split 1 -> 1 2\n")
+  expect trial.update([painted(:grow, 4, 0)]).contains("merged 1 2 -> 1\n")
 }
 
 test "an edit that fills a tile to its edges works without the pages of the eight around it" {
   var trial = Trial.new(6, 6, 2)
-  _ = trial.update([trial.painted(:grow, 0, 0, 6, 6)])
-  expect trial.untouched_pages([trial.painted(:clear, 2, 2, 2, 2)]).size == 8
-  expect trial.update([trial.painted(:clear, 2, 2, 2, 2)]).ends_with("area 1 36 -> 32\n")
-  expect trial.update([trial.painted(:grow, 2, 2, 2, 2)]).ends_with("area 1 32 -> 36\n")
+  _ = trial.update([painted(:grow, 0, 0, 6, 6)])
+  expect trial.untouched_pages([painted(:clear, 2, 2, 2, 2)]).size == 8
+  expect trial.update([painted(:clear, 2, 2, 2, 2)]).ends_with("area 1 36 -> 32\n")
+  expect trial.update([painted(:grow, 2, 2, 2, 2)]).ends_with("area 1 32 -> 36\n")
 }
 
 test "an update isn't committed if its areas don't add up" {
@@ -212,7 +202,7 @@ test "an update isn't committed if its areas don't add up" {
   _ = map.commit(graph, [], totals, summary)
 
   pages = copy Fs.files["map/pages"]
-  expect report_of("grow 1 0") fails Damaged {
+  expect apply_lines("grow 1 0") fails Damaged {
     detail: "the patches' areas wouldn't add up to the forested cells",
   }
 
@@ -236,7 +226,7 @@ test "an update isn't committed if a tile doesn't match its outline" {
   })
 
   pages = copy Fs.files["map/pages"]
-  expect apply(open_map(:writing), [trial.painted(:clear, 0, 0)]) fails Damaged { .. }
+  expect apply(open_map(:writing), [painted(:clear, 0, 0)]) fails Damaged { .. }
   expect Fs.files["map/pages"] == pages
 }
 
@@ -249,23 +239,16 @@ test "random updates agree with the model" (seed: u64, tile_side: SmallSide, gro
   var trial = Trial.new(width, height, tile_side)
 
   // About two thirds forest makes long, winding patches that one cell can cut.
-  _ = trial.draw(
-    List
-      .filled_by(
-        height,
-        _ => List.filled_by(width, _ => if rng.below(3) > 0 { "#" } else { "." }).join(""),
-      )
-      .join(" ")
-  )
+  _ = trial.draw(drawing_of(width, height, (_, _) => rng.below(3) > 0))
   for _ in 0..12 {
     var changes = List<Edit>()
     for _ in 0..=rng.below(6) {
       (x, y) = (rng.below(width), rng.below(height))
       paint: Paint = if rng.below(100) < growth { :grow } else { :clear }
       changes.push(match rng.below(12) {
-        0 => trial.painted(paint, x, y, 1 + rng.below(width - x), 1 + rng.below(height - y))
-        1 => trial.painted(paint, x, y, 1 + rng.below(width - x), 1)
-        else => trial.painted(paint, x, y)
+        0 => painted(paint, x, y, 1 + rng.below(width - x), 1 + rng.below(height - y))
+        1 => painted(paint, x, y, 1 + rng.below(width - x), 1)
+        else => painted(paint, x, y)
       })
     }
 
@@ -283,20 +266,12 @@ test "an identity isn't used again, even once the map is bare" {
   expect trial.draw("#.#").contains("appeared 3\nappeared 4\n")
 }
 
-fn picture_of(width: Size, height: Size, is_forest: fn(Int, Int) -> Bool) -> Text {
-  rows = List.filled_by(
-    height,
-    y => List.filled_by(width, x => if is_forest(x, y) { "#" } else { "." }).join(""),
-  )
-  rows.join(" ")
-}
-
 // The search takes each wound's arms on their own, so the one that splits mustn't hide among them.
 test "one cut is found among many holes that split nothing" {
   var trial = Trial.new(41, 3, each(1, 2))
-  _ = trial.update([trial.painted(:grow, 0, 0, 41, 3)])
+  _ = trial.update([painted(:grow, 0, 0, 41, 3)])
   cut = each(4, 20, 36)
-  printed = trial.draw(picture_of(41, 3, (x, y) => x != cut and (y != 1 or x % 4 != 2)))
+  printed = trial.draw(drawing_of(41, 3, (x, y) => x != cut and (y != 1 or x % 4 != 2)))
   expect printed.contains("split 1 -> 1 2\n")
 }
 
@@ -304,7 +279,7 @@ test "every way to cut up a square and grow the rest back agrees with the model"
   (pattern, tile_side) = (each(0..512), each(1, 2))
   var trial = Trial.new(3, 3, tile_side)
   _ = trial.draw("### ### ###")
-  _ = trial.draw(picture_of(3, 3, (x, y) => ((pattern >> (y * 3 + x)) & 1) == 1))
+  _ = trial.draw(drawing_of(3, 3, (x, y) => ((pattern >> (y * 3 + x)) & 1) == 1))
   _ = trial.draw("### ### ###")
 }
 
@@ -313,12 +288,12 @@ test "many wounds at once in a lattice agree with the model" (seed: u64, tile_si
   set_time_limit(120s)
   var rng = random.new(seed), trial = Trial.new(21, 21, tile_side)
   spacing = 2 + rng.below(4)
-  _ = trial.draw(picture_of(21, 21, (x, y) => x % spacing == 0 or y % spacing == 0))
+  _ = trial.draw(drawing_of(21, 21, (x, y) => x % spacing == 0 or y % spacing == 0))
   for _ in 0..3 {
     var changes = List<Edit>()
     for _ in 0..10 + rng.below(50) {
       paint: Paint = if rng.below(5) == 0 { :grow } else { :clear }
-      changes.push(trial.painted(paint, rng.below(21), rng.below(21)))
+      changes.push(painted(paint, rng.below(21), rng.below(21)))
     }
 
     _ = trial.update(changes)
@@ -341,18 +316,18 @@ test "an update isn't committed if a patch that it follows to its end has anothe
     events: [],
   })
 
-  expect report_of("clear 0 0 3 1") fails Damaged {
+  expect apply_lines("clear 0 0 3 1") fails Damaged {
     detail: "the fragments of patch 1 don't add up to its area",
   }
 }
 
 test "forest that comes and goes doesn't use up pages, but for those of the past" {
-  store.create("map", Grid { width: 8, height: 8, tile_side: 2 })
+  create_map(8, 8, 2)
   var sizes = Set<Int>()
   for _ in 0..4 {
-    _ = report_of("grow 0 0 8 8")
+    _ = apply_lines("grow 0 0 8 8")
     sizes.add(size_without_past())
-    _ = report_of("clear 0 0 8 8")
+    _ = apply_lines("clear 0 0 8 8")
   }
 
   expect sizes.size == 1

@@ -1,17 +1,10 @@
 import random
 import system { FakeDisk }
 import ./audit
-import ./by_name { open_map }
-import ./edits
-import ./update
+import ./helpers/inputs { scattered_edits }
+import ./helpers/maps { apply_lines, create_map, open_map }
 
 with Fs, Disk, FileInfo, FileControl = FakeDisk.new()
-
-fn apply(lines: Str) {
-  map = open_map(:writing)
-  changes = edits.parse(map.grid(), lines)
-  _ = update.apply(map, changes)
-}
 
 // All that a map says of itself.
 data Answers {
@@ -33,7 +26,8 @@ fn every_tile(grid: Grid) -> List<TileKey> {
 // This leaves out the first column of tiles.
 const span = Rect { left: 1, top: 0, right: side, bottom: side }
 
-// Asks the store itself, which knows nothing of the past.
+// Asks the store itself, which knows nothing of the past. This mustn't go through a View, or share
+// code with `answers_of`, since it's what views are checked against.
 fn answers_today() -> Answers {
   map = open_map(:reading)
   var answers = Answers {
@@ -59,23 +53,14 @@ fn answers_of(view: View) -> Answers {
   answers
 }
 
-fn scattered_edits(edit rng: random.Rng, count: Size) -> Text {
-  lines = List.filled_by(count, _ => {
-    (x, y, reach) = (rng.below(side), rng.below(side), if rng.below(10) == 0 { side } else { 2 })
-    (width, height) = (1 + rng.below(min(reach, side - x)), 1 + rng.below(min(reach, side - y)))
-    "{if rng.below(2) == 0 { "grow" } else { "clear" }} {x} {y} {width} {height}"
-  })
-
-  lines.join("\n")
-}
-
 test "a view of each update says what the map said at the time" (seed: u64) {
   set_time_limit(120s)
   var rng = random.new(seed)
-  store.create("map", Grid { width: side, height: side, tile_side: 2 + rng.below(5) })
+  create_map(side, side, 2 + rng.below(5))
   var said = Map.of_pairs([(0, answers_today())])
   for round in 0..8 {
-    apply(scattered_edits(edit rng, if round == 0 { 100 } else { 1 + rng.below(12) }))
+    count = if round == 0 { 100 } else { 1 + rng.below(12) }
+    _ = apply_lines(scattered_edits(edit rng, side, count, usual_reach: 2))
     answers = answers_today()
     said[answers.totals.updates] = answers
   }
@@ -86,10 +71,10 @@ test "a view of each update says what the map said at the time" (seed: u64) {
 }
 
 test "a tile that changes in every update has all of its past, in a tree of its own" {
-  store.create("map", Grid { width: side, height: side, tile_side: 64 })
+  create_map(side, side, 64)
   var rng = random.new(1), said = Map<Int, Answers>()
   for _ in 0..40 {
-    apply(scattered_edits(edit rng, 6))
+    _ = apply_lines(scattered_edits(edit rng, side, 6, usual_reach: 2))
     answers = answers_today()
     said[answers.totals.updates] = answers
   }
@@ -100,9 +85,9 @@ test "a tile that changes in every update has all of its past, in a tree of its 
 }
 
 test "a past whose cells and identities disagree is called damage" {
-  store.create("map", Grid { width: side, height: side, tile_side: 4 })
-  apply("grow 0 0\ngrow 2 0")
-  apply("clear 2 0")
+  create_map(side, side, 4)
+  _ = apply_lines("grow 0 0\ngrow 2 0")
+  _ = apply_lines("clear 2 0")
   map = open_map(:reading)
   view = View { ..View.of(map, 1), past: Past { ..map.past(), identities: Archive {} } }
   expect view.cell_patches(0) fails Damaged { detail: "the tile at 0 0 doesn't match its past" }

@@ -1,8 +1,6 @@
 import system { FakeDisk }
-import ./by_name { open_map }
-import ./edits
-import ./grid { Cell, Grid, Rect }
-import ./update
+import ./grid { Cell, Rect }
+import ./helpers/maps { apply_lines, create_map, open_map }
 
 with Fs, Disk, FileInfo, FileControl = FakeDisk.new()
 
@@ -16,13 +14,10 @@ type Few = Int where 0 <= it <= 3
 type Gaps = List<Few> where it.size <= 12
 
 test "a date means the last update that's dated on or before it" (undated: Few, gaps: Gaps) {
-  grid = Grid { width: 20, height: 1, tile_side: 8 }
-  store.create("map", grid)
+  create_map(20, 1, 8)
   var dates = List<Date?>.filled(undated, none)
   for at in 0..gaps.size { dates.push(day(gaps[..=at].sum())) }
-  for x, date in dates {
-    _ = update.apply(open_map(:writing), edits.parse(grid, "grow {x} 0"), date)
-  }
+  for x, date in dates { _ = apply_lines("grow {x} 0", date) }
 
   map = open_map(:reading)
   for asked in -1..gaps.sum() + 2 {
@@ -36,8 +31,7 @@ test "a date means the last update that's dated on or before it" (undated: Few, 
 
 test "looking back at a cell reads few pages, with 1,024 tiles and 300 updates to its own" {
   set_time_limit(120s)
-  grid = Grid { width: 64, height: 64, tile_side: 2 }
-  store.create("map", grid)
+  create_map(64, 64, 2)
   for number in 0..=300 {
     lines = if number % 2 == 1 {
       "clear 9 9"
@@ -47,7 +41,7 @@ test "looking back at a cell reads few pages, with 1,024 tiles and 300 updates t
       "grow 0 0 64 64"
     }
 
-    _ = update.apply(open_map(:writing), edits.parse(grid, lines), day(number))
+    _ = apply_lines(lines, day(number))
   }
 
   for number in [0, 1, 150, 299] {
