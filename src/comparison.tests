@@ -1,48 +1,15 @@
 import random
 import system { FakeDisk }
-import ./edits
-import ./grid { Grid, TileSide }
-import ./helpers/inputs { forest_in }
-import ./helpers/maps { open_map }
-import ./model { Model }
-import ./store { Store }
-import ./update
+import ./helpers/inputs { flip_some }
+import ./helpers/trial { Trial }
 
 with Fs, Disk, FileInfo, FileControl = FakeDisk.new()
 
-// A map on disk, with the model as it was after each update, and that update's report.
-type Study { grid: Grid, models: List<Model>, reports: List<Text> = [""] }
-
-fn Study.new(width: Size, height: Size, tile_side: TileSide) -> Study {
-  grid = Grid { width, height, tile_side }
-  store.create("map", grid)
-  Study { grid, models: [Model.new(width, height)] }
-}
-
-fn Study.observe(edit self, forest: [Bool]) {
-  lines = List.filled_by(
-    forest.size,
-    at => "{if forest[at] { "grow" } else { "clear" }} {at % @grid.width} {at / @grid.width}",
-  )
-  made = update.apply(open_map(:writing), edits.parse(@grid, lines.join("\n"))) else return
-  var next = @models[@models.size - 1]
-  _ = next.update(forest)
-  @models.push(next)
-  @reports.push(made.report.lines())
-}
-
-fn Study.compare(self, from: Size, to: Size) -> Text {
-  map = open_map(:reading)
-  printed = between(View.of(map, from), View.of(map, to)).lines()
-  expect printed == @models[from].compare(@models[to])
-  printed
-}
-
 // Compares the first of these states of one row with the last.
 fn first_to_last(rows: [Str]) -> Text {
-  var study = Study.new(rows[0].size, 1, each(1, 2, 64))
-  for row in rows { study.observe(forest_in(row)) }
-  study.compare(1, rows.size)
+  var trial = Trial.new(rows[0].size, 1, each(1, 2, 64))
+  for row in rows { _ = trial.draw(row) }
+  trial.compare(1, rows.size)
 }
 
 test "a cut that has healed, and a patch that came and went, aren't named" {
@@ -69,19 +36,16 @@ test "every comparison agrees with the model, and with the report if it spans on
 ) {
   set_time_limit(120s)
   var rng = random.new(seed)
-  var study = Study.new(3 + rng.below(8), 1 + rng.below(7), 1 + rng.below(4))
-  var forest = study.models[0].ids.map(_ => rng.below(5) < 3)
+  var trial = Trial.new(3 + rng.below(8), 1 + rng.below(7), 1 + rng.below(4))
+  var forest = trial.forest().map(_ => rng.below(5) < 3)
   for _ in 0..7 {
-    study.observe(forest)
-    for _ in 0..=rng.below(8) {
-      at = rng.below(forest.size)
-      forest[at] = not forest[at]
-    }
+    _ = trial.observe(forest)
+    flip_some(edit rng, edit forest, most: 8)
   }
 
-  for to, printed in study.reports {
+  for to, printed in trial.reports {
     for from in 0..=to {
-      events = study.compare(from, to).cut('\n').1
+      events = trial.compare(from, to).cut('\n').1
       if from == to { expect events == "" }
       if from + 1 == to { expect events == printed.cut('\n').1 }
     }

@@ -1,103 +1,21 @@
 import random
 import system { FakeDisk }
-import ./audit
 import ./edits { Paint }
-import ./grid { Cell, Grid, Rect, TileSide, max_length }
+import ./grid { Cell, max_length }
 import ./helpers/inputs { drawing_of, painted }
-import ./helpers/maps { apply_lines, create_map, open_map }
-import ./model { Model }
+import ./helpers/maps { apply_lines, create_map, garble, open_map }
+import ./helpers/trial { Trial }
 import ./patch_graph
 import ./view { View }
 
 with Fs, Disk, FileInfo, FileControl = FakeDisk.new()
-
-// A map on disk, and the model that it has to agree with.
-type Trial { grid: Grid, model: Model }
-
-fn Trial.new(width: Size, height: Size, tile_side: TileSide) -> Trial {
-  grid = Grid { width, height, tile_side }
-  store.create("map", grid)
-  Trial { grid, model: Model.new(width, height) }
-}
-
-// Finds the pages of the tiles that hold none of the edits' cells.
-fn Trial.untouched_pages(self, changes: [Edit]) -> List<page.Number> {
-  var touched = Set<TileKey>()
-  for change in changes {
-    for y in change.rect.top..change.rect.bottom {
-      for x in change.rect.left..change.rect.right { touched.add(@grid.tile_of(Cell { x, y })) }
-    }
-  }
-
-  map = open_map(:reading)
-  everywhere = Rect { left: 0, top: 0, right: @grid.width, bottom: @grid.height }
-  map.tiles_in(everywhere).filter(key => not touched.has(key)).filter_map(key => map.tile_page(key))
-}
-
-// Doing it again undoes it.
-fn garble(numbers: [page.Number]) {
-  for number in numbers { Fs.files["map/pages"][number * page.size] ^= 1 }
-}
-
-// Makes an update in both, and compares their reports and patches. Returns the report.
-fn Trial.update(edit self, changes: [Edit]) -> Text {
-  var forest = @model.ids.map(id => id != 0)
-  for change in changes {
-    for y in change.rect.top..change.rect.bottom {
-      for x in change.rect.left..change.rect.right {
-        forest[y * @grid.width + x] = change.paint is :grow
-      }
-    }
-  }
-
-  // While the update runs, the pages of the tiles that it doesn't touch fail their checksums.
-  untouched = @untouched_pages(changes)
-  garble(untouched)
-  printed = apply(open_map(:writing), changes)?.report.lines()
-  garble(untouched)
-  expect printed == @model.update(forest)
-
-  map = open_map(:reading)
-  var areas = Map<Int, Int>()
-  map.each_patch((id, patch) => {
-    areas[id] = patch.area
-    expect @model.ids[patch.marker.y * @grid.width + patch.marker.x] == id
-  })
-
-  expect areas == @model.areas()
-  expect map.totals().patches == areas.size and map.totals().forested == areas.values().sum()
-  printed else ""
-}
-
-fn Trial.compare_cells(self) {
-  map = open_map(:reading)
-  audit.check(map)
-  for at, id in @model.ids {
-    expect (View.latest(map).patch_at(Cell { x: at % @grid.width, y: at / @grid.width }) else 0)
-      == id
-  }
-}
-
-// Makes the map look like `picture`, whose rows have spaces between them.
-fn Trial.draw(edit self, picture: Str) -> Text {
-  var changes = List<Edit>()
-  for y, row in picture.words().list() {
-    for x, cell in row.bytes {
-      changes.push(painted(if cell == '#' { :grow } else { :clear }, x, y))
-    }
-  }
-
-  printed = @update(changes)
-  @compare_cells()
-  printed
-}
 
 test "the largest piece keeps the identity, and a tie goes to the first" {
   var trial = Trial.new(9, 1, each(1, 2, 4, 64))
   _ = trial.draw("#########")
   expect trial.draw("#.#######").ends_with("split 1 -> 1 2\narea 1 9 -> 7\narea 2 0 -> 1\n")
   expect trial.draw("#.###.###").ends_with("split 1 -> 1 3\narea 1 7 -> 3\narea 3 0 -> 3\n")
-  expect trial.model.ids == [2, 0, 1, 1, 1, 0, 3, 3, 3]
+  expect trial.model().ids == [2, 0, 1, 1, 1, 0, 3, 3, 3]
 }
 
 fn id_at(x: Int, y: Int) -> PatchId? { View.latest(open_map(:reading)).patch_at(Cell { x, y }) }
@@ -146,12 +64,12 @@ test "a piece that spans more tiles but has fewer cells loses the identity" {
     "#################### ####................ ####................ ####................"
   )
   _ = trial.update([painted(:clear, 4, 0)])
-  trial.compare_cells()
-  expect trial.model.ids[0] == 1 and trial.model.ids[19] == 2
+  trial.check_cells()
+  expect trial.model().ids[0] == 1 and trial.model().ids[19] == 2
 }
 
 // Returns how many times an update reads from the disk.
-fn Trial.reads_for(self, changes: [Edit]) -> Int {
+fn reads_for(changes: [Edit]) -> Int {
   before = Disk.read_at.calls.size
   expect apply(open_map(:writing), changes) is not none
   Disk.read_at.calls.size - before
@@ -165,7 +83,7 @@ test "small updates to a patch of 4,096 tiles only read about their own tiles" {
   bridge = [painted(:grow, 61, 60)]
   whole_tile = [painted(:clear, 30, 90, 2, 2)]
   updates: [[Edit]] = [far_apart, island, bridge, whole_tile]
-  for changes in updates { expect 0 < trial.reads_for(changes) < 150 }
+  for changes in updates { expect 0 < reads_for(changes) < 150 }
 }
 
 test "an update works without the pages of the tiles that it doesn't touch" {
@@ -173,7 +91,7 @@ test "an update works without the pages of the tiles that it doesn't touch" {
   _ = trial.draw("############ ............")
 
   // The tiles were given pages 1 to 6, from the left. The edits are in the third.
-  for number in [1, 2, 4, 5, 6] { Fs.files["map/pages"][number * page.size] ^= 1 }
+  garble([1, 2, 4, 5, 6])
   expect id_at(0, 0) fails Damaged { .. }
   expect id_at(11, 0) fails Damaged { .. }
   expect trial.update([painted(:clear, 4, 0)]).contains("split 1 -> 1 2\n")
@@ -255,7 +173,7 @@ test "random updates agree with the model" (seed: u64, tile_side: SmallSide, gro
     _ = trial.update(changes)
   }
 
-  trial.compare_cells()
+  trial.check_cells()
 }
 
 test "an identity isn't used again, even once the map is bare" {
@@ -299,7 +217,7 @@ test "many wounds at once in a lattice agree with the model" (seed: u64, tile_si
     _ = trial.update(changes)
   }
 
-  trial.compare_cells()
+  trial.check_cells()
 }
 
 test "an update isn't committed if a patch that it follows to its end has another area" {

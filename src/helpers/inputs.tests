@@ -35,3 +35,11 @@ pub fn scattered_edits(edit rng: random.Rng, side: Size, count: Size, usual_reac
 
   lines.join("\n")
 }
+
+// Changes from one cell to `most` cells, though it may change one back.
+pub fn flip_some(edit rng: random.Rng, edit forest: [Bool], most: Size) {
+  for _ in 0..=rng.below(most) {
+    at = rng.below(forest.size)
+    forest[at] = not forest[at]
+  }
+}
