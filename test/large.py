@@ -2,22 +2,16 @@
 """Runs the built program at real sizes, with tiles of the usual side."""
 import os
 import random
-import subprocess
 
-PROGRAM = os.environ["PROGRAM"]
-
-
-def run(*arguments, stdin=b""):
-    command = [PROGRAM, *map(str, arguments)]
-    return subprocess.run(command, input=stdin, stdout=subprocess.PIPE, check=True).stdout.decode()
+from forest import checkerboard, run, start
 
 
 def update(name, *lines):
-    return run("update", name, stdin="\n".join(lines).encode()).splitlines()
+    return run(f"update {name}", "\n".join(lines).encode()).splitlines()
 
 
 def areas(name):
-    return {int(words[1]): int(words[3]) for words in map(str.split, run("patches", name).splitlines())}
+    return {int(words[1]): int(words[3]) for words in map(str.split, run(f"patches {name}").splitlines())}
 
 
 def flood_areas(forest):
@@ -37,34 +31,34 @@ def flood_areas(forest):
 
 def far_corner_of_the_largest_map():
     side = 2**31
-    run("create", "vast", side, side)
+    run(f"create vast {side} {side}")
     update("vast", "grow 0 0", f"grow {side - 201} {side - 1} 201 1")
     assert update("vast", f"clear {side - 101} 0 1 {side}")[1:] == [
         "split 2 -> 2 3", "area 2 201 -> 100", "area 3 0 -> 100"]
-    assert run("at", "vast", side - 1, side - 1) == f"patch 3 area 100 at {side - 100} {side - 1}\n"
+    assert run(f"at vast {side - 1} {side - 1}") == f"patch 3 area 100 at {side - 100} {side - 1}\n"
     update("vast", f"clear 0 0 {side} {side}")
-    assert run("check", "vast") == "ok: 0 patches, 0 forested\n"
+    assert run("check vast") == "ok: 0 patches, 0 forested\n"
     assert os.path.getsize("vast/pages") < 100_000
 
 
 def road_through_a_solid_forest():
     side = 8192
-    run("create", "solid", side, side)
+    run(f"create solid {side} {side}")
     update("solid", f"grow 0 0 {side} {side}")
     assert len(update("solid", f"clear 3000 0 1 {side - 1}")) == 2
     assert update("solid", f"clear 3000 {side - 1}")[1] == "split 1 -> 1 2"
     assert areas("solid") == {1: (side - 3001) * side, 2: 3000 * side}
     assert update("solid", "grow 3000 77")[1] == "merged 1 2 -> 1"
-    run("check", "solid")
+    run("check solid")
 
 
 def checkerboard_that_grows_together():
-    run("create", "board", 256, 256)
-    run("load", "board", "-", stdin=b"P4 256 256\n" + (b"\xaa" * 32 + b"\x55" * 32) * 128)
-    assert run("check", "board") == "ok: 32768 patches, 32768 forested\n"
+    run("create board 256 256")
+    run("load board -", checkerboard(256))
+    assert run("check board") == "ok: 32768 patches, 32768 forested\n"
     update("board", "grow 0 0 256 256")
     assert areas("board") == {1: 65536}
-    run("check", "board")
+    run("check board")
 
 
 def reports_follow_a_map_that_barely_connects():
@@ -72,9 +66,9 @@ def reports_follow_a_map_that_barely_connects():
     side, rng = 700, random.Random(1)
     cells = [(x, y) for y in range(side) for x in range(side)]
     forest = {cell for cell in cells if rng.random() < 0.59}
-    run("create", "fragile", side, side)
+    run(f"create fragile {side} {side}")
     pixels = "".join("1" if cell in forest else "0" for cell in cells)
-    run("load", "fragile", "-", stdin=f"P1 {side} {side} {pixels}".encode())
+    run("load fragile -", f"P1 {side} {side} {pixels}".encode())
 
     followed = areas("fragile")
     for _ in range(100):
@@ -89,19 +83,18 @@ def reports_follow_a_map_that_barely_connects():
 
     assert areas("fragile") == followed
     assert sorted(followed.values()) == flood_areas(forest)
-    run("check", "fragile")
+    run("check fragile")
 
 
 def writers_at_the_same_time():
-    run("create", "busy", 1000, 1)
+    run("create busy 1000 1")
     writers = []
     for index in range(10):
         with open(f"edit{index}", "w") as edits:
             edits.write(f"grow {index * 100} 0 100 1\n")
-        command = [PROGRAM, "update", "busy", f"edit{index}"]
-        writers.append(subprocess.Popen(command, stdout=subprocess.DEVNULL))
+        writers.append(start(f"update busy edit{index}"))
     assert [writer.wait() for writer in writers] == [0] * 10
-    assert run("check", "busy") == "ok: 1 patches, 1000 forested\n"
+    assert run("check busy") == "ok: 1 patches, 1000 forested\n"
 
 
 far_corner_of_the_largest_map()

@@ -8,13 +8,9 @@ import signal
 import subprocess
 import time
 
-PROGRAM = os.environ["PROGRAM"]
+from forest import PROGRAM, run, start
+
 SIDE = 4096
-
-
-def run(command, stdin=b""):
-    arguments = [PROGRAM, *command.split()]
-    return subprocess.run(arguments, input=stdin, stdout=subprocess.PIPE, check=True).stdout.decode()
 
 
 def files_of(name):
@@ -33,7 +29,7 @@ def has_open(process, path):
 def stopped_in_a_long_update(name):
     with open("planting", "w") as edits:
         edits.write(f"grow 0 0 {SIDE} {SIDE}\n")
-    with subprocess.Popen([PROGRAM, "update", name, "planting"], stdout=subprocess.DEVNULL) as writer:
+    with start(f"update {name} planting") as writer:
         while not has_open(writer, f"{name}/pages"):
             assert writer.poll() is None
             time.sleep(0.001)
@@ -77,7 +73,7 @@ def a_backup_is_moved_into_place():
 def a_map_is_moved_while_its_edits_are_still_coming():
     run("create hill 8 1")
     run("create dale 8 1")
-    with subprocess.Popen([PROGRAM, "update", "hill"], stdin=subprocess.PIPE, stdout=subprocess.DEVNULL) as writer:
+    with start("update hill", stdin=subprocess.PIPE) as writer:
         writer.stdin.write(b"# This is more than a pipe holds, so it has begun to read.\n" * 20_000)
         writer.stdin.flush()
         os.mkdir("elsewhere")

@@ -3,15 +3,9 @@
 import datetime
 import os
 import random
-import subprocess
 import time
 
-PROGRAM = os.environ["PROGRAM"]
-
-
-def run(command, stdin=b""):
-    arguments = [PROGRAM, *command.split()]
-    return subprocess.run(arguments, input=stdin, stdout=subprocess.PIPE, check=True).stdout.decode()
+from forest import checkerboard, run, start
 
 
 def small_clearings_add_kilobytes():
@@ -19,7 +13,7 @@ def small_clearings_add_kilobytes():
     run("create solid 8192 8192")
     run("update solid", b"grow 0 0 8192 8192")
     run("create board 512 512")
-    run("load board -", b"P4 512 512\n" + (b"\xaa" * 64 + b"\x55" * 64) * 256)
+    run("load board -", checkerboard(512))
     for name, most, average in ("solid", 24_000, 3_000), ("board", 40_000, 16_000):
         sizes = [os.path.getsize(f"{name}/pages")]
         for step in range(40):
@@ -56,8 +50,7 @@ def the_past_stays_as_it_was_while_updates_are_killed():
             for _ in range(20):
                 print(rng.choice(["clear", "grow"]), rng.randrange(188), rng.randrange(188), 4, 2, file=edits)
         date = datetime.date(2020, 1, 1) + datetime.timedelta(step)
-        command = [PROGRAM, "update", "noisy", "edits", "--date", str(date)]
-        with subprocess.Popen(command, stdout=subprocess.DEVNULL) as writer:
+        with start(f"update noisy edits --date {date}") as writer:
             if step % 2 == 1:
                 time.sleep(rng.random() * 0.015)
                 writer.kill()

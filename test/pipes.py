@@ -1,26 +1,16 @@
 #!/usr/bin/env python3
 """Runs the built program with more output than a real pipe holds."""
-import os
-import subprocess
+from subprocess import PIPE
 
-PROGRAM = os.environ["PROGRAM"]
-
-
-def run(command, stdin=b""):
-    arguments = [PROGRAM, *command.split()]
-    return subprocess.run(arguments, input=stdin, stdout=subprocess.PIPE, check=True, timeout=30).stdout
-
-
-def start(command):
-    return subprocess.Popen([PROGRAM, *command.split()], stdout=subprocess.PIPE)
+from forest import checkerboard, run, start
 
 
 def a_loop_over_the_patches_updates_the_map():
     expected = run("patches board")
-    with start("patches board") as listing:
+    with start("patches board", stdout=PIPE) as listing:
         first = listing.stdout.readline()
-        assert b"vanished 1\n" in run("update board", b"clear " + first.split(b" at ")[1])
-        assert first + listing.stdout.read() == expected
+        assert "vanished 1\n" in run("update board", b"clear " + first.split(b" at ")[1])
+        assert (first + listing.stdout.read()).decode() == expected
 
 
 def no_command_holds_the_map_while_it_waits_to_print():
@@ -29,16 +19,16 @@ def no_command_holds_the_map_while_it_waits_to_print():
     commands = [
         "update board fire", "load board checkers", "history board", "show board 0 0 512 512", "patches board"]
     for x, command in enumerate(commands):
-        with start(command) as stalled:
+        with start(command, stdout=PIPE) as stalled:
             stalled.stdout.read(1)
-            assert b" 1 grown" in run("update board", f"grow {x} 999".encode())
+            assert " 1 grown" in run("update board", f"grow {x} 999".encode())
             assert stalled.poll() is None, f"{command} didn't fill the pipe"
             stalled.stdout.read()
         assert stalled.returncode == 0
 
 
 with open("checkers", "wb") as picture:
-    picture.write(b"P4 512 512\n" + (b"\xaa" * 64 + b"\x55" * 64) * 256)
+    picture.write(checkerboard(512))
 run("create board 1000 1000")
 run("load board checkers")
 a_loop_over_the_patches_updates_the_map()

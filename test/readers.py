@@ -8,18 +8,13 @@ import subprocess
 import threading
 import time
 
-PROGRAM = os.environ["PROGRAM"]
-
-
-def run(command, stdin=b""):
-    arguments = [PROGRAM, *command.split()]
-    return subprocess.run(arguments, input=stdin, stdout=subprocess.PIPE, check=True, timeout=30).stdout.decode()
+from forest import run, start
 
 
 def start_update(line):
     with open("edits", "w") as edits:
         edits.write(line)
-    return subprocess.Popen([PROGRAM, "update", "m", "edits"], stdout=subprocess.PIPE, stderr=subprocess.PIPE)
+    return start("update m edits", stdout=subprocess.PIPE, stderr=subprocess.PIPE)
 
 
 @contextlib.contextmanager
@@ -28,7 +23,7 @@ def loops_of_show(count):
 
     def show_until_over():
         while not is_over.is_set():
-            subprocess.run([PROGRAM, *"show m 0 0 2000 2000".split()], stdout=subprocess.DEVNULL, check=True)
+            assert start("show m 0 0 2000 2000").wait() == 0
 
     with concurrent.futures.ThreadPoolExecutor(count) as pool:
         loops = [pool.submit(show_until_over) for _ in range(count)]

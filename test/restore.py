@@ -1,15 +1,8 @@
 #!/usr/bin/env python3
 """Takes updates back with the built program, at real sizes."""
-import os
 import random
-import subprocess
 
-PROGRAM = os.environ["PROGRAM"]
-
-
-def run(command, stdin=b""):
-    arguments = [PROGRAM, *command.split()]
-    return subprocess.run(arguments, input=stdin, stdout=subprocess.PIPE, check=True).stdout.decode()
+from forest import run
 
 
 def a_cloud_over_most_of_a_solid_forest():
