@@ -202,24 +202,49 @@ test "a history that ends with another count of forested cells is found" {
     == "its history is incomplete"
 }
 
-test "damage to a free page is found" {
-  _ = sample()
-  _ = apply_lines("clear 0 0 6 1")
-  expect Fs.files["map/pages"].size == 12 * page.size
-  number = each(0..12)
+fn stored_pages() -> List<u8> { copy Fs.files["map/pages"] }
+
+fn page_count() -> Size { stored_pages().size / page.size }
+
+fn expect_damage_to_each_page_found() {
+  open_and_check()
+  number = each(0..page_count())
   Fs.files["map/pages"][number * page.size + 100] ^= 1
   expect open_and_check() fails Damaged { .. }
 }
 
 test "damage to any page is found" {
   _ = sample()
-  expect Fs.files["map/pages"].size == 12 * page.size
-  number = each(0..12)
-  Fs.files["map/pages"][number * page.size + 100] ^= 1
-  expect open_and_check() fails Damaged { .. }
+  expect_damage_to_each_page_found()
 }
 
-fn stored_pages() -> List<u8> { copy Fs.files["map/pages"] }
+test "damage to a free page is found" {
+  _ = sample()
+  _ = apply_lines("clear 0 0 6 1")
+  var free_count = 0
+  open_map(:reading).pages.each_free_page(_ => free_count += 1)
+  expect free_count > 0
+  expect_damage_to_each_page_found()
+}
+
+test "a page that's in use and on the list of free pages is found" {
+  _ = sample()
+  var pages = open_pages(:writing, "map")
+  (root, cells) = (copy pages.root(), pages.read(1, :tile))
+  pages.free(1)
+  pages.write(1, :tile, cells)
+  _ = pages.commit(root)
+  expect open_and_check() fails Damaged { detail: "page 1 has two uses" }
+}
+
+test "a page that's neither in use nor free is found" {
+  _ = sample()
+  var pages = open_pages(:writing, "map")
+  root = copy pages.root()
+  number = pages.add(:tile, [])
+  _ = pages.commit(root)
+  expect open_and_check() fails Damaged { detail } and detail == "page {number} has no use"
+}
 
 test "a page of the past that's damaged, or is from before the last update, is found" {
   _ = sample()
@@ -230,9 +255,10 @@ test "a page of the past that's damaged, or is from before the last update, is f
   var numbers = List<Int>()
   map = open_map(:reading)
   map.past().each_page(map.pages, number => numbers.push(number))
-  expect numbers.size == 5
+  check(map)  // It would find a page that the list left out, since that would have no use.
+  expect not numbers.is_empty()
 
-  (start, is_garbled) = (numbers[each(0..5)] * page.size, each(true, false))
+  (start, is_garbled) = (numbers[each(0..numbers.size)] * page.size, each(true, false))
   Fs.files["map/pages"] =
     concat([pages[..start], earlier[start..start + page.size], pages[start + page.size..]])
   if is_garbled { Fs.files["map/pages"][start + 100] ^= 1 }
@@ -273,25 +299,6 @@ test "a copy that has a tile from before an update and its outline from after is
   expect apply_lines("clear 1 0") fails Damaged {
     detail: "the tile at 0 0 doesn't match its outline",
   }
-}
-
-test "a page that's in use and on the list of free pages is found" {
-  _ = sample()
-  var pages = open_pages(:writing, "map")
-  (root, cells) = (copy pages.root(), pages.read(1, :tile))
-  pages.free(1)
-  pages.write(1, :tile, cells)
-  _ = pages.commit(root)
-  expect open_and_check() fails Damaged { detail: "page 1 has two uses" }
-}
-
-test "a page that's neither in use nor free is found" {
-  _ = sample()
-  var pages = open_pages(:writing, "map")
-  root = copy pages.root()
-  _ = pages.add(:tile, [])
-  _ = pages.commit(root)
-  expect open_and_check() fails Damaged { detail: "page 12 has no use" }
 }
 
 fn listed_patches() -> List<(PatchId, Patch)> {
