@@ -1,8 +1,11 @@
 // The journal holds one commit, from the moment that it's made until its pages are in their places.
+// It also says which pages it was written for, since files can be copied from one map to another.
 import bytes { Bytes }
 import crc
 import io
+import ./header { Header }
 import ./page { Damaged, Page }
+import ./page_file
 
 // `pages` has every page that the commit changes or adds, and `pages_before` is how many there
 // were. `header_before` is the page 0 that it replaces, which the first version didn't save.
@@ -69,4 +72,51 @@ pub fn Journal.apply(self, folder: io.Folder, file: io.File) {
 
   // If a power cut brings it back, it's applied again, and the next commit replaces it for good.
   folder.remove(file_name, durable: false)
+}
+
+// Notes what the commit is about to overwrite, for `check_against`.
+pub fn Journal.note_checksums(edit self, file: io.File) {
+  for number in @pages.keys() {
+    if number < @pages_before {
+      @checksums_before[number] = page_file.read_checksum(file, number)
+    }
+  }
+}
+
+// Copying one map over another can leave a journal that would undo or garble its commits. A stamped
+// header tells. But it may be torn or have no stamp, so the other pages have to fit too.
+pub fn Journal.check_against(self, file: io.File) {
+  if not (@fits_header(file) and @fits_overwritten_pages(file)) {
+    fail Damaged { detail: "its journal was written for other pages" }
+  }
+}
+
+// Whether page 0 may be from just before or after the commit.
+fn Journal.fits_header(self, file: io.File) -> Bool {
+  // A torn header says nothing, but no crash leaves the file shorter than it was.
+  found = read_unless_torn(file, 0) else return file.size() >= @pages_before * page.size
+  @pages.get(0) == found or @starts_from(found)
+}
+
+fn Journal.starts_from(self, found: Page) -> Bool {
+  match @header_before {
+    some(before) => before == found
+    // The first version's journals have no more than this to go by.
+    none => Header.decode(found.payload) is some(stored)
+      and stored.stamp is none
+      and stored.page_count == @pages_before
+  }
+}
+
+// Whether each of them is from just before or after the commit, or is torn.
+fn Journal.fits_overwritten_pages(self, file: io.File) -> Bool {
+  @checksums_before.all((number, before) => {
+    found = read_unless_torn(file, number) else return true
+    found == @pages.get(number) or page_file.read_checksum(file, number) == before
+  })
+}
+
+// A power cut may have torn any page that a journal has, and the journal mends it.
+fn read_unless_torn(file: io.File, number: page.Number) -> Page? {
+  page_file.read_page(file, number) catch Damaged(_) { none }
 }

@@ -1,21 +1,10 @@
 // A file of pages that changes in journaled commits. Changes stay in memory until the commit.
-import bytes { Bytes }
 import io
+import ./header { Header, new_stamp }
 import ./journal { Journal }
 import ./locking { Turn }
 import ./page { Damaged, Page, Payload }
-
-// Page 0. Each free page holds the number of the next one, and `root` is the caller's own data.
-// `stamp` is drawn afresh for each commit, so that only copies of one version have the same header.
-// Older programs wrote none.
-data Header {
-  page_count: page.Number,
-  first_free: page.Number?,
-  root: List<u8>,
-  stamp: List<u8>? = none,
-}
-
-Header is Bytes { is_saved = true }
+import ./page_file
 
 pub type Access = reading | writing
 
@@ -42,10 +31,6 @@ pub fn create(path: Path, root: [u8]) {
   folder.save_new(file_name, header.page().encode(0))
 }
 
-fn new_stamp() -> List<u8> { Random.bytes(16) }
-
-fn Header.page(self) -> Page { Page { kind: :header, payload: bytes.encode(self) } }
-
 // The result stays the same folder, whatever its path comes to name.
 pub fn open_folder(path: Path, access: Access) -> io.Folder {
   match access {
@@ -62,8 +47,10 @@ pub fn Pager.open(take folder: io.Folder, access: Access) -> Pager {
   claim before io.File.write_at(_, _, _) { access is :writing and journal.is_durable() }
 
   // A journal that's found is neither finished nor looked through until it has been checked.
-  claim before Journal.apply(_, _, _) { check_journal returned _ }
-  claim if succeeds { journal.load returned none or check_journal returned _ }
+  claim before Journal.apply(_, _, _) { Journal.check_against returned _ }
+  claim if succeeds {
+    journal.load returned none or Journal.check_against returned _
+  }
 
   // A writer never builds on a commit that's unfinished.
   claim if succeeds and access is :writing {
@@ -83,7 +70,7 @@ pub fn Pager.open(take folder: io.Folder, access: Access) -> Pager {
   // It's opened again, since whoever had the folder may have put another file in its place.
   file = open_file(folder, access)
   var unfinished = journal.load(folder)
-  if unfinished is some(found) { check_journal(found, file) }
+  if unfinished is some(found) { found.check_against(file) }
   if access is :writing and unfinished.take() is some(commit) {
     commit.save(folder)  // Its writer may have stopped before the journal was durable.
     commit.apply(folder, file)
@@ -95,8 +82,7 @@ pub fn Pager.open(take folder: io.Folder, access: Access) -> Pager {
 
   pages = unfinished?.pages else Map()
   stored = Page { kind: :header, payload: read_page(file, pages, 0, :header) }
-  header = bytes.try_decode<Header>(stored.payload)
-    else fail Damaged { detail: "its header can't be read" }
+  header = Header.decode(stored.payload) else fail Damaged { detail: "its header can't be read" }
   pending = Journal { pages_before: header.page_count, header_before: stored, pages }
   Pager { folder, file, turn, header, pending }
 }
@@ -108,67 +94,18 @@ fn open_file(folder: io.Folder, access: Access) -> io.File {
   }
 }
 
-// Copying one map over another can leave a journal that would undo or garble its commits.
-fn check_journal(found: Journal, file: io.File) {
-  if not is_written_for(found, file) {
-    fail Damaged { detail: "its journal was written for other pages" }
-  }
-}
-
-// A stamped header tells. But it may be torn or have no stamp, so the other pages have to fit too.
-fn is_written_for(commit: Journal, file: io.File) -> Bool {
-  has_header = match read_unless_torn(file, 0) {
-    some(header) => starts_or_ends_with(commit, header)
-    none => file.size() >= commit.pages_before * page.size  // No crash leaves it shorter.
-  }
-
-  has_header and commit.checksums_before.all((number, before) => {
-    found = read_unless_torn(file, number) else return true
-    found == commit.pages.get(number) or read_checksum(file, number) == before
-  })
-}
-
-// A power cut may have torn any page that a journal has, and the journal mends it.
-fn read_unless_torn(file: io.File, number: page.Number) -> Page? {
-  read_stored(file, number) catch Damaged(_) { none }
-}
-
-// Whether a file with this page 0 is from just before or after the commit.
-fn starts_or_ends_with(commit: Journal, header: Page) -> Bool {
-  if commit.pages.get(0) == header { return true }
-  if commit.header_before is some(before) { return before == header }
-
-  // The first version's journals have no more than this to go by.
-  bytes.try_decode<Header>(header.payload) is some(stored)
-    and stored.stamp is none
-    and stored.page_count == commit.pages_before
-}
-
 fn read_page(
   file: io.File,
   newer: Map<page.Number, Page>,
   number: page.Number,
   kind: page.Kind,
 ) -> Payload {
-  found = newer.get(number) else read_stored(file, number)
+  found = newer.get(number) else page_file.read_page(file, number)
   if found.kind != kind {
     fail Damaged { detail: "page {number} is of the wrong kind" }
   }
 
   found.payload
-}
-
-fn read_stored(file: io.File, number: page.Number) -> Page {
-  Page.decode(number, read_start(file, number, page.size))
-    else fail Damaged { detail: "page {number} fails its checksum" }
-}
-
-fn read_checksum(file: io.File, number: page.Number) -> List<u8> {
-  read_start(file, number, page.checksum_size)
-}
-
-fn read_start(file: io.File, number: page.Number, size: Size) -> List<u8> {
-  file.read_exact(number * page.size, size) else fail Damaged { detail: "page {number} is missing" }
 }
 
 pub fn Pager.root(self) -> [u8] { @header.root }
@@ -183,7 +120,7 @@ pub fn Pager.read(self, number: page.Number, kind: page.Kind) -> Payload {
 // Fails if any page is damaged, even a free one.
 pub fn Pager.read_every_page(self) {
   for number in 0..@header.page_count {
-    if not @pending.pages.has(number) { _ = read_stored(@file, number) }
+    if not @pending.pages.has(number) { _ = page_file.read_page(@file, number) }
   }
 }
 
@@ -240,12 +177,7 @@ pub fn Pager.commit(take self, root: [u8]) -> Outcome {
   @header.root = root
   @header.stamp = new_stamp()
   @pending.pages[0] = @header.page()
-  for number in @pending.pages.keys() {
-    if number < @pending.pages_before {
-      @pending.checksums_before[number] = read_checksum(@file, number)
-    }
-  }
-
+  @pending.note_checksums(@file)
   @pending.save(@folder)
   @pending.apply(@folder, @file) catch e { return :journaled(e) }
   :applied

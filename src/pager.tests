@@ -1,6 +1,7 @@
 import file_details
 import system { FakeDisk }
 import ./helpers/pagers { open_pages }
+import ./header
 
 with Fs, Disk, FileInfo, FileControl = FakeDisk.new()
 
@@ -184,7 +185,9 @@ test "reading needs no right to write, even with a journal" {
 }
 
 // Whether nobody has committed since these pages were opened.
-pub fn is_up_to_date(pages: Pager) -> Bool { read_stored(pages.file, 0) == pages.header.page() }
+pub fn is_up_to_date(pages: Pager) -> Bool {
+  page_file.read_page(pages.file, 0) == pages.header.page()
+}
 
 // Gives a file with an empty root the header that it would have had before there were stamps.
 pub fn without_stamp(file: [u8]) -> List<u8> {
