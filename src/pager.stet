@@ -13,8 +13,10 @@ pub type Pager {
   file: io.File,
   turn: Turn,
   header: Header,
-  // The pages that are newer than the file's.
-  pending: Journal,
+  // A reader's: the pages of a commit that's still in the journal, which stand in for the file's.
+  unfinished: Map<page.Number, Page>,
+  // A writer's: its changes so far.
+  next_commit: Journal,
 }
 
 // After `journaled`, the commit is safe, and the next writer finishes putting its pages in place.
@@ -69,22 +71,23 @@ pub fn Pager.open(take folder: io.Folder, access: Access) -> Pager {
 
   // It's opened again, since whoever had the folder may have put another file in its place.
   file = open_file(folder, access)
-  var unfinished = journal.load(folder)
-  if unfinished is some(found) { found.check_against(file) }
-  if access is :writing and unfinished.take() is some(commit) {
+  var left = journal.load(folder)
+  if left is some(commit) { commit.check_against(file) }
+  if access is :writing and left.take() is some(commit) {
     commit.save(folder)  // Its writer may have stopped before the journal was durable.
     commit.apply(folder, file)
   }
 
   // What a reader prints mustn't be undone by a power cut, and the journal's writer may have
   // stopped before its name was durable.
-  if unfinished is not none { folder.sync() }
+  if left is not none { folder.sync() }
 
-  pages = unfinished?.pages else Map()
-  stored = Page { kind: :header, payload: read_page(file, pages, 0, :header) }
+  unfinished = left?.pages else Map()
+  stored = unfinished.get(0) else page_file.read_page(file, 0)
+  check_kind(stored, 0, :header)
   header = Header.decode(stored.payload) else fail Damaged { detail: "its header can't be read" }
-  pending = Journal { pages_before: header.page_count, header_before: stored, pages }
-  Pager { folder, file, turn, header, pending }
+  next_commit = Journal { pages_before: header.page_count, header_before: stored }
+  Pager { folder, file, turn, header, unfinished, next_commit }
 }
 
 fn open_file(folder: io.Folder, access: Access) -> io.File {
@@ -94,18 +97,10 @@ fn open_file(folder: io.Folder, access: Access) -> io.File {
   }
 }
 
-fn read_page(
-  file: io.File,
-  newer: Map<page.Number, Page>,
-  number: page.Number,
-  kind: page.Kind,
-) -> Payload {
-  found = newer.get(number) else page_file.read_page(file, number)
+fn check_kind(found: Page, number: page.Number, kind: page.Kind) {
   if found.kind != kind {
     fail Damaged { detail: "page {number} is of the wrong kind" }
   }
-
-  found.payload
 }
 
 pub fn Pager.root(self) -> [u8] { @header.root }
@@ -114,20 +109,26 @@ pub fn Pager.page_count(self) -> page.Number { @header.page_count }
 
 pub fn Pager.read(self, number: page.Number, kind: page.Kind) -> Payload {
   if number >= @header.page_count { fail Damaged { detail: "page {number} is missing" } }
-  read_page(@file, @pending.pages, number, kind)
+  found = @latest(number)
+  check_kind(found, number, kind)
+  found.payload
+}
+
+fn Pager.latest(self, number: page.Number) -> Page {
+  @next_commit.pages.get(number)
+    else @unfinished.get(number)
+    else page_file.read_page(@file, number)
 }
 
 // Fails if any page is damaged, even a free one.
 pub fn Pager.read_every_page(self) {
-  for number in 0..@header.page_count {
-    if not @pending.pages.has(number) { _ = page_file.read_page(@file, number) }
-  }
+  for number in 0..@header.page_count { _ = @latest(number) }
 }
 
 pub fn Pager.write(edit self, number: page.Number, kind: page.Kind, take payload: Payload) {
   require 0 < number < @header.page_count
 
-  @pending.pages[number] = Page { kind, payload }
+  @next_commit.pages[number] = Page { kind, payload }
 }
 
 // Writes to a free page, or else to a new one, and returns its number.
@@ -176,9 +177,9 @@ pub fn Pager.commit(take self, root: [u8]) -> Outcome {
 
   @header.root = root
   @header.stamp = new_stamp()
-  @pending.pages[0] = @header.page()
-  @pending.note_checksums(@file)
-  @pending.save(@folder)
-  @pending.apply(@folder, @file) catch e { return :journaled(e) }
+  @next_commit.pages[0] = @header.page()
+  @next_commit.note_checksums(@file)
+  @next_commit.save(@folder)
+  @next_commit.apply(@folder, @file) catch e { return :journaled(e) }
   :applied
 }
