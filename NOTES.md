@@ -12,14 +12,14 @@
 6. An update happens whole or not at all, whatever crashes, and one that was reported is never lost.
 7. An update reads no cells, old or present, of a tile that it doesn't touch, except for small old tiles that
    share a page of the past's index with one that it does. The only other exception is a restore that takes
-   back an update from before tiles were listed.
+   back an update from before format 4, which has no list of its tiles (FORMATS.md).
 8. What the map says of an earlier update is exactly what it said at the time, whatever updates or
    crashes came after.
 9. Looking back and comparing never change the map.
 10. After a restore, a cell is forest exactly if it was forest just after WHEN. A restore is an update, so every
     rule holds for it too, and it can itself be taken back.
 11. A command reads and changes only the map that it opened.
-12. A journal is only ever applied to the pages that it was written for. README.md gives the limits for
+12. A journal is only ever applied to the pages that it was written for. FORMATS.md gives the limits for
     maps with no stamp and for torn headers.
 
 ## Other rules
@@ -54,8 +54,8 @@
   in either order.
 - The past takes room in proportion to what changed, and is never dropped. Looking back at a cell or a
   small window reads neither the whole map nor every update since.
-- If a map has updates from before its past was kept, a WHEN before the last of those is refused with that
-  update's number, even in a restore to 0.
+- If a map has updates from before format 3, which began to keep the past, a WHEN before the last of those is
+  refused with that update's number, even in a restore to 0.
 - A restore touches the tiles whose cells have changed since WHEN, even if they've changed back.
 - In a restore's merger, the identity that the patch had at WHEN stays if it arrives, unless the largest to
   arrive is the largest piece of a split (rule 2). An identity whose cells the restore all clears is gone (rule 3).

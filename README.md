@@ -99,15 +99,7 @@ The exit code is 1 for a request that's refused, 2 for bad arguments or a failed
 local patch numbers. Four B+ trees hold the tiles' page numbers, the graph, the patches and the
 history. A commit is saved whole in `MAP/journal` before any page is overwritten.
 
-Every commit puts a new random stamp in the map's header. A journal is refused as "written for other pages"
-unless the header, and each page that it would overwrite, is from just before or after its own commit, or
-is torn. A map that's copied whole with its journal still recovers. There are three limits:
-- A map from an older program has no stamp until this one updates it. The journal of that first update is also
-  accepted by another such map, if their headers and all the pages that it overwrites are the same.
-- An older program's journal is accepted by any unstamped map with the same header (size, totals and roots),
-  and the first version's by any with as many pages. A stamped map refuses both.
-- A header that a power cut has torn shows no stamp, and its journal has to be able to mend it. Then the other
-  pages that a journal would overwrite decide, and an older program's is trusted if the file is long enough.
+[FORMATS.md](FORMATS.md) lists the formats, and says which pages a journal is used with.
 
 An update renumbers its tiles, and relinks them from the edge labels that the graph keeps. Then it
 follows the graph out from each change, only until it knows what came apart ([src/search.stet](src/search.stet)).
@@ -189,7 +181,7 @@ stored links, tile edges and count of identities to be sound, which `check` audi
 
 **Checked as it runs**
 - Every page and journal that's read has to match its checksum, and a page has to be of the right kind.
-- A journal has to have been written for the map's pages, within the limits under "How it works". It's proved
+- A journal has to have been written for the map's pages, within the limits in FORMATS.md. It's proved
   that none is finished or looked through without passing that check.
 - A tile that's changed, or shown as it is now, has to agree with the graph.
 - A comparison is refused unless its cleared and grown cells account for the two maps' totals.

@@ -7,6 +7,7 @@ pub data Header {
   first_free: page.Number?,  // Each free page holds the number of the next one.
   root: List<u8>,            // This is the data of the pager's caller.
   // It's drawn afresh for each commit, so that only copies of one version have the same header.
+  // It's none before format 4 (FORMATS.md).
   stamp: List<u8>? = none,
 }
 

@@ -7,14 +7,12 @@ import ./header { Header }
 import ./page { Damaged, Page }
 import ./page_file
 
-// `pages` has every page that the commit changes or adds, and `pages_before` is how many there
-// were. `header_before` is the page 0 that it replaces, which the first version didn't save.
-// `checksums_before` has the checksum of each page that it overwrites, unless it's an older
-// program's.
+// FORMATS.md lists the formats that lack some of these fields.
 pub data Journal {
-  pages_before: page.Number,
-  header_before: Page? = none,
-  pages: Map<page.Number, Page> = Map(),
+  pages_before: page.Number,              // How many pages there were.
+  header_before: Page? = none,            // The page 0 that the commit replaces, from format 2 on.
+  pages: Map<page.Number, Page> = Map(),  // Every page that it changes or adds.
+  // The checksum of each page that it overwrites, from format 4 on.
   checksums_before: Map<page.Number, List<u8>> = Map(),
 }
 
@@ -101,7 +99,7 @@ fn Journal.fits_header(self, file: io.File) -> Bool {
 fn Journal.starts_from(self, found: Page) -> Bool {
   match @header_before {
     some(before) => before == found
-    // The first version's journals have no more than this to go by.
+    // A journal of format 1 has no more than this to go by.
     none => Header.decode(found.payload) is some(stored)
       and stored.stamp is none
       and stored.page_count == @pages_before

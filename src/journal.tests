@@ -150,7 +150,7 @@ test "stores with no stamps are told apart by the pages that a journal would ove
   expect_used(commit, theirs)
 }
 
-test "a journal from the first version isn't used with stamped pages, though their count fits" {
+test "a journal of format 1 isn't used with stamped pages, though their count fits" {
   file = new_file()
   Journal { pages_before: 4 }.save(pager.open_folder("store", :writing))
   expect_refused(copy Fs.files["store/journal"], file)

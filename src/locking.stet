@@ -1,5 +1,6 @@
 // How commands take turns with a map. Readers share the flock on its folder, and a writer has it
-// alone. That's all that keeps them apart, so flock(1) and older programs can take part.
+// alone. That's all that keeps them apart, so flock(1) can take part, and so can a version of
+// this program that puts up no signs.
 //
 // But an flock has no queue, and readers that overlap would keep a writer out for good. So commands
 // also put up signs, which are locks on bytes of one of the map's files. A sign is taken down when

@@ -11,13 +11,14 @@ import ./tree { Change, Tree }
 
 // Cells and identities are kept apart, since a split renames tiles whose cells it mayn't read.
 pub data Past {
-  earliest: Size,  // The first update that can be looked at: 0, or an older program's last.
+  // The first update that can be looked at: 0, or the last from before format 3 (FORMATS.md).
+  earliest: Size,
   totals: Tree = Tree {},  // The Totals just after each update from that one on, but the last.
   cells: Archive = Archive {},  // Each tile's page, or none while it had no forest.
   identities: Archive = Archive {},  // Each tile's Identities, or none likewise.
   patches: Archive = Archive {},  // Each Patch, from the update that gave it its identity.
-  // For each update but the last, the tiles whose cells the next one changed. Older programs kept
-  // none.
+  // For each update but the last, the tiles whose cells the next one changed. Updates from before
+  // format 4 made no such list.
   changed: Tree = Tree {},
 }
 

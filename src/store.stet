@@ -38,7 +38,7 @@ data Root {
   outlines: Tree = Tree {},  // The Outline of each of those tiles.
   patches: Tree = Tree {},   // The Patch for each identity.
   history: Tree = Tree {},   // The Report for each update's number.
-  past: Past? = none,        // It's none until a program that keeps the past has made an update.
+  past: Past? = none,        // It's none until an update in format 3 or later (FORMATS.md).
 }
 
 Root is Bytes { is_saved = true }

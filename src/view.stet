@@ -83,22 +83,26 @@ pub fn View.keeps_cells(self, key: TileKey, later: Int) -> Bool {
   version.until >= later
 }
 
-// Visits the tiles whose cells any later update has changed, with the cells that they had. If an
-// older program made one of those updates, the only way to find them is to read every tile's past.
+// Visits the tiles whose cells any later update has changed, with the cells that they had.
 pub fn View.each_changed_tile<E>(self, visit: fn(TileKey, Tile) fails E) {
-  keys = @past.changed_since(@map.pages, @totals.updates, @map.totals().updates)
-    else return @past.cells.scan_at(
-      @map.pages,
-      @totals.updates,
-      0,
-      Int.max_value(),
-      (key, stored) => { visit(TileKey(key), @decode_tile(stored)) },
-    )
+  match @past.changed_since(@map.pages, @totals.updates, @map.totals().updates) {
+    some(keys) => @visit_listed_tiles(keys, visit)
+    none => @scan_for_changed_tiles(visit)
+  }
+}
 
+fn View.visit_listed_tiles<E>(self, keys: [Key], visit: fn(TileKey, Tile) fails E) {
   for key in keys {
     version = @version(@past.cells, key) else fail mismatch(@grid(), TileKey(key))
     visit(TileKey(key), @decode_tile(version.value))
   }
+}
+
+// An update from before format 4 didn't list its tiles, so this reads the past of every tile.
+fn View.scan_for_changed_tiles<E>(self, visit: fn(TileKey, Tile) fails E) {
+  @past.cells.scan_at(@map.pages, @totals.updates, 0, Int.max_value(), (key, stored) => {
+    visit(TileKey(key), @decode_tile(stored))
+  })
 }
 
 // Returns the patch of each of a tile's fragments.

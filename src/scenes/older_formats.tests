@@ -1,20 +1,23 @@
-// Maps and journals that earlier versions of the program wrote.
+// Maps and journals in the earlier formats that FORMATS.md lists. The programs of the time wrote
+// these files. Don't write them again, since they stand for the maps that users already have.
 import server/scenarios { read_file_bytes, run_command, write_file }
 import ../main { answers, failure, other_pages, output_of, with_machine }
 
-// The first version of the program wrote this map, and left its third update in the journal. Don't
-// write it again, since it stands for the maps that users already have.
+// This is format 1, with no past. Its third update is still in the journal.
 const first_pages: [u8] = embed "first_map/pages"
 const first_journal: [u8] = embed "first_map/journal"
 
-// The last program that stamped no headers wrote this map, of the woods and the road, and left a
-// third update in the journal. Don't write it again either.
+// This is format 3, with no stamp and no lists of tiles. It has the woods and the road, and a third
+// update in the journal.
 const unstamped_pages: [u8] = embed "unstamped_map/pages"
 const unstamped_journal: [u8] = embed "unstamped_map/journal"
 
-test "a map that the first version wrote is still read, recovered and updated" with scenarios {
-  files: List<(Str, [u8])> = [("map/pages", first_pages), ("map/journal", first_journal)]
-  with_machine(files, () => {
+fn with_saved_map(pages: [u8], journal: [u8], scene: fn()) {
+  with_machine([("map/pages", pages), ("map/journal", journal)], scene)
+}
+
+test "a map of format 1 is still read, recovered and updated" with scenarios {
+  with_saved_map(first_pages, first_journal, () => {
     expect output_of("check map") == "ok: 2 patches, 27 forested\n"
     expect output_of("show map 0 1 12 1") == "1 1 1 1 1 . 3 3 3 3 . .\n"
     expect output_of("history map --from 2").contains("vanished 2\n")
@@ -23,9 +26,8 @@ test "a map that the first version wrote is still read, recovered and updated" w
   })
 }
 
-test "an older program's map can be looked at as far back as its last update" with scenarios {
-  files: List<(Str, [u8])> = [("map/pages", first_pages), ("map/journal", first_journal)]
-  with_machine(files, () => {
+test "a map with no past can be looked at as far back as its last update" with scenarios {
+  with_saved_map(first_pages, first_journal, () => {
     (said, limit) = (answers(), "the map's past is only kept from update 3 on")
     expect answers(" --as-of 3") == said
     expect run_command("status map --as-of 2") == failure(1, limit)
@@ -48,9 +50,8 @@ test "an older program's map can be looked at as far back as its last update" wi
   })
 }
 
-test "an older program's map can be restored as far back as its last update" with scenarios {
-  files: List<(Str, [u8])> = [("map/pages", first_pages), ("map/journal", first_journal)]
-  with_machine(files, () => {
+test "a map with no past can be restored as far back as its last update" with scenarios {
+  with_saved_map(first_pages, first_journal, () => {
     shown = output_of("show map 0 0 12 6")
     expect output_of("restore map 3") == "no change\n"
     _ = output_of("update map", "clear 0 0 2 2\ngrow 0 5")
@@ -66,15 +67,14 @@ test "an older program's map can be restored as far back as its last update" wit
 }
 
 test "a map with no stamp is still read, recovered and updated" with scenarios {
-  files: List<(Str, [u8])> = [("map/pages", unstamped_pages), ("map/journal", unstamped_journal)]
-  with_machine(files, () => {
+  with_saved_map(unstamped_pages, unstamped_journal, () => {
     expect output_of("check map") == "ok: 2 patches, 51 forested\n"
     expect output_of("update map", "grow 5 1").contains("merged 1 2 -> 1\n")
     expect output_of("check map") == "ok: 1 patches, 52 forested\n"
   })
 }
 
-test "an older program's journal is refused once its map has been stamped" with scenarios {
+test "a journal from before stamps is refused once its map has been stamped" with scenarios {
   (pages, journal) = each((first_pages, first_journal), (unstamped_pages, unstamped_journal))
   files: List<(Str, [u8])> = [("map/pages", pages)]
   with_machine(files, () => {
@@ -84,10 +84,8 @@ test "an older program's journal is refused once its map has been stamped" with 
   })
 }
 
-test "a restore takes back an older program's updates, which listed no tiles, and later ones"
-    with scenarios {
-  files: List<(Str, [u8])> = [("map/pages", unstamped_pages), ("map/journal", unstamped_journal)]
-  with_machine(files, () => {
+test "a restore takes back updates that listed no tiles, and later ones" with scenarios {
+  with_saved_map(unstamped_pages, unstamped_journal, () => {
     for _ in 0..each(0, 1) { _ = output_of("update map", "clear 9 0") }
     when = each(0..=3)
     _ = output_of("restore map {when}")
