@@ -4,60 +4,60 @@ import runtime
 import time { Date }
 import ./audit
 import ./comparison
-import ./dates { BadDate }
 import ./edits { BadLine, Edit }
 import ./grid { Cell, Coordinate, Grid, Length, Rect }
 import ./identity { PatchId }
 import ./journal
 import ./pager
 import ./picture
+import ./refusal { Refused }
 import ./report { Report }
 import ./restore
 import ./search { Homes }
 import ./store { Patch, Store }
 import ./update
 import ./view { View }
-import ./when { OutOfReach, When }
+import ./when { When }
 
-// The request doesn't suit the map, which is left as it was.
-pub data Refused { reason: Text }
-
-pub fn create(folder: Path, grid: Grid) {
-  store.create(folder, grid) catch io.Error { reason: :exists, .. } {
-    fail Refused { reason: "{folder} exists already" }
+pub fn create(path: Path, grid: Grid) {
+  store.create(path, grid) catch io.Error { reason: :exists, .. } {
+    fail Refused { reason: "{path} exists already" }
   }
 }
 
 fn no_map(name: Str) -> Refused { Refused { reason: "there's no map in {name}" } }
 
-// From here on a command keeps to this map, even if it's moved while the input is still coming.
-fn find(path: Path, access: pager.Access) -> io.Folder {
+// A command gets its map in two steps, and this is the first. From here on it keeps to this folder,
+// even if that's moved. It holds nobody up yet, so a command with input reads all of that between
+// the two steps, however slow the sender is.
+fn open_folder(path: Path, access: pager.Access) -> io.Folder {
   pager.open_folder(path, access) catch io.Error { reason: :missing, .. } { fail no_map("{path}") }
 }
 
-// A `create` that was cut short may have left an empty folder, which is the same as none.
-fn open_found(take folder: io.Folder, access: pager.Access) -> Store {
-  refusal = no_map(folder.name)
-  Store.open(folder, access) catch io.Error { reason: :missing, .. } { fail refusal }
+// The second step waits for the command's turn, which lasts until the result is dropped. A `create`
+// that was cut short may have left an empty folder, which is the same as none.
+fn lock_map(take folder: io.Folder, access: pager.Access) -> Store {
+  missing = no_map(folder.name)
+  Store.open(folder, access) catch io.Error { reason: :missing, .. } { fail missing }
 }
 
-fn open(path: Path, access: pager.Access) -> Store { open_found(find(path, access), access) }
+fn lock_to_read(path: Path) -> Store { lock_map(open_folder(path, :reading), :reading) }
 
 // With no WHEN, it's the map as it is now.
 fn look(map: Store, as_of: When?) -> View {
   when = as_of else return View.latest(map)
-  when.view(map) catch OutOfReach(refusal) { fail Refused { reason: refusal.reason } }
+  when.view(map)
 }
 
 pub fn apply_edits(
-  folder: Path,
+  path: Path,
   read_input: fn() -> List<u8> fails io.Error,
   date: Date?,
   print: fn([u8]) fails io.Error,
 ) {
-  found = find(folder, :writing)
+  folder = open_folder(path, :writing)
   input = read_input()
-  map = open_found(found, :writing)
+  map = lock_map(folder, :writing)
   changes = edits.parse(map.grid(), input) catch BadLine(line) {
     fail Refused { reason: "line {line.number}: {line.problem.message}" }
   }
@@ -67,27 +67,27 @@ pub fn apply_edits(
 
 // Makes the cells under a picture match it. `corner` is where its top left pixel goes.
 pub fn load_picture(
-  folder: Path,
+  path: Path,
   read_input: fn() -> List<u8> fails io.Error,
   corner: Cell,
   date: Date?,
   print: fn([u8]) fails io.Error,
 ) {
-  found = find(folder, :writing)
+  folder = open_folder(path, :writing)
   input = read_input()
   pixels = picture.parse(input) catch problem {
     fail Refused { reason: "the picture can't be read: {problem.message}" }
   }
 
-  map = open_found(found, :writing)
+  map = lock_map(folder, :writing)
   rect = map.grid().rect(corner.x, corner.y, pixels.width, pixels.height)
     else fail Refused { reason: "the picture isn't all inside the map" }
   commit_and_report(map, [Edit { rect, paint: :picture(pixels) }], date, print)
 }
 
 // Puts the forest back as it was, in a new update.
-pub fn restore_to(folder: Path, when: When, date: Date?, print: fn([u8]) fails io.Error) {
-  map = open(folder, :writing)
+pub fn restore_to(path: Path, when: When, date: Date?, print: fn([u8]) fails io.Error) {
+  map = lock_map(open_folder(path, :writing), :writing)
   plan = restore.Plan.back_to(look(map, when))
   commit_and_report(map, plan.changes, date, print, plan.homes)
 }
@@ -108,11 +108,7 @@ fn commit_and_report(
     fail Refused { reason: "that update is too large for memory, so make it in parts" }
   }
 
-  made = update.apply(map, changes, date, homes) catch BadDate(refusal) {
-    fail Refused { reason: refusal.reason }
-  }
-
-  committed = made else return print("no change\n")
+  committed = update.apply(map, changes, date, homes) else return print("no change\n")
   if committed.outcome is :journaled(cause) {
     Log.line("forest: the update is safe in the journal, and the next one will finish it: {cause}")
   }
@@ -120,29 +116,29 @@ fn commit_and_report(
   print(committed.report.lines())
 }
 
-pub fn status(folder: Path, as_of: When?, print: fn([u8]) fails io.Error) {
-  map = open(folder, :reading)
+pub fn status(path: Path, as_of: When?, print: fn([u8]) fails io.Error) {
+  map = lock_to_read(path)
   (grid, totals) = (map.grid(), look(map, as_of).totals)
   print("width {grid.width}\nheight {grid.height}\ntile {grid.tile_side}\n")
   print("updates {totals.updates}\npatches {totals.patches}\nforested {totals.forested}\n")
 }
 
-pub fn check(folder: Path, print: fn([u8]) fails io.Error) {
-  map = open(folder, :reading)
+pub fn check(path: Path, print: fn([u8]) fails io.Error) {
+  map = lock_to_read(path)
   audit.check(map)
   print("ok: {map.totals().patches} patches, {map.totals().forested} forested\n")
 }
 
-pub fn history(folder: Path, from: Size, print: fn([u8]) fails io.Error) {
-  open(folder, :reading).each_report(from, report => print(report.lines()))
+pub fn history(path: Path, from: Size, print: fn([u8]) fails io.Error) {
+  lock_to_read(path).each_report(from, report => print(report.lines()))
 }
 
-pub fn patches(folder: Path, as_of: When?, print: fn([u8]) fails io.Error) {
-  look(open(folder, :reading), as_of).each_patch((id, found) => print(patch_line(id, found)))
+pub fn patches(path: Path, as_of: When?, print: fn([u8]) fails io.Error) {
+  look(lock_to_read(path), as_of).each_patch((id, found) => print(patch_line(id, found)))
 }
 
-pub fn patch(folder: Path, as_of: When?, id: PatchId, print: fn([u8]) fails io.Error) {
-  map = open(folder, :reading)
+pub fn patch(path: Path, as_of: When?, id: PatchId, print: fn([u8]) fails io.Error) {
+  map = lock_to_read(path)
   seen = look(map, as_of)
   if id >= seen.totals.next_id { fail Refused { reason: "there has never been a patch {id}" } }
   found = seen.patch(id) else fail Refused { reason: "patch {id} has merged or vanished" }
@@ -150,13 +146,13 @@ pub fn patch(folder: Path, as_of: When?, id: PatchId, print: fn([u8]) fails io.E
 }
 
 pub fn patch_at(
-  folder: Path,
+  path: Path,
   as_of: When?,
   x: Coordinate,
   y: Coordinate,
   print: fn([u8]) fails io.Error,
 ) {
-  map = open(folder, :reading)
+  map = lock_to_read(path)
   seen = look(map, as_of)
   if map.grid().rect(x, y, 1, 1) is none { fail Refused { reason: "that cell is outside the map" } }
   id = seen.patch_at(Cell { x, y }) else return print("cleared\n")
@@ -165,14 +161,14 @@ pub fn patch_at(
 
 // Prints a line for each row of cells, with each cell's patch, or a dot if it's cleared.
 pub fn show(
-  folder: Path,
+  path: Path,
   as_of: When?,
   corner: Cell,
   width: Length,
   height: Length,
   print: fn([u8]) fails io.Error,
 ) {
-  map = open(folder, :reading)
+  map = lock_to_read(path)
   seen = look(map, as_of)
   (grid, side) = (map.grid(), map.grid().tile_side)
   window = grid.rect(corner.x, corner.y, width, height)
@@ -192,8 +188,8 @@ pub fn show(
   }
 }
 
-pub fn compare(folder: Path, from: When, to: When, print: fn([u8]) fails io.Error) {
-  map = open(folder, :reading)
+pub fn compare(path: Path, from: When, to: When, print: fn([u8]) fails io.Error) {
+  map = lock_to_read(path)
   (before, after) = (look(map, from), look(map, to))
   (first, last) = (before.totals.updates, after.totals.updates)
   if first > last {

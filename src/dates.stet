@@ -1,8 +1,6 @@
 // The dates that an update may have.
 import time { Date }
-
-// Why an update can't have its date.
-pub data BadDate { reason: Text }
+import ./refusal { Refused }
 
 // `latest` is the date of the map's last update, and `date` is the next one's. Tomorrow is allowed,
 // since it may have begun east of UTC. So is `latest` itself, even in the future.
@@ -12,11 +10,11 @@ pub fn check(latest: Date?, date: Date?, now: Moment) {
       and (date == latest or not is_past_tomorrow(date, now)))
 
   if date is some(given) and date != latest and given.start_of_day() > now + 24h {
-    fail BadDate { reason: "{given} is in the future" }
+    fail Refused { reason: "{given} is in the future" }
   }
 
   if latest is some(known) and not (date is some(given) and given >= known) {
-    fail BadDate { reason: "this map's updates need a date of {known} or later" }
+    fail Refused { reason: "this map's updates need a date of {known} or later" }
   }
 }
 

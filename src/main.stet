@@ -3,12 +3,13 @@ import cli
 import io
 import system
 import time { Date }
-import ./commands { Refused }
+import ./commands
 import ./grid { Cell, Coordinate, Grid, Length, TileSide }
 import ./identity { PatchId }
 import ./output
 import ./page { Damaged }
 import ./pager { Pager }
+import ./refusal { Refused }
 import ./when { When }
 
 // No command changes a map but by a commit, or by finishing one.
@@ -145,7 +146,7 @@ fn run(command: Command, print: fn([u8]) fails io.Error) {
   }
 }
 
-// All the input is read before the map is locked, so that a slow sender holds nobody up.
+// Reads standard input if the file is a dash, or there is none.
 fn read_input(file: cli.FileOrDash?) -> List<u8> { io.reader_or_stdin(file?.path()).read_all() }
 
 // That's the listing of some three million patches.

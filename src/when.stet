@@ -1,5 +1,6 @@
 // How a command names one of a map's updates.
 import time { Date }
+import ./refusal { Refused }
 import ./store { Store }
 import ./view { View }
 
@@ -25,25 +26,20 @@ pub When is FromText {
   }
 }
 
-// The map can't be looked at as of that time.
-pub data OutOfReach { reason: Text }
-
 pub fn When.view(self, map: Store) -> View {
   (earliest, last) = (map.past().earliest, map.totals().updates)
   limit = "the map's past is only kept from update {earliest} on"
   number = match self {
     :number(given) => given
-    :date(date) => last_dated_by(map, date) else fail OutOfReach {
+    :date(date) => last_dated_by(map, date) else fail Refused {
       reason: "no update is dated {date} or earlier"
         + if earliest > 0 { ", and {limit}" } else { "" },
     }
   }
 
-  if number > last {
-    fail OutOfReach { reason: "the map's last update is {last}" }
-  }
+  if number > last { fail Refused { reason: "the map's last update is {last}" } }
 
-  if number < earliest { fail OutOfReach { reason: limit } }
+  if number < earliest { fail Refused { reason: limit } }
   View.of(map, number)
 }
 

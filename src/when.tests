@@ -24,7 +24,7 @@ test "a date means the last update that's dated on or before it" (undated: Few, 
     when = When.date(day(asked))
     match dates.find_last_where(date => date is some(observed) and observed <= day(asked)) {
       some(index) => expect when.view(map).totals.updates == index + 1
-      none => expect when.view(map) fails OutOfReach { .. }
+      none => expect when.view(map) fails Refused { .. }
     }
   }
 }
