@@ -13,9 +13,8 @@ import ./picture
 import ./refusal { Refused }
 import ./report { Report }
 import ./restore
-import ./search { Homes }
 import ./store { Patch, Store }
-import ./update
+import ./update { Request }
 import ./view { View }
 import ./when { When }
 
@@ -62,7 +61,7 @@ pub fn apply_edits(
     fail Refused { reason: "line {line.number}: {line.problem.message}" }
   }
 
-  commit_and_report(map, changes, date, print)
+  commit_and_report(map, Request.of_edits(changes), date, print)
 }
 
 // Makes the cells under a picture match it. `corner` is where its top left pixel goes.
@@ -82,33 +81,32 @@ pub fn load_picture(
   map = lock_map(folder, :writing)
   rect = map.grid().rect(corner.x, corner.y, pixels.width, pixels.height)
     else fail Refused { reason: "the picture isn't all inside the map" }
-  commit_and_report(map, [Edit { rect, paint: :picture(pixels) }], date, print)
+  commit_and_report(map, Request.of_edits([Edit { rect, paint: :picture(pixels) }]), date, print)
 }
 
 // Puts the forest back as it was, in a new update.
 pub fn restore_to(path: Path, when: When, date: Date?, print: fn([u8]) fails io.Error) {
   map = lock_map(open_folder(path, :writing), :writing)
-  plan = restore.Plan.back_to(look(map, when))
-  commit_and_report(map, plan.changes, date, print, plan.homes)
+  request = restore.back_to(look(map, when))
+  commit_and_report(map, request, date, print)
 }
 
 fn commit_and_report(
   take map: Store,
-  changes: [Edit],
+  request: Request,
   date: Date?,
   print: fn([u8]) fails io.Error,
-  homes: Homes = Map(),
 ) {
   // An update is only reported once it can't be lost.
   claim before Report.lines(_) { journal.is_durable() }
 
   // One mistyped width could otherwise take all of the machine's memory.
   if runtime.read(:memory_limit) is some(memory)
-      and changes.any(change => change.is_too_large(map.grid(), memory)) {
+      and request.changes.any(change => change.is_too_large(map.grid(), memory)) {
     fail Refused { reason: "that update is too large for memory, so make it in parts" }
   }
 
-  committed = update.apply(map, changes, date, homes) else return print("no change\n")
+  committed = update.apply(map, request, date) else return print("no change\n")
   if committed.outcome is :journaled(cause) {
     Log.line("forest: the update is safe in the journal, and the next one will finish it: {cause}")
   }

@@ -54,23 +54,26 @@ pub fn Edit.is_too_large(self, grid: Grid, memory: Int) -> Bool {
   @paint is not :clear and grid.tiles_under(@rect).area() > memory / least_bytes_per_tile
 }
 
-spec fn is_confined(grid: Grid, edits: [Edit], plan: Map<TileKey, List<Size>>) -> Bool {
+// The edits that fall on each tile, by their indexes.
+pub type Plan = Map<TileKey, List<Size>>
+
+spec fn is_confined(grid: Grid, edits: [Edit], plan: Plan) -> Bool {
   every key, indexes in plan {
     not indexes.is_empty()
       and every index in indexes { index < edits.size and grid.touches(edits[index].rect, key) }
   }
 }
 
-spec fn is_listed(plan: Map<TileKey, List<Size>>, key: TileKey, index: Int) -> Bool {
+spec fn is_listed(plan: Plan, key: TileKey, index: Int) -> Bool {
   plan.get(key) is some(indexes) and any listed in indexes { listed == index }
 }
 
-spec fn is_listed_before(plan: Map<TileKey, List<Size>>, key: TileKey, index: Int) -> Bool {
+spec fn is_listed_before(plan: Plan, key: TileKey, index: Int) -> Bool {
   plan.get(key) is some(indexes) and not indexes.is_empty() and indexes[0] < index
 }
 
 // Whether one edit is listed for all the tiles that it has to be.
-spec fn is_spread(grid: Grid, edits: [Edit], plan: Map<TileKey, List<Size>>, index: Int) -> Bool {
+spec fn is_spread(grid: Grid, edits: [Edit], plan: Plan, index: Int) -> Bool {
   0 <= index < edits.size and every key: TileKey {
     if grid.touches(edits[index].rect, key)
         and (edits[index].paint is not :clear or is_listed_before(plan, key, index)) {
@@ -79,12 +82,8 @@ spec fn is_spread(grid: Grid, edits: [Edit], plan: Map<TileKey, List<Size>>, ind
   }
 }
 
-// Lists each tile's edits, by their indexes. `stored_in` finds the tiles that have forest.
-pub fn by_tile<E>(
-  grid: Grid,
-  edits: [Edit],
-  stored_in: fn(Rect) -> List<TileKey> fails E,
-) -> Map<TileKey, List<Size>> {
+// Lists each tile's edits. `stored_in` finds the tiles that have forest.
+pub fn by_tile<E>(grid: Grid, edits: [Edit], stored_in: fn(Rect) -> List<TileKey> fails E) -> Plan {
   // A tile is only listed for the edits that touch it.
   claim if succeeds { is_confined(grid, edits, result) }
 
@@ -93,7 +92,7 @@ pub fn by_tile<E>(
     every index in 0..edits.size { is_spread(grid, edits, result, index) }
   }
 
-  var plan = Map<TileKey, List<Size>>()
+  var plan = Plan()
   for index, change in edits {
     invariant is_confined(grid, edits, plan)
     invariant every done in 0..index { is_spread(grid, edits, plan, done) }
@@ -125,7 +124,7 @@ pub fn by_tile<E>(
   plan
 }
 
-fn planned_in(plan: Map<TileKey, List<Size>>, span: Rect) -> List<TileKey> {
+fn planned_in(plan: Plan, span: Rect) -> List<TileKey> {
   claim every key: TileKey { result.has(key) == (span.has_tile(key) and plan.has(key)) }
 
   if span.area() > plan.size {

@@ -2,20 +2,18 @@
 import ./edits { Edit }
 import ./grid { Grid, Rect, TileKey, column_of, row_of }
 import ./picture { Picture }
-import ./search { Homes }
+import ./update { Request }
 import ./view { View }
 
-// It has an edit and homes for each tile whose cells have changed since.
-pub data Plan { changes: List<Edit> = [], homes: Homes = Map() }
-
-pub fn Plan.back_to(then: View) -> Plan {
-  var plan = Plan {}
+// The result has an edit and homes for each tile whose cells have changed since.
+pub fn back_to(then: View) -> Request {
+  var request = Request { changes: [], homes: Map() }
   then.each_changed_tile((key, cells) => {
-    plan.changes.push(repaint(then.grid(), key, cells.forest()))
-    plan.homes[key] = then.fragment_patches(key)
+    request.changes.push(repaint(then.grid(), key, cells.forest()))
+    request.homes[key] = then.fragment_patches(key)
   })
 
-  plan
+  request
 }
 
 spec fn is_on_map(grid: Grid, key: TileKey, at: Int) -> Bool {

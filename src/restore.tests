@@ -4,10 +4,9 @@ import ./audit
 import ./comparison
 import ./grid { tile_key }
 import ./helpers/inputs { flip_some }
-import ./helpers/maps { create_map, garble, open_map, restore_to }
+import ./helpers/maps { apply_edits, create_map, garble, open_map, restore_to }
 import ./helpers/trial { Trial }
 import ./page
-import ./update
 
 with Fs, Disk, FileInfo, FileControl = FakeDisk.new()
 
@@ -81,7 +80,7 @@ test "every restore agrees with the model, and can be taken back" (seed: u64) {
 fn fill_with_noise(edit rng: random.Rng, keys: [TileKey]) -> List<List<u8>> {
   grid = open_map(:reading).grid()
   changes = keys.map(key => repaint(grid, key, List.filled_by(64 * 64, _ => rng.below(2) == 0)))
-  _ = update.apply(open_map(:writing), changes)
+  _ = apply_edits(changes)
   map = open_map(:reading)
   keys.map(key => map.read_tile(key).encode())
 }

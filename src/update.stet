@@ -13,16 +13,16 @@ import ./store { Patch, Store }
 import ./tile { Tile }
 import ./tree { Tree }
 
+// What an update is asked to do. Only a restore has homes.
+pub data Request { changes: List<Edit>, homes: Homes }
+
+pub fn Request.of_edits(take changes: List<Edit>) -> Request { Request { changes, homes: Map() } }
+
 pub data Committed { report: Report, outcome: pager.Outcome }
 
 // Makes the edits in order, as one update. If no cell ends up changed, it commits nothing and
 // returns none, so it's safe to repeat an update that may have been made already.
-pub fn apply(
-  take map: Store,
-  changes: [Edit],
-  date: Date? = none,
-  homes: Homes = Map(),
-) -> Committed? {
+pub fn apply(take map: Store, request: Request, date: Date? = none) -> Committed? {
   // Once a map has a date, no update succeeds with an earlier one or with none.
   claim if succeeds and (old map).totals().date is some(latest) { dates.is_in_order(latest, date) }
   claim before Store.commit(_, _, _, saved, summary) {
@@ -84,7 +84,7 @@ pub fn apply(
   // The only cells that are read are those of the tiles that the edits' rectangles touch.
   claim before Store.read_tile(_, key) { last edits.by_tile returned touched and touched.has(key) }
   claim before Store.read_tile(_, key) {
-    any change in changes { (old map).grid().touches(change.rect, key) }
+    any change in request.changes { (old map).grid().touches(change.rect, key) }
   }
 
   // Every other page is read for a tree or the free list, which refuse a tile's page.
@@ -99,11 +99,11 @@ pub fn apply(
   ]
 
   dates.check(map.totals().date, date, Clock.now())
-  plan = edits.by_tile(map.grid(), changes, span => map.tiles_in(span))
-  revisions = relabel(edit map, changes, plan)
+  plan = edits.by_tile(map.grid(), request.changes, span => map.tiles_in(span))
+  revisions = relabel(edit map, request.changes, plan)
   if revisions.is_empty() { return none }
 
-  var search = Search.run(map, revisions, homes), totals = map.totals()
+  var search = Search.run(map, revisions, request.homes), totals = map.totals()
   (pieces, targets, before) = (copy search.pieces, search.new_patches(), search.old_patches())
   ids = name_patches(pieces, targets, edit totals.next_id)
   after = Map.of_pairs(targets.map((target, patch) => (ids[target], patch)))
@@ -138,11 +138,7 @@ pub fn apply(
 }
 
 // Edits and renumbers the tiles that the edits touch, and returns those that changed.
-fn relabel(
-  edit map: Store,
-  changes: [Edit],
-  plan: Map<TileKey, List<Size>>,
-) -> Map<TileKey, Revision> {
+fn relabel(edit map: Store, changes: [Edit], plan: edits.Plan) -> Map<TileKey, Revision> {
   claim before Store.read_tile(_, key) { plan.has(key) }
 
   grid = map.grid()

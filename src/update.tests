@@ -3,7 +3,7 @@ import system { FakeDisk }
 import ./edits { Paint }
 import ./grid { Cell, max_length }
 import ./helpers/inputs { drawing_of, painted }
-import ./helpers/maps { apply_lines, create_map, garble, open_map }
+import ./helpers/maps { apply_edits, apply_lines, create_map, garble, open_map }
 import ./helpers/trial { Trial }
 import ./patch_graph
 import ./view { View }
@@ -71,7 +71,7 @@ test "a piece that spans more tiles but has fewer cells loses the identity" {
 // Returns how many times an update reads from the disk.
 fn reads_for(changes: [Edit]) -> Int {
   before = Disk.read_at.calls.size
-  expect apply(open_map(:writing), changes) is not none
+  expect apply_edits(changes) != ""
   Disk.read_at.calls.size - before
 }
 
@@ -144,7 +144,7 @@ test "an update isn't committed if a tile doesn't match its outline" {
   })
 
   pages = copy Fs.files["map/pages"]
-  expect apply(open_map(:writing), [painted(:clear, 0, 0)]) fails Damaged { .. }
+  expect apply_edits([painted(:clear, 0, 0)]) fails Damaged { .. }
   expect Fs.files["map/pages"] == pages
 }
 

@@ -1,13 +1,13 @@
 // Makes, opens and changes the map that a test keeps in the folder "map" of its fake disk.
 import system { FakeDisk }
 import time { Date }
-import ../edits
+import ../edits { Edit }
 import ../grid { Grid, Length, TileSide }
 import ../page
 import ../pager { Access }
 import ../restore
 import ../store { Store }
-import ../update
+import ../update { Request }
 import ../view { View }
 
 with Fs, Disk, FileInfo, FileControl = FakeDisk.new()
@@ -18,18 +18,21 @@ pub fn create_map(width: Length, height: Length, tile_side: TileSide) {
 
 pub fn open_map(access: Access) -> Store { Store.open(pager.open_folder("map", access), access) }
 
-// Makes one update from lines of edits. Returns its report, which is empty if nothing changed.
+// Makes one update. Returns its report, which is empty if nothing changed.
+pub fn apply_edits(changes: [Edit], date: Date? = none) -> Text {
+  update.apply(open_map(:writing), Request.of_edits(changes), date)?.report.lines() else ""
+}
+
 pub fn apply_lines(lines: Str, date: Date? = none) -> Text {
-  map = open_map(:writing)
-  changes = edits.parse(map.grid(), lines)
-  update.apply(map, changes, date)?.report.lines() else ""
+  grid = open_map(:reading).grid()
+  apply_edits(edits.parse(grid, lines), date)
 }
 
 // Returns the restore's report, which is empty if nothing changed.
 pub fn restore_to(number: Size) -> Text {
   map = open_map(:writing)
-  plan = restore.Plan.back_to(View.of(map, number))
-  update.apply(map, plan.changes, homes: plan.homes)?.report.lines() else ""
+  request = restore.back_to(View.of(map, number))
+  update.apply(map, request)?.report.lines() else ""
 }
 
 // Makes these pages fail their checksums. Doing it again undoes it.

@@ -5,10 +5,9 @@ import ../edits { Edit }
 import ../grid { Cell, Grid, Length, Rect, TileKey, TileSide }
 import ../model { Model }
 import ../page
-import ../update
 import ../view { View }
 import ./inputs { forest_in, painted }
-import ./maps { create_map, garble, open_map, restore_to }
+import ./maps { apply_edits, create_map, garble, open_map, restore_to }
 
 // `models` and `reports` have an entry for each update's number, from 0 for the empty map.
 pub data Trial { grid: Grid, models: List<Model>, reports: List<Text> = [""] }
@@ -39,7 +38,7 @@ pub fn Trial.update(edit self, changes: [Edit]) -> Text {
   // While the update runs, the pages of the tiles that it doesn't touch fail their checksums.
   untouched = @untouched_pages(changes)
   garble(untouched)
-  printed = update.apply(open_map(:writing), changes)?.report.lines() else ""
+  printed = apply_edits(changes)
   garble(untouched)
 
   var next = copy @model()
