@@ -36,6 +36,58 @@ spec fn may_give_way(pieces: [Piece], largest: Piece) -> Bool {
   }
 }
 
+// Returns each target's identity. Those that inherit none get new ones, in reading order.
+pub fn name_patches(
+  pieces: [Piece],
+  targets: [Int],
+  position_of: fn(Int) -> Int,
+  edit next_id: PatchId,
+) -> Map<Int, PatchId> {
+  // Every new patch gets an identity, and the count never goes back.
+  claim every target in targets { result.has(target) }
+  claim next_id >= old next_id
+
+  // An identity is either kept by the rule, or has never been given out and never will be again.
+  claim every keeper in keepers(pieces) { result.get(keeper.target) == keeper.source }
+  claim every target, id in result {
+    old next_id <= id < next_id
+      or any keeper in keepers(pieces) { keeper.target == target and keeper.source == id }
+  }
+
+  // No two patches get the same one, if the old patches' were all given out before.
+  claim if every piece in pieces { piece.source < old next_id } {
+    every a, id in result {
+      every b, other in result {
+        if id == other { a == b }
+      }
+    }
+  }
+
+  kept = keepers(pieces)
+  var ids = Map.of(kept, piece => (piece.target, piece.source))
+  var unnamed = targets.filter(target => not ids.has(target))
+  unnamed.sort_by_int(target => position_of(target))
+  prove every target in unnamed { not ids.has(target) }
+  prove every target in targets { ids.has(target) or unnamed.has(target) }
+  for at, target in unnamed {
+    invariant every done in unnamed[..at] { ids.has(done) }
+    invariant every keeper in kept { ids.get(keeper.target) == keeper.source }
+
+    invariant if every piece in pieces { piece.source < old next_id } {
+      every a, id in ids {
+        id < next_id and every b, other in ids {
+          if id == other { a == b }
+        }
+      }
+    }
+
+    ids[target] = next_id
+    next_id += 1
+  }
+
+  ids
+}
+
 // Returns the pieces whose targets take over their sources' identities. Each old patch passes its
 // identity to its largest piece, and where several of those meet, the largest of them keeps its
 // own. In a restore, one that's home keeps its own in place of any whose patch hasn't split.

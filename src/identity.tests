@@ -34,3 +34,10 @@ test "an identity ends if its largest piece joins a larger patch" {
 }
 
 test "no pieces keep nothing" { expect kept([]).is_empty() }
+
+test "patches that inherit no identity get the next ones, in order of position" {
+  var next_id: PatchId = 5
+  pieces = [Piece { source: 2, target: 1, area: 1, position: 0 }]
+  ids = name_patches(pieces, [0, 1, 2], target => 10 - target, edit next_id)
+  expect ids == Map.of_pairs([(0, 6), (1, 2), (2, 5)]) and next_id == 7
+}

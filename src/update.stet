@@ -3,7 +3,7 @@ import time { Date }
 import ./dates
 import ./edits { Edit }
 import ./grid { TileKey }
-import ./identity { PatchId, Piece }
+import ./identity { PatchId, name_patches }
 import ./page { Damaged }
 import ./pager { Pager }
 import ./report { Report }
@@ -45,7 +45,7 @@ pub fn apply(take map: Store, request: Request, date: Date? = none) -> Committed
   }
 
   // Identities are passed on by the pieces that the search ended with.
-  claim before name_patches(pieces, _, _) {
+  claim before name_patches(pieces, _, _, _) {
     last Search.run returned search and search.pieces == pieces
   }
 
@@ -105,7 +105,12 @@ pub fn apply(take map: Store, request: Request, date: Date? = none) -> Committed
 
   var search = Search.run(map, revisions, request.homes), totals = map.totals()
   (pieces, targets, before) = (copy search.pieces, search.new_patches(), search.old_patches())
-  ids = name_patches(pieces, targets, edit totals.next_id)
+  ids = name_patches(
+    pieces,
+    targets.keys(),
+    target => targets[target].marker.position(),
+    edit totals.next_id,
+  )
   after = Map.of_pairs(targets.map((target, patch) => (ids[target], patch)))
 
   var cleared = 0, grown = 0
@@ -154,57 +159,6 @@ fn relabel(edit map: Store, changes: [Edit], plan: edits.Plan) -> Map<TileKey, R
   }
 
   revisions
-}
-
-// Returns each target's identity. Those that inherit none get new ones, in reading order.
-fn name_patches(
-  pieces: [Piece],
-  targets: Map<Int, Patch>,
-  edit next_id: PatchId,
-) -> Map<Int, PatchId> {
-  // Every new patch gets an identity, and the count never goes back.
-  claim every target, _ in targets { result.has(target) }
-  claim next_id >= old next_id
-
-  // An identity is either kept by the rule, or has never been given out and never will be again.
-  claim every keeper in identity.keepers(pieces) { result.get(keeper.target) == keeper.source }
-  claim every target, id in result {
-    old next_id <= id < next_id
-      or any keeper in identity.keepers(pieces) { keeper.target == target and keeper.source == id }
-  }
-
-  // No two patches get the same one, if the old patches' were all given out before.
-  claim if every piece in pieces { piece.source < old next_id } {
-    every a, id in result {
-      every b, other in result {
-        if id == other { a == b }
-      }
-    }
-  }
-
-  keepers = identity.keepers(pieces)
-  var ids = Map.of(keepers, piece => (piece.target, piece.source))
-  var unnamed = targets.keys().filter(target => not ids.has(target))
-  unnamed.sort_by_int(target => targets[target].marker.position())
-  prove every target in unnamed { not ids.has(target) }
-  prove every target, _ in targets { ids.has(target) or unnamed.has(target) }
-  for at, target in unnamed {
-    invariant every done in unnamed[..at] { ids.has(done) }
-    invariant every keeper in keepers { ids.get(keeper.target) == keeper.source }
-
-    invariant if every piece in pieces { piece.source < old next_id } {
-      every a, id in ids {
-        id < next_id and every b, other in ids {
-          if id == other { a == b }
-        }
-      }
-    }
-
-    ids[target] = next_id
-    next_id += 1
-  }
-
-  ids
 }
 
 fn total_area(patches: Map<PatchId, Patch>) -> Int { patches.values().sum(patch => patch.area) }
