@@ -1,15 +1,17 @@
 // One update, from its edits to its commit.
+part update_terms
+
 import time { Date }
 import ./dates
 import ./edits { Edit }
-import ./grid { TileKey }
-import ./identity { PatchId, name_patches }
+import ./grid { Grid, TileKey }
+import ./identity { PatchId, Piece, name_patches }
 import ./page { Damaged }
 import ./pager { Pager }
 import ./report { Report }
 import ./revision { Revision }
 import ./search { Homes, Search }
-import ./store { Patch, Store }
+import ./store { Patch, Store, Totals }
 import ./tile { Tile }
 import ./tree { Tree }
 
@@ -23,68 +25,26 @@ pub data Committed { report: Report, outcome: pager.Outcome }
 // Makes the edits in order, as one update. If no cell ends up changed, it commits nothing and
 // returns none, so it's safe to repeat an update that may have been made already.
 pub fn apply(take map: Store, request: Request, date: Date? = none) -> Committed? {
-  // Once a map has a date, no update succeeds with an earlier one or with none.
-  claim if succeeds and (old map).totals().date is some(latest) { dates.is_in_order(latest, date) }
+  // A date that isn't allowed is refused, even if no cell would change, and is never saved.
+  claim if succeeds { is_allowed_now((old map).totals(), date) }
   claim before Store.commit(_, _, _, saved, summary) {
-    saved.date == date
-      and summary.date == date
-      and ((old map).totals().date is none or dates.is_in_order((old map).totals().date, date))
+    saved.date == date and summary.date == date and is_allowed_now((old map).totals(), date)
   }
 
-  // A new date that's later than tomorrow is refused, even if no cell would change.
-  claim if succeeds and date is some(given) and date != (old map).totals().date {
-    last Clock.now returned now and given.start_of_day() <= now + 24h
-  }
+  // Identities come from the search's pieces or are new, and patches are saved under no others.
+  claim before name_patches(pieces, _, _, _) { came_from_the_search(pieces) }
+  claim before Store.commit(_, _, _, saved, _) { reuses_no_identity((old map).totals(), saved) }
+  claim before Store.commit(_, _, patches, _, _) { are_all_named(patches) }
 
-  // No update shuts out the day after tomorrow, unless the map's date already did.
-  claim before Store.commit(_, _, _, saved, _) {
-    saved.date == (old map).totals().date
-      or (last Clock.now returned now
-        and saved.date is some(given)
-        and given.start_of_day() <= now + 24h)
-  }
-
-  // Identities are passed on by the pieces that the search ended with.
-  claim before name_patches(pieces, _, _, _) {
-    last Search.run returned search and search.pieces == pieces
-  }
-
-  // An identity that isn't passed on is past the count that was saved, and the new count is past
-  // it.
-  claim before Store.commit(_, _, _, saved, _) {
-    saved.next_id >= (old map).totals().next_id
-      and last name_patches returned ids
-      and every _, id in ids {
-        (old map).totals().next_id <= id < saved.next_id
-          or any Search.run returned search {
-            any piece in search.pieces { piece.source == id }
-          }
-      }
-  }
-
-  // Those are the only identities that patches are saved under.
-  claim before Store.commit(_, _, patches, _, _) {
-    last name_patches returned ids and every (id, patch) in patches {
-      patch is none or any _, named in ids { named == id }
-    }
-  }
-
-  // The saved areas change by just as much as the count of forested cells, which is what's
-  // reported.
+  // The saved areas change by just as much as the count of forested cells.
   claim before Store.commit(_, _, patches, saved, summary) {
-    (was, change) = ((old map).totals(), summary.grown - summary.cleared)
-    saved.forested == was.forested + change
-      and summary.forested == saved.forested
-      and last patch_changes(before, after) returned made
-      and made == patches
-      and after.values().sum(patch => patch.area)
-        == before.values().sum(patch => patch.area) + change
+    counts_agree((old map).totals(), saved, summary)
+      and change_areas_by(patches, summary.grown - summary.cleared)
   }
 
-  // The only cells that are read are those of the tiles that the edits' rectangles touch.
-  claim before Store.read_tile(_, key) { last edits.by_tile returned touched and touched.has(key) }
+  // The only cells that are read are those of the tiles that the edits touch.
   claim before Store.read_tile(_, key) {
-    any change in request.changes { (old map).grid().touches(change.rect, key) }
+    is_under_an_edit((old map).grid(), request, key) and is_planned(key)
   }
 
   // Every other page is read for a tree or the free list, which refuse a tile's page.
