@@ -35,31 +35,50 @@ const first_patience = 4s
 // This is long enough for every waiting reader to look again.
 const short_break = longest_pause * 2
 
-// Stops new readers until those that are in have left. It lets them in again if the folder is still
-// held then, as by `flock -s`, whose holder may be waiting for one. It also does if those that are
-// in take too long, for the same reason, but next time it waits twice as long, so they can't
-// outlast it.
+// How a writer's try for the folder ended.
+type Attempt =
+  | locked(io.Lock)
+  | readers_stayed   // Those that were in outlasted its patience.
+  | held_by_another  // They left, but another writer or an `flock -s` has the folder.
+
+// After each try that fails, readers are let in again for a while, since whoever has the folder may
+// be waiting for one.
 pub fn to_write(folder: io.Folder, take signs: io.File) -> Turn {
   var wait = Wait.new(), patience = first_patience
-  loop {
-    var open_for = short_break
-    if Sign.first_writer.set(signs, :exclusive) {
-      _ = Sign.stop.set(signs, :shared)
-      deadline = Clock.monotonic() + patience
-      while Sign.reading.is_up(signs) and Clock.monotonic() < deadline { wait.pause(folder) }
-      if try_lock(folder) is some(lock) { return Turn { lock } }
-
-      (open_for, patience) = if Sign.reading.is_up(signs) {
-        (patience, patience * 2)
-      } else {
-        (short_break, first_patience)
-      }
-
-      _ = Sign.stop.set(signs, :unlock)
-    }
-
-    if wait.for_lock(folder, open_for) is some(lock) { return Turn { lock } }
+  while not Sign.first_writer.set(signs, :exclusive) {
+    if wait.for_lock(folder, short_break) is some(lock) { return Turn { lock } }
   }
+
+  loop {
+    match stop_readers_and_try(folder, signs, edit wait, patience) {
+      :locked(lock) => return Turn { lock }
+      :readers_stayed => {
+        if wait.for_lock(folder, patience) is some(lock) { return Turn { lock } }
+        patience = patience * 2  // So no reader can outlast every try.
+      }
+      :held_by_another => {
+        if wait.for_lock(folder, short_break) is some(lock) { return Turn { lock } }
+        patience = first_patience
+      }
+    }
+  }
+}
+
+// Stops new readers until those that are in have left, for at most `patience`.
+fn stop_readers_and_try(
+  folder: io.Folder,
+  signs: io.File,
+  edit wait: Wait,
+  patience: Duration,
+) -> Attempt {
+  _ = Sign.stop.set(signs, :shared)
+  deadline = Clock.monotonic() + patience
+  while Sign.reading.is_up(signs) and Clock.monotonic() < deadline { wait.pause(folder) }
+  if try_lock(folder) is some(lock) { return :locked(lock) }
+
+  attempt: Attempt = if Sign.reading.is_up(signs) { :readers_stayed } else { :held_by_another }
+  _ = Sign.stop.set(signs, :unlock)
+  attempt
 }
 
 // A folder with no map yet has no readers to stop.
