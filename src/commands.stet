@@ -5,7 +5,7 @@ import time { Date }
 import ./audit
 import ./comparison
 import ./edits { BadLine, Edit }
-import ./grid { Cell, Coordinate, Grid, Length, Rect }
+import ./grid { Cell, Coordinate, Grid, Length, TileSpan }
 import ./identity { PatchId }
 import ./journal
 import ./pager
@@ -173,7 +173,7 @@ pub fn show(
     else fail Refused { reason: "that isn't all inside the map" }
   span = grid.tiles_under(window)
   for row in span.top..span.bottom {
-    keys = seen.tiles_in(Rect { ..span, top: row, bottom: row + 1 })
+    keys = seen.tiles_in(TileSpan { ..span, top: row, bottom: row + 1 })
     band = Map.of(keys, key => (key, seen.cell_patches(key)))
     for y in max(window.top, row * side)..min(window.bottom, (row + 1) * side) {
       for x in window.left..window.right {

@@ -1,5 +1,5 @@
 // The changes that an update asks for, and how they fall on tiles.
-import ./grid { Grid, Rect, TileKey, column_of, row_of, tile_key }
+import ./grid { Grid, Rect, TileKey, TileSpan, column_of, row_of, tile_key }
 import ./picture { Picture }
 
 // A picture is as large as its edit's rectangle.
@@ -83,7 +83,11 @@ spec fn is_spread(grid: Grid, edits: [Edit], plan: Plan, index: Int) -> Bool {
 }
 
 // Lists each tile's edits. `stored_in` finds the tiles that have forest.
-pub fn by_tile<E>(grid: Grid, edits: [Edit], stored_in: fn(Rect) -> List<TileKey> fails E) -> Plan {
+pub fn by_tile<E>(
+  grid: Grid,
+  edits: [Edit],
+  stored_in: fn(TileSpan) -> List<TileKey> fails E,
+) -> Plan {
   // A tile is only listed for the edits that touch it.
   claim if succeeds { is_confined(grid, edits, result) }
 
@@ -124,7 +128,7 @@ pub fn by_tile<E>(grid: Grid, edits: [Edit], stored_in: fn(Rect) -> List<TileKey
   plan
 }
 
-fn planned_in(plan: Plan, span: Rect) -> List<TileKey> {
+fn planned_in(plan: Plan, span: TileSpan) -> List<TileKey> {
   claim every key: TileKey { result.has(key) == (span.has_tile(key) and plan.has(key)) }
 
   if span.area() > plan.size {
@@ -134,7 +138,7 @@ fn planned_in(plan: Plan, span: Rect) -> List<TileKey> {
   }
 }
 
-fn every_tile(span: Rect) -> List<TileKey> {
+fn every_tile(span: TileSpan) -> List<TileKey> {
   claim every key: TileKey { result.has(key) == span.has_tile(key) }
 
   var keys = List<TileKey>()

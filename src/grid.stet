@@ -142,9 +142,13 @@ pub proof fn rims_face_each_other(grid: Grid, a: Cell, edge: Edge, b: Cell) {
   }
 }
 
-// A rectangle of cells. `right` and `bottom` are just past it.
+// A rectangle of cells, or of tiles where it's called a TileSpan. `right` and `bottom` are just
+// past it.
 pub data Rect { left: Coordinate, top: Coordinate, right: Length, bottom: Length }
   where left < right and top < bottom
+
+// A rectangle whose numbers are the columns and rows of tiles.
+pub type TileSpan = Rect
 
 // Returns none if the rectangle is empty, or isn't all inside the map.
 pub fn Grid.rect(self, x: Int, y: Int, width: Int, height: Int) -> Rect? {
@@ -164,11 +168,11 @@ pub spec fn Grid.touches(self, rect: Rect, tile: TileKey) -> Bool {
     and rect.top < top + @tile_side
 }
 
-// The columns and rows of the tiles that a rectangle reaches.
-pub fn Grid.tiles_under(self, rect: Rect) -> Rect {
+// The tiles that a rectangle of cells reaches.
+pub fn Grid.tiles_under(self, rect: Rect) -> TileSpan {
   claim every tile: TileKey { result.has_tile(tile) == @touches(rect, tile) }
 
-  Rect {
+  TileSpan {
     left: rect.left / @tile_side,
     top: rect.top / @tile_side,
     right: rect.right.ceil_div(@tile_side),
@@ -178,7 +182,7 @@ pub fn Grid.tiles_under(self, rect: Rect) -> Rect {
 
 pub fn Rect.area(self) -> Int { (@right - @left) * (@bottom - @top) }
 
-// For a rectangle of columns and rows of tiles.
+// This is for a TileSpan.
 pub fn Rect.has_tile(self, tile: TileKey) -> Bool {
   @left <= tile % max_length < @right and @top <= tile / max_length < @bottom
 }

@@ -20,6 +20,9 @@ Journal is Bytes { is_saved = true }
 
 const file_name = "journal"
 
+// The file ends with a checksum of the rest.
+const checksum_size = 4
+
 pub spec fn is_durable() -> Bool {
   any io.Folder.save(_, _, _, _, durable) returned _ { durable }
 }
@@ -43,7 +46,7 @@ pub fn load(folder: io.Folder) -> Journal? {
 }
 
 fn decode(stored: [u8]) -> Journal? {
-  body = try stored.slice(0, stored.size - 4)
+  body = try stored.slice(0, stored.size - checksum_size)
   if stored.le32(body.size) != crc.crc32c(0, body) { return none }
   bytes.try_decode<Journal>(body)
 }

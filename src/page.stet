@@ -2,7 +2,10 @@
 import crc
 
 pub const size = 4096
-const header_size = 7
+pub const checksum_size = 4
+const kind_at = checksum_size
+const payload_size_at = kind_at + 1
+const header_size = payload_size_at + 2
 pub const capacity = size - header_size
 
 // A page's offset has to fit in the range that files allow.
@@ -25,21 +28,18 @@ pub fn Page.encode(self, number: Number) -> List<u8> {
   var body: List<u8> = [u8(Int(@kind))]
   body.put_le16(u16(@payload.size))
   body.extend(@payload)
-  body.grow_to(size - 4, 0)
+  body.grow_to(size - checksum_size, 0)
   concat([checksum(number, body).le_bytes(), body])
 }
 
 pub fn Page.decode(number: Number, stored: [u8]) -> Page? {
   require stored.size == size
 
-  if stored.le32(0) != checksum(number, stored[4..]) { return none }
-  kind = try Kind.all.get(stored[4])
-  payload = try stored.slice(header_size, header_size + Int(try stored.le16(5)))
+  if stored.le32(0) != checksum(number, stored[checksum_size..]) { return none }
+  kind = try Kind.all.get(stored[kind_at])
+  payload = try stored.slice(header_size, header_size + Int(try stored.le16(payload_size_at)))
   Page { kind, payload }
 }
-
-// A page on disk begins with this many bytes of checksum.
-pub const checksum_size = 4
 
 // The number counts too, so that a page in the wrong place is noticed.
 fn checksum(number: Number, body: [u8]) -> u32 {

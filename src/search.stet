@@ -31,7 +31,8 @@ data Source {
 // Frontier nodes of one old patch that are in one zone, and are known to be connected.
 type Arm = Deque<Size>
 
-// In a restore, the patch that each fragment of a changed tile was in at the time restored.
+// In a restore, the patch that each fragment of a changed tile was in at the time restored, by the
+// number that the fragment had then.
 pub type Homes = Map<TileKey, List<PatchId?>>
 
 // The position of a piece that hasn't all been seen, which loses every tie.
@@ -326,6 +327,10 @@ fn Search.exhaust_losers(edit self, map: Store, homes: Homes) -> List<Piece> {
 }
 
 // A piece's home only matters in a merger, and every merger has a node in a tile that changes.
+//
+// A node has its fragment's new number, and `homes` goes by those of the time restored. They match,
+// since the restore gives each of these tiles just the cells that it had, and `Tile.label` numbers
+// fragments by the tile's cells alone.
 fn Search.mark_homes(edit self, edit pieces: List<Piece>, homes: Homes) {
   claim has_same_sets(old self, self) and keeps_track(old self, self)
   claim if (old self).is_described_by(old pieces) { @is_described_by(pieces) }

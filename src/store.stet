@@ -3,7 +3,7 @@
 import bytes { Bytes }
 import io
 import time { Date }
-import ./grid { Cell, Grid, Rect, TileKey, tile_key }
+import ./grid { Cell, Grid, TileKey, TileSpan, tile_key }
 import ./identity { PatchId }
 import ./node { Key }
 import ./page { Damaged }
@@ -80,7 +80,7 @@ pub fn Store.tile_page(self, key: TileKey) -> page.Number? {
   pager.number_in(try @root.tiles.get(@pages, key))
 }
 
-// This is the only way to a tile's cells.
+// This is the only way to the cells that a tile has now. A View reads its old ones from the past.
 pub fn Store.read_tile(self, key: TileKey) -> Tile {
   side = @root.grid.tile_side
   number = @tile_page(key) else return Tile.bare(side)
@@ -110,7 +110,7 @@ pub fn Store.write_tile(edit self, key: TileKey, old_cells: Tile, cells: Tile) {
 }
 
 // Lists the tiles that have any forest, among these columns and rows.
-pub fn Store.tiles_in(self, span: Rect) -> List<TileKey> {
+pub fn Store.tiles_in(self, span: TileSpan) -> List<TileKey> {
   var keys = List<TileKey>()
   for_each_band(
     span,
@@ -124,7 +124,7 @@ pub fn Store.tiles_in(self, span: Rect) -> List<TileKey> {
 
 // Calls `visit` with ranges of keys that cover the span. That's one for each row, unless there are
 // more rows than tiles to find in them.
-fn for_each_band<E>(span: Rect, tile_count: Int, visit: fn(TileKey, TileKey) fails E) {
+fn for_each_band<E>(span: TileSpan, tile_count: Int, visit: fn(TileKey, TileKey) fails E) {
   if span.bottom - span.top > tile_count {
     return visit(tile_key(span.left, span.top), tile_key(span.right - 1, span.bottom - 1))
   }

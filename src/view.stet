@@ -1,6 +1,6 @@
 // A map as it was just after one update, which may be its last.
 import ./archive { Archive, Version }
-import ./grid { Cell, Grid, Rect, TileKey, tile_key }
+import ./grid { Cell, Grid, TileKey, TileSpan, tile_key }
 import ./identity { PatchId }
 import ./node { Key }
 import ./page { Damaged }
@@ -66,7 +66,7 @@ pub fn View.each_patch<E>(self, visit: fn(PatchId, Patch) fails E) {
 
 // Lists the tiles that had any forest, among these columns and rows. It passes over the past of
 // the tiles beside them too, so it suits a single row, or whole rows.
-pub fn View.tiles_in(self, span: Rect) -> List<TileKey> {
+pub fn View.tiles_in(self, span: TileSpan) -> List<TileKey> {
   var keys = Set.of(@map.tiles_in(span))
   (low, high) = (tile_key(span.left, span.top), tile_key(span.right - 1, span.bottom - 1))
   @past.identities.scan_at(@map.pages, @totals.updates, low, high, (found, value) => {

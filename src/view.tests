@@ -24,7 +24,7 @@ fn every_tile(grid: Grid) -> List<TileKey> {
 }
 
 // This leaves out the first column of tiles.
-const span = Rect { left: 1, top: 0, right: side, bottom: side }
+const span = TileSpan { left: 1, top: 0, right: side, bottom: side }
 
 // Asks the store itself, which knows nothing of the past. This mustn't go through a View, or share
 // code with `answers_of`, since it's what views are checked against.

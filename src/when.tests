@@ -1,5 +1,5 @@
 import system { FakeDisk }
-import ./grid { Cell, Rect }
+import ./grid { Cell, TileSpan }
 import ./helpers/maps { apply_lines, create_map, open_map }
 
 with Fs, Disk, FileInfo, FileControl = FakeDisk.new()
@@ -48,7 +48,7 @@ test "looking back at a cell reads few pages, with 1,024 tiles and 300 updates t
     before = Disk.read_at.calls.size
     map = open_map(:reading)
     seen = When.date(day(number)).view(map)
-    expect seen.tiles_in(Rect { left: 4, top: 4, right: 6, bottom: 5 }).size == 2
+    expect seen.tiles_in(TileSpan { left: 4, top: 4, right: 6, bottom: 5 }).size == 2
     expect (seen.patch_at(Cell { x: 9, y: 9 }) == 1) == (number % 2 == 0)
     expect seen.existing_patch(1).area == 4096 - number % 2
     expect Disk.read_at.calls.size - before < 50
