@@ -19,6 +19,8 @@ adds fields, which read as empty in an earlier one, and a map gains them at its 
 | 4 | The checksums of the pages that a journal overwrites (`Journal.checksums_before`) | Matches the journal by the header alone | 0005 |
 | 4 | A list of the tiles that each update changes (`Past.changed`) | Reads the past of every tile to take such an update back | 0006 |
 
+Records 0007 and 0008 change no bytes. They only note that a type moved, and that some constants got names.
+
 [src/scenes/older_formats.tests](src/scenes/older_formats.tests) opens real maps of formats 1 and 3, each with a journal.
 
 ## Which pages a journal is used with
