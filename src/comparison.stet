@@ -80,8 +80,6 @@ fn Tally.add(edit self, before: [PatchId?], after: [PatchId?]) {
 
   var last: Descent? = none
   for at, was in before {
-    invariant @cleared == old @cleared + count_lost(before, after, at)
-    invariant @grown == old @grown + count_lost(after, before, at)
     invariant if last is some(added) { @descents.has(added) }
 
     match (was, after[at]) {

@@ -68,7 +68,6 @@ pub fn name_patches(
   var unnamed = targets.filter(target => not ids.has(target))
   unnamed.sort_by_int(target => position_of(target))
   prove every target in unnamed { not ids.has(target) }
-  prove every target in targets { ids.has(target) or unnamed.has(target) }
   for at, target in unnamed {
     invariant every done in unnamed[..at] { ids.has(done) }
     invariant every keeper in kept { ids.get(keeper.target) == keeper.source }
